@@ -1,0 +1,20 @@
+// Helpers for the tests, which share no arithmetic with the program.
+import ./color { Contrast, Rgb }
+
+pub fn hex(code: u32) -> Rgb { Rgb(u8.wrap(code >> 16), u8.wrap(code >> 8), u8.wrap(code)) }
+
+fn linear(channel: u8) -> F64 {
+  level = F64(channel) / 255.0
+  if level <= 0.04045 { level / 12.92 } else { ((level + 0.055) / 1.055).pow(2.4) }
+}
+
+fn luminance(shade: Rgb) -> F64 {
+  0.2126 * linear(shade.red) + 0.7152 * linear(shade.green) + 0.0722 * linear(shade.blue)
+}
+
+// WCAG 2's formula. The program counts light in billionths, which can move a ratio by a millionth.
+pub fn meets_wcag(a: Rgb, b: Rgb, contrast: Contrast) -> Bool {
+  (x, y) = (luminance(a) + 0.05, luminance(b) + 0.05)
+  ratio = if x > y { x / y } else { y / x }
+  ratio >= F64(contrast.units) / 100.0 - 0.000001
+}
