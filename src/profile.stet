@@ -1,0 +1,98 @@
+// What one volunteer has picked for each letter, and which of those picks agree.
+import json { Json }
+import unicode
+import ./color { Distance, Rgb, distance }
+
+// A letter is judged once it has this many picks.
+pub const min_rounds = 3
+
+// Two picks agree if they're no further apart than this. Red and orange are just too far apart.
+pub const tolerance: Distance = 150
+
+pub fn is_letter_or_digit(char: Char) -> Bool { unicode.is_letter(char) or unicode.is_digit(char) }
+
+// A digit, or a letter in lower case, which stands for its capital too.
+pub type Letter = Char
+  where is_letter_or_digit(it) and unicode.lower_char(it) == it,
+    "must be a digit or a lower-case letter"
+
+pub fn letter_of(char: Char) -> Letter? { Letter.of(unicode.lower_char(char)) }
+
+// One round's answer for one letter. It's none if the letter had no color.
+pub type Pick = Rgb?
+
+pub type Verdict = kept(Rgb) | inconsistent | colorless | unfinished
+
+spec fn all_agree(picks: [Pick]) -> Bool {
+  every first in picks {
+    every second in picks {
+      first is some(a) and second is some(b) and distance(a, b) <= tolerance
+    }
+  }
+}
+
+fn agree(first: Pick, second: Pick) -> Bool {
+  first is some(a) and second is some(b) and distance(a, b) <= tolerance
+}
+
+// Keeps a letter whose picks all agree, in the color of the pick that's closest to the others.
+pub fn judge(picks: [Pick]) -> Verdict {
+  claim (result is :kept(_)) == (picks.size >= 3 and all_agree(picks))
+
+  // Nobody is shown a color that they didn't pick, or one for a letter that once had none.
+  claim if result is :kept(shade) { picks.has(shade) and not picks.has(none) }
+
+  if picks.size < min_rounds { return :unfinished }
+  if picks.all(pick => pick is none) { return :colorless }
+  if not picks.all(first => picks.all(second => agree(first, second))) { return :inconsistent }
+
+  shades = picks.filter_map(pick => pick)
+  central = shades.min_by(shade => shades.sum(other => Int(distance(shade, other))))
+  :kept(central else panic("picks that agree have colors"))
+}
+
+pub type Profile { pub readonly picks: Map<Letter, List<Pick>> }
+
+pub Profile is Json { is_saved = true }
+
+pub fn Profile.new() -> Profile { Profile { picks: Map() } }
+
+pub fn Profile.picks_for(self, letter: Letter) -> List<Pick> { @picks.get(letter) else [] }
+
+pub type Change = add(Letter, Pick) | undo(Letter) | forget(Letter)
+
+pub fn Change.letter(self) -> Letter {
+  match self {
+    :add(letter, _) | :undo(letter) | :forget(letter) => letter
+  }
+}
+
+pub fn Profile.apply(edit self, change: Change) {
+  claim if change is :add(letter, pick) {
+    @picks_for(letter) == (old self).picks_for(letter) + [pick]
+  }
+
+  claim every other: Letter {
+    if other != change.letter() { @picks.get(other) == (old @picks).get(other) }
+  }
+
+  match change {
+    :add(letter, pick) => @picks.get_or_insert(letter, []).push(pick)
+    :undo(letter) => if edit @picks.get(letter) is some(picks) { _ = picks.pop() }
+    :forget(letter) => @picks[letter] = []
+  }
+}
+
+// The color of each letter that was picked consistently.
+pub fn Profile.kept_colors(self) -> Map<Letter, Rgb> {
+  claim every letter, shade in result {
+    @picks.get(letter) is some(picks) and judge(picks) == :kept(shade)
+  }
+
+  var kept = Map<Letter, Rgb>()
+  for letter, picks in @picks {
+    if judge(picks) is :kept(shade) { kept[letter] = shade }
+  }
+
+  kept
+}

@@ -1,0 +1,45 @@
+import ./reference { hex }
+
+const red = hex(0xff0000)
+const crimson = hex(0xe01030)
+const brick = hex(0xc02020)
+const orange = hex(0xff8000)
+
+test "picks that agree are kept, as the one in the middle" {
+  expect judge([red, brick, crimson]) == :kept(crimson)
+  expect judge([red, red, red]) == :kept(red)
+}
+
+test "one stray pick makes a letter inconsistent" {
+  expect judge([red, red, orange]) == :inconsistent
+  expect judge([red, red, red, red, hex(0x0000ff)]) == :inconsistent
+  expect judge([red, none, red]) == :inconsistent
+}
+
+test "picks that drift aren't kept, though each is near the next" {
+  expect judge([hex(0x606060), hex(0x808080), hex(0xa0a0a0)]) == :inconsistent
+}
+
+test "a letter needs three colors" {
+  expect judge([]) == :unfinished
+  expect judge([red, red]) == :unfinished
+  expect judge([none, none, none]) == :colorless
+}
+
+test "a profile keeps only its consistent letters" {
+  var profile = Profile()
+  for (a, b) in [(red, red), (brick, orange), (crimson, red)] {
+    profile.apply(:add('a', a))
+    profile.apply(:add('b', b))
+  }
+
+  expect profile.kept_colors().keys() == ['a']
+  expect json.decode<Profile>(json.encode(profile)) == profile
+
+  profile.apply(:undo('a'))
+  profile.apply(:forget('b'))
+  expect profile.picks_for('a') == [red, brick] and profile.picks_for('b') == []
+  expect profile.kept_colors().is_empty()
+}
+
+expect letter_of('Ж') == 'ж' and letter_of('7') == '7' and letter_of('-') is none
