@@ -12,11 +12,13 @@ pub const tolerance: Distance = 150
 pub fn is_letter_or_digit(char: Char) -> Bool { unicode.is_letter(char) or unicode.is_digit(char) }
 
 // A digit, or a letter in lower case, which stands for its capital too.
-pub type Letter = Char
-  where is_letter_or_digit(it) and unicode.lower_char(it) == it,
-    "must be a digit or a lower-case letter"
+pub type Letter = Text where is_one_letter(it), "must be one digit or lower-case letter"
 
-pub fn letter_of(char: Char) -> Letter? { Letter.of(unicode.lower_char(char)) }
+fn is_one_letter(text: Str) -> Bool {
+  text.char_list() is [char] and is_letter_or_digit(char) and unicode.lower_char(char) == char
+}
+
+pub fn letter_of(char: Char) -> Letter? { Letter.of("{unicode.lower_char(char)}") }
 
 // One round's answer for one letter. It's none if the letter had no color.
 pub type Pick = Rgb?

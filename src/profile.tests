@@ -29,17 +29,17 @@ test "a letter needs three colors" {
 test "a profile keeps only its consistent letters" {
   var profile = Profile()
   for (a, b) in [(red, red), (brick, orange), (crimson, red)] {
-    profile.apply(:add('a', a))
-    profile.apply(:add('b', b))
+    profile.apply(:add("a", a))
+    profile.apply(:add("b", b))
   }
 
-  expect profile.kept_colors().keys() == ['a']
+  expect profile.kept_colors().keys() == ["a"]
   expect json.decode<Profile>(json.encode(profile)) == profile
 
-  profile.apply(:undo('a'))
-  profile.apply(:forget('b'))
-  expect profile.picks_for('a') == [red, brick] and profile.picks_for('b') == []
+  profile.apply(:undo("a"))
+  profile.apply(:forget("b"))
+  expect profile.picks_for("a") == [red, brick] and profile.picks_for("b") == []
   expect profile.kept_colors().is_empty()
 }
 
-expect letter_of('Ж') == 'ж' and letter_of('7') == '7' and letter_of('-') is none
+expect letter_of('Ж') == "ж" and letter_of('7') == "7" and letter_of('-') is none

@@ -1,0 +1,24 @@
+// Where a profile is kept, and how it's read.
+import error
+import io
+import json
+import settings
+import ./profile { Profile }
+
+pub fn default_path() -> Path {
+  folder = settings.path("XDG_CONFIG_HOME/letters")
+    else settings.path("HOME/.config/letters")
+    else fail settings.invalid("HOME", "it isn't set")
+  io.make_private_folders(folder)
+  "{folder}/profile.json"
+}
+
+fn decode(saved: [u8]) -> Profile {
+  json.decode_strict<Profile>(saved) catch e { fail error.other("the profile is damaged: {e}") }
+}
+
+// Someone who hasn't picked yet has an empty profile.
+pub fn load(path: Path) -> Profile {
+  saved = io.read(path) catch io.Error { reason: :missing, .. } { return Profile() }
+  decode(saved)
+}
