@@ -1,0 +1,66 @@
+// What a terminal's colors really look like, and which of them is closest to a wanted one.
+import ./color { Rgb, distance }
+import ./style { Color }
+
+// The colors that a terminal can draw with.
+pub type Palette = basic | indexed | direct
+
+// A color that the terminal's user can change.
+pub type Slot = foreground | background | numbered(u8)
+
+// A slot that's missing from `shades` isn't known, and nothing is assumed about it.
+pub data Theme { palette: Palette, shades: Map<Slot, Rgb> }
+
+const xterm_basic_colors: [u32; 16] = [
+  0x000000, 0xcd0000, 0x00cd00, 0xcdcd00, 0x0000ee, 0xcd00cd, 0x00cdcd, 0xe5e5e5,
+  0x7f7f7f, 0xff0000, 0x00ff00, 0xffff00, 0x5c5cff, 0xff00ff, 0x00ffff, 0xffffff,
+]
+
+const cube_levels: [u8; 6] = [0, 95, 135, 175, 215, 255]
+
+// The color that xterm gives this number.
+pub fn standard_shade(index: u8) -> Rgb {
+  if index < 16 {
+    [_, red, green, blue] = xterm_basic_colors[index].be_bytes()
+    Rgb(red, green, blue)
+  } else if index < 232 {
+    cell = index - 16
+    Rgb(cube_levels[cell / 36], cube_levels[cell / 6 % 6], cube_levels[cell % 6])
+  } else {
+    gray = 8 + 10 * (index - 232)
+    Rgb(gray, gray, gray)
+  }
+}
+
+// Terminals agree on the colors from 16 up, but each has its own for those below.
+pub fn Theme.new(palette: Palette, has_xterm_colors: Bool = false) -> Theme {
+  var shades = Map<Slot, Rgb>()
+  for index in (if has_xterm_colors { 0 } else { 16 })..256 {
+    shades[:numbered(u8(index))] = standard_shade(u8(index))
+  }
+
+  Theme { palette, shades }
+}
+
+// Returns what a color looks like, if that's known. `usual` is the slot that `:usual` stands for.
+pub fn Theme.shade(self, ink: Color, usual: Slot) -> Rgb? {
+  match ink {
+    :usual => @shades.get(usual)
+    :basic(index) => @shades.get(:numbered(index))
+    :indexed(index) => @shades.get(:numbered(index))
+    :direct(shade) => shade
+  }
+}
+
+// Lists the known colors that this terminal could show for `wanted`, closest first.
+pub fn Theme.closest(self, wanted: Rgb) -> List<(Color, Rgb)> {
+  inks: List<Color> = match @palette {
+    :basic => List.filled_by(16, index => Color.basic(u8(index)))
+    :indexed => List.filled_by(256, index => Color.indexed(u8(index)))
+    :direct => [:direct(wanted)]
+  }
+
+  inks
+    .filter_map(ink => @shade(ink, :foreground).map(shade => (ink, shade)))
+    .sorted_by(((_, shade)) => distance(shade, wanted))
+}
