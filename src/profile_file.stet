@@ -1,9 +1,9 @@
-// Where a profile is kept, and how it's read.
+// Where a profile is kept, and how it's read and changed.
 import error
 import io
 import json
 import settings
-import ./profile { Profile }
+import ./profile { Change, Profile }
 
 pub fn default_path() -> Path {
   folder = settings.path("XDG_CONFIG_HOME/letters")
@@ -21,4 +21,16 @@ fn decode(saved: [u8]) -> Profile {
 pub fn load(path: Path) -> Profile {
   saved = io.read(path) catch io.Error { reason: :missing, .. } { return Profile() }
   decode(saved)
+}
+
+// Changes what the file holds now, so that another sitting's picks aren't lost, and returns that.
+pub fn change(path: Path, changes: [Change]) -> Profile {
+  var latest = Profile()
+  io.update(path, saved => {
+    latest = if saved is some(bytes) { decode(bytes) } else { Profile() }
+    for each_change in changes { latest.apply(each_change) }
+    "{json.pretty(json.encode(latest))}\n".into_bytes()
+  })
+
+  latest
 }

@@ -1,9 +1,12 @@
 // What a terminal's colors really look like, and which of them is closest to a wanted one.
+import cli
 import ./color { Rgb, distance }
 import ./style { Color }
 
 // The colors that a terminal can draw with.
 pub type Palette = basic | indexed | direct
+
+pub Palette is cli.Cli { basic as "16", indexed as "256", direct as "truecolor" }
 
 // A color that the terminal's user can change.
 pub type Slot = foreground | background | numbered(u8)
