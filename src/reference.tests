@@ -18,3 +18,6 @@ pub fn meets_wcag(a: Rgb, b: Rgb, contrast: Contrast) -> Bool {
   ratio = if x > y { x / y } else { y / x }
   ratio >= F64(contrast.units) / 100.0 - 0.000001
 }
+
+// Lets a test write ESC as ␛.
+pub fn ansi(text: Str) -> Text { text.replace("␛", "\u{1b}") }
