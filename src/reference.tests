@@ -1,5 +1,6 @@
 // Helpers for the tests, which share no arithmetic with the program.
 import ./color { Contrast, Rgb }
+import ./theme { Palette, Theme }
 
 pub fn hex(code: u32) -> Rgb { Rgb(u8.wrap(code >> 16), u8.wrap(code >> 8), u8.wrap(code)) }
 
@@ -21,3 +22,11 @@ pub fn meets_wcag(a: Rgb, b: Rgb, contrast: Contrast) -> Bool {
 
 // Lets a test write ESC as ␛.
 pub fn ansi(text: Str) -> Text { text.replace("␛", "\u{1b}") }
+
+// A terminal with xterm's colors, and light gray text on black.
+pub fn dark_theme(palette: Palette = :direct) -> Theme {
+  var dark = Theme(palette, has_xterm_colors: true)
+  dark.shades[:foreground] = hex(0xe5e5e5)
+  dark.shades[:background] = hex(0x000000)
+  dark
+}

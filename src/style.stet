@@ -52,6 +52,13 @@ pub data Style {
   effects: [u8; 9] = [0; 9],  // for each Effect, the code that set it, or 0
 }
 
+// The color of the characters themselves.
+pub fn Style.ink(self) -> Color {
+  if @is_reversed { @background } else { @foreground }
+}
+
+pub fn Style.has_background(self) -> Bool { @is_reversed or @background is not :usual }
+
 fn Style.apply_code(edit self, code: u8) {
   match code {
     0 => self = Style {}

@@ -1,0 +1,100 @@
+// Moves the meaning of a program's colored text into a background or an underline, which frees the
+// letters to take their own colors.
+import ./color { Contrast, Distance, Percent, Rgb, distance }
+import ./style { Color, Style }
+import ./theme { Theme, standard_shade }
+
+// Anything less colorful than this is taken for a theme's shade of white or gray.
+const min_signal_chroma = 0.07
+
+const min_tint_chroma = 0.025
+const min_tint_distance: Distance = 50
+const tint_shares: [Percent; 4] = [30, 25, 20, 15]
+
+// What a color probably looks like. That's enough to choose a mark, but not to promise contrast.
+fn likely_shade(terminal: Theme, ink: Color) -> Rgb? {
+  if ink is :usual { return none }
+  terminal.shade(ink, :foreground) else ink.index().map(standard_shade)
+}
+
+// Returns the color of this style's characters, if it's one that could carry a meaning.
+pub fn signal(terminal: Theme, own: Style) -> Rgb? {
+  claim if own.ink() is :basic(1..=6 | 9..=14) { result is not none }
+
+  shade = try likely_shade(terminal, own.ink())
+  is_named_hue = own.ink().index() is some(1..=6 | 9..=14)
+  if is_named_hue or shade.lab().chroma() >= min_signal_chroma { shade } else { none }
+}
+
+// Whether the program plays this text down, as it might a hint or a comment.
+pub fn is_faint(terminal: Theme, own: Style) -> Bool {
+  if own.is_dim { return true }
+  shade = likely_shade(terminal, own.ink()) else return false
+  signal(terminal, own) is none and 0.35 < shade.lab().lightness < 0.7
+}
+
+// A tint has to be noticed, to leave the characters that stay `ink` about as easy to read as they
+// were, and to allow the chosen contrast for the rest.
+fn is_good_tint(tint: Rgb, ink: Rgb, paper: Rgb, contrast: Contrast) -> Bool {
+  distance(tint, paper) >= min_tint_distance
+    and distance(tint, ink) >= 2 * min_tint_distance
+    and (ink.is_legible_on(tint, contrast) or not tint.is_legible_on(paper, 1.35))
+    and (color.black.is_legible_on(tint, contrast) or color.white.is_legible_on(tint, contrast))
+}
+
+pub spec fn is_noticeable(terminal: Theme, tint: Color) -> Bool {
+  terminal.shade(tint, :background) is some(shade)
+    and terminal.shade(:usual, :background) is some(paper)
+    and distance(shade, paper) >= 50
+}
+
+fn find_tint(terminal: Theme, ink: Rgb, contrast: Contrast) -> Color? {
+  claim if result is some(tint) { is_noticeable(terminal, tint) }
+
+  paper = try terminal.shade(:usual, :background)
+  for share in tint_shares {
+    nearby = terminal.closest(paper.toward(ink, share))
+    (tint, _) =
+      nearby.first_where(((_, near)) => near.lab().chroma() >= min_tint_chroma) else continue
+    if terminal.shade(tint, :background) is some(shade)
+        and is_good_tint(shade, ink, paper, contrast) {
+      return tint
+    }
+  }
+
+  none
+}
+
+// Gives colored text a background of its hue. If it has a background already, as a selection does,
+// or if no tint will do, it's underlined.
+pub fn marked(terminal: Theme, own: Style, contrast: Contrast) -> Style {
+  claim result == Style {
+    ..own,
+    background: result.background,
+    underline: result.underline,
+    underline_color: result.underline_color,
+  }
+
+  claim if own.has_background() { result.background == own.background }
+  claim if own.underline is not :off { result.underline == own.underline }
+  claim if signal(terminal, own) is none {
+    result == own
+  } else {
+    result.underline is not :off
+      or not own.has_background() and is_noticeable(terminal, result.background)
+  }
+
+  ink = signal(terminal, own) else return own
+  can_tint = terminal.palette is not :basic and not own.has_background()
+  if can_tint and find_tint(terminal, ink, contrast) is some(tint) {
+    return Style { ..own, background: tint }
+  }
+
+  var underlined = own
+  if own.underline is :off { underlined.underline = :single }
+  if own.underline_color is :usual and terminal.palette is not :basic {
+    underlined.underline_color = own.ink()
+  }
+
+  underlined
+}
