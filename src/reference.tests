@@ -1,5 +1,7 @@
 // Helpers for the tests, which share no arithmetic with the program.
 import ./color { Contrast, Rgb }
+import ./paint { Painter }
+import ./profile { Letter }
 import ./theme { Palette, Theme }
 
 pub fn hex(code: u32) -> Rgb { Rgb(u8.wrap(code >> 16), u8.wrap(code >> 8), u8.wrap(code)) }
@@ -29,4 +31,14 @@ pub fn dark_theme(palette: Palette = :direct) -> Theme {
   dark.shades[:foreground] = hex(0xe5e5e5)
   dark.shades[:background] = hex(0x000000)
   dark
+}
+
+// This volunteer's a is red, b is navy, q is green and 7 is yellow.
+pub fn sample_painter(palette: Palette = :direct, contrast: Contrast = 4.50) -> Painter {
+  var letters = Map<Letter, Rgb>()
+  letters["a"] = hex(0xff0000)
+  letters["b"] = hex(0x000080)
+  letters["q"] = hex(0x00ff00)
+  letters["7"] = hex(0xffff00)
+  Painter { letters, terminal: dark_theme(palette), contrast }
 }

@@ -1,0 +1,119 @@
+// Decides the style that each character is shown in while the overlay is on.
+import ./color { Contrast, Percent, Rgb, has_contrast }
+import ./highlights
+import ./profile { Letter }
+import ./style { Color, Style }
+import ./theme { Slot, Theme }
+
+// How far a letter fades toward its background, in text that the program plays down.
+const fade: Percent = 35
+
+pub data Painter { letters: Map<Letter, Rgb>, terminal: Theme, contrast: Contrast }
+
+// What a terminal shows for a color. Some show the first eight as the next eight, in bold text.
+spec fn displayed(terminal: Theme, ink: Color, usual: Slot, is_brightened: Bool) -> Rgb? {
+  match ink {
+    :usual => terminal.shades.get(usual)
+    :basic(n) => terminal.shades.get(:numbered(if is_brightened and n < 8 { n + 8 } else { n }))
+    :indexed(n) => terminal.shades.get(:numbered(if is_brightened and n < 8 { n + 8 } else { n }))
+    :direct(shade) => shade
+  }
+}
+
+// Both of a style's colors are known and have this contrast, however the terminal treats bold text.
+spec fn is_legible(terminal: Theme, shown: Style, contrast: Contrast) -> Bool {
+  not shown.is_dim and every brightens: Bool {
+    is_bright = brightens and shown.is_bold
+    displayed(terminal, shown.foreground, :foreground, is_bright) is some(front)
+      and displayed(terminal, shown.background, :background, is_bright and shown.is_reversed)
+        is some(back)
+      and has_contrast(front, back, contrast)
+  }
+}
+
+// The color that fills a cell, which is the foreground if it's reversed.
+spec fn fill(terminal: Theme, shown: Style) -> Rgb? {
+  if shown.is_reversed {
+    displayed(terminal, shown.foreground, :foreground, false)
+  } else {
+    displayed(terminal, shown.background, :background, false)
+  }
+}
+
+fn Painter.can_read(self, ink: Color, is_bold: Bool, paper: Rgb) -> Bool {
+  bright: Color = if is_bold and ink.index() is some(n) and n < 8 { :indexed(n + 8) } else { ink }
+  @terminal.shade(ink, :foreground) is some(plain_shade)
+    and @terminal.shade(bright, :foreground) is some(bright_shade)
+    and plain_shade.is_legible_on(paper, @contrast)
+    and bright_shade.is_legible_on(paper, @contrast)
+}
+
+// Returns the palette's closest color to `wanted` that can be read on `paper`.
+fn Painter.fit(self, wanted: Rgb, is_bold: Bool, paper: Rgb) -> Color? {
+  claim if result is some(ink) { @can_read(ink, is_bold, paper) and ink is not :usual }
+
+  for (ink, _) in @terminal.closest(try wanted.made_legible(paper, @contrast)) {
+    if ink is not :usual and @can_read(ink, is_bold, paper) { return ink }
+  }
+
+  none
+}
+
+// Returns none if the background isn't known, or if nothing has enough contrast against it.
+fn Painter.recolored(self, base: Style, wanted: Rgb) -> Style? {
+  claim if result is some(shown) {
+    is_legible(@terminal, shown, @contrast)
+      and fill(@terminal, shown) == fill(@terminal, base)
+      and shown.underline == base.underline
+      and (base.is_reversed or shown.background == base.background)
+  }
+
+  backing = if base.is_reversed { base.foreground } else { base.background }
+  paper = try @terminal.shade(backing, if base.is_reversed { :foreground } else { :background })
+  target = if highlights.is_faint(@terminal, base) { wanted.toward(paper, fade) } else { wanted }
+  ink = try @fit(target, base.is_bold, paper)
+
+  // The usual text color can only fill a cell in reverse video. Dimming would spoil the contrast.
+  if base.is_reversed and backing is :usual {
+    Style { ..base, background: ink, is_dim: false }
+  } else {
+    Style { ..base, foreground: ink, background: backing, is_reversed: false, is_dim: false }
+  }
+}
+
+fn Painter.color_of(self, char: Char) -> Rgb? { @letters.get(try profile.letter_of(char)) }
+
+// Spaces, borders and bars are left as they are, so that a program's layout looks the same.
+fn is_writing(char: Char) -> Bool { char is '!'..='~' or profile.is_letter_or_digit(char) }
+
+spec fn keeps_color(own: Style, shown: Style) -> Bool {
+  shown.foreground == own.foreground
+    and (shown.background == own.background or not own.is_reversed)
+    and (shown.is_reversed, shown.is_bold, shown.is_dim)
+      == (own.is_reversed, own.is_bold, own.is_dim)
+}
+
+// `own` is the style that the program gave the character.
+pub fn Painter.paint(self, char: Char, own: Style) -> Style {
+  // Every recolored character meets the chosen contrast against its actual background.
+  claim keeps_color(own, result) or is_legible(@terminal, result, @contrast)
+
+  // Only a letter that was kept is recolored.
+  claim keeps_color(own, result) or profile.letter_of(char) is some(letter) and @letters.has(letter)
+
+  // A selection keeps its background, and a warning gains one or is underlined.
+  claim if own.has_background() { fill(@terminal, result) == fill(@terminal, own) }
+  claim if is_writing(char)
+      and not own.is_hidden
+      and highlights.signal(@terminal, own) is not none {
+    result.underline is not :off
+      or not own.has_background() and highlights.is_noticeable(@terminal, result.background)
+  }
+
+  // A hidden password stays hidden.
+  claim if own.is_hidden { result == own }
+
+  if own.is_hidden or not is_writing(char) { return own }
+  base = highlights.marked(@terminal, own, @contrast)
+  @recolored(base, @color_of(char) else return base) else base
+}
