@@ -102,7 +102,8 @@ fn scan_escape(bytes: [u8]) -> (Token, Int)? {
   }
 }
 
-fn begins_string(kind: u8) -> Bool { kind is ']' | 'P' | 'X' | '^' | '_' }
+// ESC k begins a window's title in tmux and screen.
+fn begins_string(kind: u8) -> Bool { kind is ']' | 'P' | 'X' | '^' | '_' | 'k' }
 
 // Returns the first token and its size, or none if more bytes are needed.
 fn scan(bytes: [u8]) -> (Token, Int)? {
