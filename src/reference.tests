@@ -1,5 +1,6 @@
 // Helpers for the tests, which share no arithmetic with the program.
 import ./color { Contrast, Rgb }
+import ./grid { Grid }
 import ./paint { Painter }
 import ./profile { Letter }
 import ./theme { Palette, Theme }
@@ -41,4 +42,16 @@ pub fn sample_painter(palette: Palette = :direct, contrast: Contrast = 4.50) -> 
   letters["q"] = hex(0x00ff00)
   letters["7"] = hex(0xffff00)
   Painter { letters, terminal: dark_theme(palette), contrast }
+}
+
+// Shows each row, with a dot for an empty place.
+pub fn sketch(known: Grid) -> Text {
+  known.lines
+    .map(line => {
+      used = (line.cells.find_last_where(cell => cell is not none) else -1) + 1
+      line.cells[..used]
+        .map(cell => cell.map(found => "{found.char}{found.marks}") else ".")
+        .join("")
+    })
+    .join("|")
 }

@@ -1,0 +1,111 @@
+// The characters that are known to be on a screen. An empty place may be blank or just unknown, and
+// is never drawn over, so forgetting a character can't damage the real screen.
+import ./actions { Link }
+import ./style { Style }
+
+pub const ascii_charset: u8 = 'B'
+
+// A wide character is kept in its left column.
+pub data Cell {
+  char: Char,
+  marks: Text = "",  // accents that were printed after it
+  width: Int = 1,
+  charset: u8 = ascii_charset,
+  link: Link? = none,
+  own: Style = Style {},
+  is_painted: Bool = false,  // whether the terminal shows it in another style than `own`
+}
+
+// `may_rewrap` is for a line that a terminal could join or split at any change of width.
+pub data Line { cells: List<Cell?> = [], may_rewrap: Bool = false }
+
+pub type Grid { pub readonly lines: List<Line> }
+
+pub fn Grid.blank(rows: Size) -> Grid { Grid { lines: List.filled(rows, Line {}) } }
+
+pub fn Grid.unknown(rows: Size) -> Grid {
+  Grid { lines: List.filled(rows, Line { may_rewrap: true }) }
+}
+
+pub fn Grid.cell(self, row: Int, column: Int) -> edit Cell? {
+  if column < 0 or column >= @lines[row].cells.size { return none }
+  @lines[row].cells[column]
+}
+
+pub fn Grid.mark_rewrapping(edit self, row: Int) { @lines[row].may_rewrap = true }
+
+// Forgets the columns `start..end`, and a wide character that reaches into them.
+pub fn Grid.erase(edit self, row: Int, start: Int, end: Int) {
+  first = if @cell(row, start - 1)?.width == 2 { start - 1 } else { start }
+  edit cells = @lines[row].cells
+  for column in first..min(end, cells.size) { cells[column] = none }
+}
+
+pub fn Grid.put(edit self, row: Int, column: Int, take cell: Cell) {
+  @erase(row, column, column + cell.width)
+  edit cells = @lines[row].cells
+  cells.grow_to(column + cell.width, none)
+  cells[column] = cell
+}
+
+// Moves what's from `column` on. Characters that pass `column` or the right edge are dropped.
+pub fn Grid.shift_cells(edit self, row: Int, column: Int, shift: Int, columns: Int) {
+  count = min(shift.abs(), columns - column)
+  if shift > 0 {
+    @erase(row, column, column)
+    @erase(row, columns - count, columns)
+    @mark_rewrapping(row)
+    edit cells = @lines[row].cells
+    cells.grow_to(columns, none)
+    for from in reverse column..columns - count { cells.swap(from, from + count) }
+  } else {
+    @erase(row, column, column + count)
+    @mark_rewrapping(row)
+    edit cells = @lines[row].cells
+    for from in column + count..cells.size { cells.swap(from, from - count) }
+  }
+}
+
+// A line that's filled with a color counts as text on some terminals.
+pub fn Grid.clear_lines(edit self, top: Int, end: Int, is_colored: Bool) {
+  for edit line in @lines[top..end] {
+    line.cells.clear()
+    line.may_rewrap = is_colored
+  }
+}
+
+// Scrolls the rows `top..end`.
+pub fn Grid.shift_lines(edit self, top: Int, end: Int, shift: Int, is_colored: Bool) {
+  count = min(shift.abs(), end - top)
+  if shift > 0 {
+    for row in reverse top..end - count { @lines.swap(row, row + count) }
+    @clear_lines(top, top + count, is_colored)
+  } else {
+    for row in top + count..end { @lines.swap(row, row - count) }
+    @clear_lines(end - count, end, is_colored)
+  }
+}
+
+// Terminals differ in how a resize wraps long lines again, and in what it does below the cursor.
+// This keeps just the lines whose distance from the cursor's row is the same on all of them.
+pub fn Grid.keep_stable_lines(edit self, cursor_row: Int, old_columns: Int, columns: Int) {
+  var first = 0
+  if columns != old_columns {
+    for row, line in @lines[..cursor_row + 1] {
+      if line.cells.size >= columns { first = max(first, row + 1) }
+      if line.may_rewrap { first = row + 2 }
+    }
+  }
+
+  for row in 0..@lines.size {
+    if row < first or row > cursor_row { @lines[row] = Line { may_rewrap: true } }
+  }
+}
+
+// Moves every line down by `shift`, onto a screen with this many rows.
+pub fn Grid.realign(edit self, shift: Int, rows: Size) {
+  before = replace(edit self, Grid.unknown(rows))
+  for row, line in before.lines {
+    if 0 <= row + shift < rows { @lines[row + shift] = line }
+  }
+}
