@@ -41,11 +41,19 @@ pub fn Grid.erase(edit self, row: Int, start: Int, end: Int) {
   for column in first..min(end, cells.size) { cells[column] = none }
 }
 
+// Notes that something unknown was printed in the columns `start..end`.
+pub fn Grid.cover(edit self, row: Int, start: Int, end: Int) {
+  @erase(row, start, end)
+  @lines[row].cells.grow_to(end, none)
+}
+
 pub fn Grid.put(edit self, row: Int, column: Int, take cell: Cell) {
-  @erase(row, column, column + cell.width)
-  edit cells = @lines[row].cells
-  cells.grow_to(column + cell.width, none)
-  cells[column] = cell
+  @cover(row, column, column + cell.width)
+  @lines[row].cells[column] = cell
+}
+
+pub fn Grid.add_mark(edit self, row: Int, column: Int, mark: Char) {
+  if edit @cell(row, column) is some(base) { base.marks.push_char(mark) }
 }
 
 // Moves what's from `column` on. Characters that pass `column` or the right edge are dropped.

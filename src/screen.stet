@@ -1,0 +1,95 @@
+// Follows what a program draws, so that its characters can be drawn again in other styles.
+//
+// Drawing one in the wrong place would change the text, so this never guesses. Where terminals
+// differ, it notes a doubt, which is settled by asking the real terminal where its cursor is.
+part screen_text
+
+import unicode
+import ./actions { Link, Mode }
+import ./grid { Cell, Grid, ascii_charset }
+import ./style { Style }
+import ./widths
+
+pub type Length = Int where 1 <= it <= 0xffff
+
+// After a character in the last column, the cursor stays there until the next one makes it wrap. A
+// terminal's report doesn't say whether that's `pending`, so there it's `unsure`.
+pub type Wrap = clear | pending | unsure
+
+// All that a terminal saves with its cursor.
+pub data Cursor {
+  row: Int = 0,
+  column: Int = 0,
+  wrap: Wrap = :clear,
+  pen: Style = Style {},
+  charsets: [u8; 4] = [ascii_charset; 4],
+  charset_slot: Int = 0,
+}
+
+pub fn Cursor.charset(self) -> u8 { @charsets[@charset_slot] }
+
+// Why the cursor's place isn't known. Unless it's `lost`, the grid is still good.
+pub type Doubt =
+  | moved
+  | printed(Text)  // these characters of disputed width began at the cursor
+  | lost
+
+// The rows `top..end` are the ones that scroll.
+pub type Screen {
+  pub readonly columns: Length,
+  pub readonly rows: Length,
+  pub readonly known: Grid,
+  pub readonly cursor: Cursor = Cursor {},
+  pub readonly doubt: Doubt? = :moved,
+  pub readonly link: Link? = none,
+  pub readonly top: Int = 0,
+  end: Int,
+  modes: List<Mode> = [:autowrap],
+}
+
+pub fn Screen.new(columns: Length, rows: Length) -> Screen {
+  Screen { columns, rows, known: Grid.blank(rows), end: rows }
+}
+
+pub fn Screen.has(self, mode: Mode) -> Bool { @modes.has(mode) }
+
+pub fn Screen.lose_track(edit self) {
+  if @doubt != :lost { @known = Grid.unknown(@rows) }
+  @doubt = :lost
+}
+
+// Here even the terminal's report wouldn't say where the next character goes.
+fn Screen.is_untrackable(self) -> Bool { @has(:origin) and @top > 0 }
+
+pub fn Screen.needs_report(self) -> Bool { @doubt is not none and not @is_untrackable() }
+
+// Takes the terminal's report of where its cursor is.
+pub fn Screen.settle(edit self, row: Int, reported_column: Int) {
+  doubt = @doubt else return
+  is_on_screen = 0 <= row < @rows and 0 <= reported_column <= @columns
+  if @is_untrackable() or not is_on_screen { return @lose_track() }
+
+  // While a wrap is pending, tmux reports the column after the last.
+  column = min(reported_column, @columns - 1)
+  match doubt {
+    :moved | :lost => {}
+    :printed(cluster) => @settle_printed(cluster, row, column)
+  }
+
+  @cursor.row = row
+  @cursor.column = column
+  @cursor.wrap = if column == @columns - 1 { :unsure } else { :clear }
+  @doubt = none
+}
+
+fn Screen.scroll(edit self, top: Int, shift: Int) {
+  @known.shift_lines(top, @end, shift, @cursor.pen.has_background())
+}
+
+fn Screen.index(edit self) {
+  if @cursor.row == @end - 1 {
+    @scroll(@top, -1)
+  } else if @cursor.row < @rows - 1 {
+    @cursor.row += 1
+  }
+}

@@ -1,0 +1,103 @@
+// Printing characters.
+part of screen
+
+// No more than this is kept of a character and its accents.
+const max_cluster_bytes = 48
+
+pub fn Screen.will_wrap(self, width: Int) -> Bool {
+  @cursor.wrap is :pending or @cursor.column + width > @columns
+}
+
+// The column of the character just before the cursor, if that's known.
+pub fn Screen.previous_column(self) -> Int? {
+  if @doubt is not none or @cursor.wrap is :unsure { return none }
+
+  after = if @cursor.wrap is :pending { @columns } else { @cursor.column }
+  for width in 1..=2 {
+    if @known.cell(@cursor.row, after - width)?.width == width { return after - width }
+  }
+
+  none
+}
+
+// Whether it's certain where this character would go.
+pub fn Screen.can_place(self, char: Char) -> Bool {
+  if @doubt is not none or @cursor.wrap is :unsure { return false }
+  match widths.of(char) {
+    :columns(width) =>
+      not @will_wrap(width) or @has(:autowrap) and not @has(:insert) and width <= @columns
+    :mark => @previous_column() is some(column)
+      and @known.cell(@cursor.row, column) is some(base)
+      and base.marks.size < max_cluster_bytes
+    :disputed | :disputed_join => false
+  }
+}
+
+// Whether this belongs with the disputed characters before it, so that nothing may come between.
+pub fn Screen.continues_cluster(self, char: Char) -> Bool {
+  some(:printed(cluster)) = @doubt else return false
+  if cluster.size >= max_cluster_bytes { return false }
+  char == widths.invalid_byte or unicode.grapheme_count("{cluster}{char}") == 1
+}
+
+fn Screen.wrap_line(edit self) {
+  @known.mark_rewrapping(@cursor.row)
+  @index()
+  @known.mark_rewrapping(@cursor.row)
+  @cursor.column = 0
+  @cursor.wrap = :clear
+}
+
+fn Screen.place(edit self, char: Char, width: Int, is_painted: Bool) {
+  if @will_wrap(width) { @wrap_line() }
+  if @has(:insert) {
+    @known.shift_cells(@cursor.row, @cursor.column, width, @columns)
+  }
+
+  cell = Cell { char, width, charset: @cursor.charset(), link: @link, own: @cursor.pen, is_painted }
+  @known.put(@cursor.row, @cursor.column, cell)
+  @cursor.column += width
+  if @cursor.column == @columns {
+    @cursor.column -= 1
+    @cursor.wrap = if @has(:autowrap) { :pending } else { :clear }
+  }
+}
+
+fn Screen.begin_cluster(edit self, char: Char) {
+  var cluster = "{char}"
+  if widths.joins_previous(char) and @previous_column() is some(column) {
+    if @known.cell(@cursor.row, column) is some(base) { cluster = "{base.char}{char}" }
+    @cursor.column = column
+    @cursor.wrap = :clear
+  }
+
+  @doubt = :printed(cluster)
+}
+
+pub fn Screen.print(edit self, char: Char, is_painted: Bool = false) {
+  if @can_place(char) {
+    if widths.of(char) is :columns(width) { return @place(char, width, is_painted) }
+    if @previous_column() is some(column) { @known.add_mark(@cursor.row, column, char) }
+  } else if @doubt is some(:printed(cluster)) and @continues_cluster(char) {
+    @doubt = :printed("{cluster}{char}")
+  } else if @doubt is none and not @has(:insert) {
+    @begin_cluster(char)
+  } else {
+    @lose_track()
+  }
+}
+
+// Forgets what a cluster has covered, now that it's known to have left the cursor here.
+fn Screen.settle_printed(edit self, cluster: Str, row: Int, column: Int) {
+  // On a very narrow screen, it could have wrapped and come back past its start.
+  if 2 * cluster.char_count() + 2 >= @columns { return @lose_track() }
+
+  if row != @cursor.row or column < @cursor.column {
+    if @cursor.wrap is :clear { @known.erase(@cursor.row, @cursor.column, @columns) }
+    @wrap_line()
+  }
+
+  end = if column == @columns - 1 { @columns } else { column }
+  @known.cover(@cursor.row, @cursor.column, end)
+  if row != @cursor.row { @lose_track() }
+}
