@@ -40,6 +40,16 @@ pub type Action =
   | should_not_move  // changes no text, unless the cursor turns out to have moved
   | unknown          // could do anything to the screen
 
+// Terminals differ in where these leave a cursor that's waiting to wrap.
+pub fn Action.may_end_wrap(self) -> Bool {
+  match self {
+    :move_to(_, none) | :move_down(_) | :move_right(_) | :backspace | :tab(_) => true
+    :line_feed | :index | :reverse_index | :shift_lines(_) | :shift_region(_) => true
+    :erase_screen(_) | :erase_line(_) | :erase_chars(_) | :shift_chars(_) => true
+    else => false
+  }
+}
+
 fn of_control(byte: u8) -> List<Action> {
   match byte {
     0x08 => [:backspace]

@@ -2,10 +2,10 @@
 //
 // Drawing one in the wrong place would change the text, so this never guesses. Where terminals
 // differ, it notes a doubt, which is settled by asking the real terminal where its cursor is.
-part screen_text
+part screen_actions, screen_text
 
 import unicode
-import ./actions { Link, Mode }
+import ./actions { Action, Extent, Link, Mode }
 import ./grid { Cell, Grid, ascii_charset }
 import ./style { Style }
 import ./widths
@@ -31,6 +31,7 @@ pub fn Cursor.charset(self) -> u8 { @charsets[@charset_slot] }
 // Why the cursor's place isn't known. Unless it's `lost`, the grid is still good.
 pub type Doubt =
   | moved
+  | unconfirmed    // the grid is only good if the cursor is where it seems to be
   | printed(Text)  // these characters of disputed width began at the cursor
   | lost
 
@@ -45,6 +46,10 @@ pub type Screen {
   pub readonly top: Int = 0,
   end: Int,
   modes: List<Mode> = [:autowrap],
+  has_custom_tabs: Bool = false,
+  has_narrow_sides: Bool = false,
+  saved: Saved = Saved {},
+  covered: Covered? = none,
 }
 
 pub fn Screen.new(columns: Length, rows: Length) -> Screen {
@@ -59,7 +64,7 @@ pub fn Screen.lose_track(edit self) {
 }
 
 // Here even the terminal's report wouldn't say where the next character goes.
-fn Screen.is_untrackable(self) -> Bool { @has(:origin) and @top > 0 }
+fn Screen.is_untrackable(self) -> Bool { @has_narrow_sides or @has(:origin) and @top > 0 }
 
 pub fn Screen.needs_report(self) -> Bool { @doubt is not none and not @is_untrackable() }
 
@@ -73,6 +78,7 @@ pub fn Screen.settle(edit self, row: Int, reported_column: Int) {
   column = min(reported_column, @columns - 1)
   match doubt {
     :moved | :lost => {}
+    :unconfirmed => if (row, column) != (@cursor.row, @cursor.column) { @lose_track() }
     :printed(cluster) => @settle_printed(cluster, row, column)
   }
 

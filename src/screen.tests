@@ -1,7 +1,13 @@
 import ./reference { ansi, sketch }
+import ./tokens
 
 fn Screen.feed(edit self, text: Str) {
-  for char in ansi(text).char_list() { @print(char) }
+  var scanner = tokens.Scanner()
+  scanner.push(ansi(text))
+  while scanner.next() is some(token) {
+    if token is :char(char) { @print(char) }
+    for action in actions.of(token) { @apply(action) }
+  }
 }
 
 // A screen of 10 columns and 3 rows, after this output.
@@ -38,4 +44,33 @@ test "a disputed character can wrap and scroll" {
 test "without a report, everything is forgotten" {
   model = showing("a⚠\u{fe0f}b")
   expect model.doubt == :lost and sketch(model.known) == "||"
+}
+
+test "the cursor moves, and text is erased and shifted" {
+  expect sketch(showing("abcd␛[2D␛[K␛[2;3Hx\ty␛7␛[Hz␛8!").known) == "zb|..x.....y!|"
+  expect sketch(showing("abcd\r␛[4hx␛[4l␛[P").known) == "xbcd||"
+  expect sketch(showing("a\r\nb\r\nc␛[1;2r␛M").known) == "|a|c"
+}
+
+test "the main screen comes back, if the terminal really has two" {
+  var model = showing("main␛[?1049h␛[H␛[31mother␛[?1049l")
+  expect model.cursor.pen == Style {}
+
+  has_two = each(true, false)
+  model.settle(0, if has_two { 4 } else { 5 })
+  expect sketch(model.known) == if has_two { "main||" } else { "||" }
+}
+
+test "where terminals differ, the cursor is in doubt" {
+  expect showing(each("0123456789\u{8}", "0123456789\n", "ab␛[L", "␛H\t", "␛[s␛[u")).doubt == :moved
+  expect showing("0123456789\r\n").doubt is none
+  expect showing("0123456789").loss_from(:erase_line(:to_end)) == :last_column
+}
+
+test "nothing is followed between side margins" {
+  var model = showing("a␛[?69h␛[2;5s␛[Hb")
+  expect sketch(model.known) == "||" and not model.needs_report()
+
+  model.feed("␛[?69l␛[Hc")
+  expect sketch(model.known) == "c||"
 }

@@ -1,0 +1,211 @@
+// Moving the cursor, erasing, scrolling and changing modes.
+part of screen
+
+// The main screen, while the alternate one is shown in its place.
+type Covered { known: Grid, cursor: Cursor }
+
+type Saved { cursor: Cursor = Cursor {}, has_origin: Bool = false, is_sure: Bool = false }
+
+// What an action would make the screen forget.
+pub type Loss = nothing | last_column | everything
+
+pub fn Screen.loss_from(self, action: Action) -> Loss {
+  match action {
+    :unknown => :everything
+    :switch_screen(to_alternate, _) if to_alternate == (@covered is not none) => :everything
+    :shift_lines(_) if not (@top <= @cursor.row < @end) => :everything
+    :save_or_set_sides(left, end) if @narrows_sides(left, end) => :everything
+    // While a wrap is pending, xterm's cursor is on the last column, and tmux's is past it.
+    :erase_line(:to_end)
+      | :erase_screen(:to_end)
+      | :erase_chars(_)
+      | :shift_chars(_) => if @cursor.wrap is :clear { :nothing } else { :last_column }
+    else => :nothing
+  }
+}
+
+fn Screen.narrows_sides(self, left: Int, end: Int?) -> Bool {
+  @has(:side_margins) and (left > 0 or (end else @columns) < @columns)
+}
+
+// Whether the grid would survive this action with the doubt left unsettled.
+pub fn Screen.can_skip_report(self, action: Action) -> Bool {
+  match action {
+    :restyle(_) | :set_link(_) | :load_charset(..) | :use_charset(_) => true
+    :move_to(some(_), some(_)) | :may_move => @doubt is none | some(:moved | :lost)
+    else => @doubt is none
+  }
+}
+
+fn Screen.suspect(edit self, doubt: Doubt) {
+  if @doubt is none { @doubt = doubt }
+}
+
+fn Screen.move_to(edit self, row: Int?, column: Int?) {
+  if row is some(wanted) {
+    @cursor.row = if @has(:origin) { min(@top + wanted, @end - 1) } else { min(wanted, @rows - 1) }
+  }
+
+  @cursor.column = min(column else return, @columns - 1)
+  @cursor.wrap = :clear
+  if row is not none and not @has_narrow_sides { @doubt = none }
+}
+
+fn Screen.move_down(edit self, count: Int) {
+  highest = if @cursor.row >= @top { @top } else { 0 }
+  lowest = if @cursor.row < @end { @end - 1 } else { @rows - 1 }
+  @cursor.row = (@cursor.row + count).clamp(highest, lowest)
+}
+
+fn Screen.move_right(edit self, count: Int, may_wrap_back: Bool) {
+  if may_wrap_back and @cursor.column + count < 0 { @suspect(:moved) }
+  @cursor.column = (@cursor.column + count).clamp(0, @columns - 1)
+}
+
+fn Screen.tab(edit self, count: Int) {
+  stop = if count > 0 { @cursor.column / 8 } else { @cursor.column.ceil_div(8) }
+  @cursor.column = (8 * (stop + count)).clamp(0, @columns - 1)
+  if @has_custom_tabs { @suspect(:moved) }
+}
+
+fn Screen.erase_columns(edit self, start: Int, end: Int) {
+  @known.erase(@cursor.row, start, end)
+  if @cursor.pen.has_background() { @known.mark_rewrapping(@cursor.row) }
+}
+
+fn Screen.erase_line(edit self, extent: Extent) {
+  start = if extent is :to_end { @cursor.column } else { 0 }
+  @erase_columns(start, if extent is :to_start { @cursor.column + 1 } else { @columns })
+}
+
+fn Screen.erase_screen(edit self, extent: Extent) {
+  @erase_line(extent)
+  (top, end) = match extent {
+    :to_end => (if @cursor.column == 0 { @cursor.row } else { @cursor.row + 1 }, Int(@rows))
+    :to_start => (0, @cursor.row)
+    :whole => (0, Int(@rows))
+  }
+
+  @known.clear_lines(top, end, @cursor.pen.has_background())
+}
+
+fn Screen.shift_lines(edit self, shift: Int) {
+  if @top <= @cursor.row < @end { @scroll(@cursor.row, shift) }
+
+  // xterm then goes to the first column, and tmux stays where it is.
+  if @cursor.column > 0 { @suspect(:moved) }
+}
+
+fn Screen.set_region(edit self, top: Int, wanted_end: Int?) {
+  end = min(wanted_end else @rows, @rows)
+  if top + 1 >= end { return @suspect(:moved) }
+  @top = top
+  @end = end
+  @move_to(0, 0)
+}
+
+fn Screen.save_cursor(edit self) {
+  has_origin = @has(:origin)
+  is_sure = @doubt is none and @cursor.wrap is :clear and not has_origin
+  @saved = Saved { cursor: @cursor, has_origin, is_sure }
+}
+
+fn Screen.restore(edit self, cursor: Cursor) {
+  @cursor = Cursor {
+    ..cursor,
+    row: min(cursor.row, @rows - 1),
+    column: min(cursor.column, @columns - 1),
+  }
+}
+
+fn Screen.restore_cursor(edit self) {
+  @restore(@saved.cursor)
+  @set_mode(:origin, @saved.has_origin)
+  if not @saved.is_sure { @suspect(:moved) }
+}
+
+fn Screen.save_or_set_sides(edit self, left: Int, end: Int?) {
+  if @has(:side_margins) {
+    @has_narrow_sides = @narrows_sides(left, end)
+    @suspect(:moved)
+  } else {
+    @save_cursor()
+    @saved.is_sure = false
+  }
+}
+
+fn Screen.switch_screen(edit self, to_alternate: Bool, keeps_cursor: Bool) {
+  @saved.is_sure = false
+  if to_alternate {
+    if @covered is none {
+      @covered = Covered { known: replace(edit @known, Grid.blank(@rows)), cursor: @cursor }
+    }
+  } else if @covered.take() is some(main) {
+    if @doubt is none { @known = main.known }
+    if keeps_cursor {
+      @restore(main.cursor)
+
+      // If the cursor hasn't gone back, this terminal has only one screen.
+      @suspect(:unconfirmed)
+    }
+  }
+
+  @suspect(:moved)
+}
+
+fn Screen.set_mode(edit self, mode: Mode, is_on: Bool) {
+  if is_on == @has(mode) { return }
+  if is_on { @modes.push(mode) } else { @modes.retain(other => other != mode) }
+  if mode is :autowrap and @cursor.column == @columns - 1 { @cursor.wrap = :unsure }
+  if mode is :side_margins { @has_narrow_sides = false }
+}
+
+fn Screen.soft_reset(edit self) {
+  for mode in [Mode.insert, :origin, :side_margins] { @set_mode(mode, false) }
+  @set_mode(:autowrap, true)
+  @top = 0
+  @end = @rows
+  @cursor = Cursor {}
+  @saved = Saved {}
+}
+
+pub fn Screen.apply(edit self, action: Action) {
+  if @loss_from(action) is :everything or not @can_skip_report(action) { @lose_track() }
+  if action.may_end_wrap() and @cursor.wrap is not :clear { @suspect(:moved) }
+
+  match action {
+    :move_to(row, column) => @move_to(row, column)
+    :move_down(count) => @move_down(count)
+    :move_right(count) => @move_right(count, @has(:reverse_wrap))
+    :backspace => @move_right(-1, true)
+    :tab(count) => @tab(count)
+    :change_tabs => @has_custom_tabs = true
+    :line_feed => {
+      @index()
+      if @has(:newline) { @suspect(:moved) }
+    }
+    :index => @index()
+    :reverse_index => if @cursor.row == @top { @scroll(@top, 1) } else { @move_down(-1) }
+    :erase_screen(extent) => @erase_screen(extent)
+    :erase_line(extent) => @erase_line(extent)
+    :erase_chars(count) => @erase_columns(@cursor.column, @cursor.column + count)
+    :shift_chars(shift) => @known.shift_cells(@cursor.row, @cursor.column, shift, @columns)
+    :shift_lines(shift) => @shift_lines(shift)
+    :shift_region(shift) => @scroll(@top, shift)
+    :set_region(top, end) => @set_region(top, end)
+    :save_or_set_sides(left, end) => @save_or_set_sides(left, end)
+    :save_cursor => @save_cursor()
+    :restore_cursor => @restore_cursor()
+    :switch_screen(to_alternate, keeps_cursor) => @switch_screen(to_alternate, keeps_cursor)
+    :set_mode(mode, is_on) => @set_mode(mode, is_on)
+    :load_charset(slot, name) => @cursor.charsets[slot] = name
+    :use_charset(slot) => @cursor.charset_slot = slot
+    :restyle(parameters) => @cursor.pen.apply(parameters)
+    :set_link(link) => @link = link
+    :reset => self = Screen(@columns, @rows)
+    :soft_reset => @soft_reset()
+    :may_move => @suspect(:moved)
+    :should_not_move => @suspect(:unconfirmed)
+    :unknown => {}
+  }
+}
