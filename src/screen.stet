@@ -33,6 +33,7 @@ pub type Doubt =
   | moved
   | unconfirmed    // the grid is only good if the cursor is where it seems to be
   | printed(Text)  // these characters of disputed width began at the cursor
+  | resized(Int)   // the grid hasn't been moved yet, and this was the cursor's row in it
   | lost
 
 // The rows `top..end` are the ones that scroll.
@@ -80,12 +81,35 @@ pub fn Screen.settle(edit self, row: Int, reported_column: Int) {
     :moved | :lost => {}
     :unconfirmed => if (row, column) != (@cursor.row, @cursor.column) { @lose_track() }
     :printed(cluster) => @settle_printed(cluster, row, column)
+    :resized(old_row) => @known.realign(row - old_row, @rows)
   }
 
   @cursor.row = row
   @cursor.column = column
   @cursor.wrap = if column == @columns - 1 { :unsure } else { :clear }
   @doubt = none
+}
+
+pub fn Screen.resize(edit self, columns: Length, rows: Length) {
+  if edit @covered is some(main) {
+    main.known.keep_stable_lines(main.cursor.row, @columns, columns)
+    main.is_resized = true
+  }
+
+  if @doubt is none | some(:unconfirmed) { @doubt = :resized(@cursor.row) }
+  if @doubt is some(:resized(row)) {
+    @known.keep_stable_lines(row, @columns, columns)
+  } else {
+    @known = Grid.unknown(rows)
+    @doubt = :lost
+  }
+
+  @columns = columns
+  @rows = rows
+  @top = 0
+  @end = rows
+  @restore(@cursor)
+  @saved.is_sure = false
 }
 
 fn Screen.scroll(edit self, top: Int, shift: Int) {

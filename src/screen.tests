@@ -74,3 +74,20 @@ test "nothing is followed between side margins" {
   model.feed("␛[?69l␛[Hc")
   expect sketch(model.known) == "c||"
 }
+
+test "after a resize, lines are found again from the cursor" {
+  var model = showing("a\r\nb\r\nc")
+  model.resize(8, 2)
+  model.resize(20, 4)
+  model.settle(3, 1)
+  expect sketch(model.known) == "|a|b|c"
+}
+
+test "the main screen is found again if it was resized while covered" {
+  var model = showing("a\r\nb\r\nc␛[?1049h␛[H")
+  model.resize(8, 2)
+  model.settle(0, 0)
+  model.feed("␛[?1049l")
+  model.settle(1, 1)
+  expect sketch(model.known) == "b|c"
+}

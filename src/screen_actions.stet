@@ -2,7 +2,7 @@
 part of screen
 
 // The main screen, while the alternate one is shown in its place.
-type Covered { known: Grid, cursor: Cursor }
+type Covered { known: Grid, cursor: Cursor, is_resized: Bool = false }
 
 type Saved { cursor: Cursor = Cursor {}, has_origin: Bool = false, is_sure: Bool = false }
 
@@ -134,22 +134,24 @@ fn Screen.save_or_set_sides(edit self, left: Int, end: Int?) {
   }
 }
 
-fn Screen.switch_screen(edit self, to_alternate: Bool, keeps_cursor: Bool) {
-  @saved.is_sure = false
-  if to_alternate {
-    if @covered is none {
-      @covered = Covered { known: replace(edit @known, Grid.blank(@rows)), cursor: @cursor }
-    }
-  } else if @covered.take() is some(main) {
-    if @doubt is none { @known = main.known }
-    if keeps_cursor {
-      @restore(main.cursor)
+fn Screen.uncover(edit self, take main: Covered, keeps_cursor: Bool) {
+  if keeps_cursor { @restore(main.cursor) }
+  if @doubt is not none or main.is_resized and not keeps_cursor { return @lose_track() }
 
-      // If the cursor hasn't gone back, this terminal has only one screen.
-      @suspect(:unconfirmed)
-    }
+  @known = main.known
+  if main.is_resized { @suspect(:resized(main.cursor.row)) }
+
+  // If the cursor hasn't gone back, this terminal has only one screen.
+  if keeps_cursor { @suspect(:unconfirmed) }
+}
+
+fn Screen.switch_screen(edit self, to_alternate: Bool, keeps_cursor: Bool) {
+  if to_alternate and @covered is none {
+    @covered = Covered { known: replace(edit @known, Grid.blank(@rows)), cursor: @cursor }
   }
 
+  if not to_alternate and @covered.take() is some(main) { @uncover(main, keeps_cursor) }
+  @saved.is_sure = false
   @suspect(:moved)
 }
 
