@@ -28,6 +28,7 @@ pub type Action =
   | save_or_set_sides(left: Int, end: Int?)  // which of the two depends on a mode
   | save_cursor
   | restore_cursor
+  | restore_place  // on some terminals, this restores the pen too
   | switch_screen(to_alternate: Bool, keeps_cursor: Bool)
   | set_mode(Mode, Bool)
   | load_charset(slot: Int, name: u8)
@@ -136,7 +137,7 @@ fn of_csi(csi: Csi) -> List<Action> {
     "T" if csi.parameters.size == 1 => [:shift_region(count)]
     "r" => [:set_region(count - 1, second)]
     "s" => [:save_or_set_sides(count - 1, second)]
-    "u" => [:restore_cursor, :may_move]
+    "u" => [:restore_place]
     "h" | "l" => csi.parameters.flat_map(group => of_mode(group[0], csi.command == "h"))
     "?h" | "?l" => csi.parameters.flat_map(group => of_private_mode(group[0], csi.command == "?h"))
     "!p" => [:unknown, :soft_reset]

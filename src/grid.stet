@@ -12,8 +12,8 @@ pub data Cell {
   width: Int = 1,
   charset: u8 = ascii_charset,
   link: Link? = none,
-  own: Style = Style {},
-  is_painted: Bool = false,  // whether the terminal shows it in another style than `own`
+  own: Style = Style {},    // what the program asked for
+  shown: Style = Style {},  // what the terminal was told
 }
 
 // `may_rewrap` is for a line that a terminal could join or split at any change of width.

@@ -22,11 +22,18 @@ pub data Cursor {
   column: Int = 0,
   wrap: Wrap = :clear,
   pen: Style = Style {},
+  is_pen_sure: Bool = true,
   charsets: [u8; 4] = [ascii_charset; 4],
   charset_slot: Int = 0,
 }
 
 pub fn Cursor.charset(self) -> u8 { @charsets[@charset_slot] }
+
+// Terminals differ in which pen they bring back, if a program mixes the ways of saving one. This
+// notes that the pen could also be `other`'s, which leaves it in doubt until the program resets it.
+fn Cursor.may_have_pen_of(edit self, other: Cursor) {
+  @is_pen_sure = @is_pen_sure and other.is_pen_sure and @pen == other.pen
+}
 
 // Why the cursor's place isn't known. Unless it's `lost`, the grid is still good.
 pub type Doubt =
@@ -50,6 +57,7 @@ pub type Screen {
   has_custom_tabs: Bool = false,
   has_narrow_sides: Bool = false,
   saved: Saved = Saved {},
+  last_saved: Cursor = Cursor {},  // in any of the ways
   covered: Covered? = none,
 }
 

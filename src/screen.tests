@@ -5,7 +5,7 @@ fn Screen.feed(edit self, text: Str) {
   var scanner = tokens.Scanner()
   scanner.push(ansi(text))
   while scanner.next() is some(token) {
-    if token is :char(char) { @print(char) }
+    if token is :char(char) { @print(char, @cursor.pen) }
     for action in actions.of(token) { @apply(action) }
   }
 }

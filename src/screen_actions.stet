@@ -2,7 +2,7 @@
 part of screen
 
 // The main screen, while the alternate one is shown in its place.
-type Covered { known: Grid, cursor: Cursor, is_resized: Bool = false }
+type Covered { known: Grid, cursor: Cursor, saved: Cursor, is_resized: Bool = false }
 
 type Saved { cursor: Cursor = Cursor {}, has_origin: Bool = false, is_sure: Bool = false }
 
@@ -108,6 +108,14 @@ fn Screen.save_cursor(edit self) {
   has_origin = @has(:origin)
   is_sure = @doubt is none and @cursor.wrap is :clear and not has_origin
   @saved = Saved { cursor: @cursor, has_origin, is_sure }
+  @last_saved = @cursor
+}
+
+// For a save that shares its storage with `save_cursor` on some terminals.
+fn Screen.save_aside(edit self) {
+  @saved.is_sure = false
+  @saved.cursor.may_have_pen_of(@cursor)
+  @last_saved = @cursor
 }
 
 fn Screen.restore(edit self, cursor: Cursor) {
@@ -129,12 +137,12 @@ fn Screen.save_or_set_sides(edit self, left: Int, end: Int?) {
     @has_narrow_sides = @narrows_sides(left, end)
     @suspect(:moved)
   } else {
-    @save_cursor()
-    @saved.is_sure = false
+    @save_aside()
   }
 }
 
 fn Screen.uncover(edit self, take main: Covered, keeps_cursor: Bool) {
+  @saved.cursor.may_have_pen_of(main.saved)
   if keeps_cursor { @restore(main.cursor) }
   if @doubt is not none or main.is_resized and not keeps_cursor { return @lose_track() }
 
@@ -145,12 +153,24 @@ fn Screen.uncover(edit self, take main: Covered, keeps_cursor: Bool) {
   if keeps_cursor { @suspect(:unconfirmed) }
 }
 
+// Some terminals have a saved cursor for each screen, and others share one.
 fn Screen.switch_screen(edit self, to_alternate: Bool, keeps_cursor: Bool) {
+  if to_alternate and keeps_cursor { @saved.cursor.may_have_pen_of(@cursor) }
   if to_alternate and @covered is none {
-    @covered = Covered { known: replace(edit @known, Grid.blank(@rows)), cursor: @cursor }
+    @covered = Covered {
+      known: replace(edit @known, Grid.blank(@rows)),
+      cursor: @cursor,
+      saved: @saved.cursor,
+    }
+
+    @saved.cursor.may_have_pen_of(Cursor {})
+  } else if not to_alternate and @covered.take() is some(main) {
+    @uncover(main, keeps_cursor)
+  } else if not to_alternate and keeps_cursor {
+    @cursor.may_have_pen_of(@saved.cursor)
   }
 
-  if not to_alternate and @covered.take() is some(main) { @uncover(main, keeps_cursor) }
+  @last_saved.may_have_pen_of(@saved.cursor)
   @saved.is_sure = false
   @suspect(:moved)
 }
@@ -167,8 +187,12 @@ fn Screen.soft_reset(edit self) {
   @set_mode(:autowrap, true)
   @top = 0
   @end = @rows
-  @cursor = Cursor {}
-  @saved = Saved {}
+
+  // tmux ignores this sequence.
+  @cursor = Cursor { is_pen_sure: @cursor.is_pen_sure and @cursor.pen == Style {} }
+  @saved.cursor.may_have_pen_of(Cursor {})
+  @last_saved.may_have_pen_of(Cursor {})
+  @saved.is_sure = false
 }
 
 pub fn Screen.apply(edit self, action: Action) {
@@ -198,11 +222,18 @@ pub fn Screen.apply(edit self, action: Action) {
     :save_or_set_sides(left, end) => @save_or_set_sides(left, end)
     :save_cursor => @save_cursor()
     :restore_cursor => @restore_cursor()
+    :restore_place => {
+      @cursor.may_have_pen_of(@last_saved)
+      @suspect(:moved)
+    }
     :switch_screen(to_alternate, keeps_cursor) => @switch_screen(to_alternate, keeps_cursor)
     :set_mode(mode, is_on) => @set_mode(mode, is_on)
     :load_charset(slot, name) => @cursor.charsets[slot] = name
     :use_charset(slot) => @cursor.charset_slot = slot
-    :restyle(parameters) => @cursor.pen.apply(parameters)
+    :restyle(parameters) => {
+      @cursor.pen.apply(parameters)
+      if parameters[0] == [0] { @cursor.is_pen_sure = true }
+    }
     :set_link(link) => @link = link
     :reset => self = Screen(@columns, @rows)
     :soft_reset => @soft_reset()

@@ -48,14 +48,18 @@ fn Screen.wrap_line(edit self) {
   @cursor.wrap = :clear
 }
 
-fn Screen.place(edit self, char: Char, width: Int, is_painted: Bool) {
+fn Screen.place(edit self, char: Char, width: Int, shown: Style) {
   if @will_wrap(width) { @wrap_line() }
   if @has(:insert) {
     @known.shift_cells(@cursor.row, @cursor.column, width, @columns)
   }
 
-  cell = Cell { char, width, charset: @cursor.charset(), link: @link, own: @cursor.pen, is_painted }
+  cell = Cell { char, width, charset: @cursor.charset(), link: @link, own: @cursor.pen, shown }
   @known.put(@cursor.row, @cursor.column, cell)
+  if not @cursor.is_pen_sure {
+    @known.erase(@cursor.row, @cursor.column, @cursor.column + width)
+  }
+
   @cursor.column += width
   if @cursor.column == @columns {
     @cursor.column -= 1
@@ -74,9 +78,9 @@ fn Screen.begin_cluster(edit self, char: Char) {
   @doubt = :printed(cluster)
 }
 
-pub fn Screen.print(edit self, char: Char, is_painted: Bool = false) {
+pub fn Screen.print(edit self, char: Char, shown: Style) {
   if @can_place(char) {
-    if widths.of(char) is :columns(width) { return @place(char, width, is_painted) }
+    if widths.of(char) is :columns(width) { return @place(char, width, shown) }
     if @previous_column() is some(column) { @known.add_mark(@cursor.row, column, char) }
   } else if @doubt is some(:printed(cluster)) and @continues_cluster(char) {
     @doubt = :printed("{cluster}{char}")

@@ -1,0 +1,137 @@
+// These tests send the same output to two terminal emulators, one of them through the overlay.
+import random
+import extra/tui { Pane }
+import ./color { Rgb }
+import ./reference { ansi, hex, meets_wcag, sample_painter }
+import ./theme { Palette, standard_shade }
+
+const columns = 12
+const rows = 4
+
+type Bench { overlay: Overlay, painted: Pane, plain: Pane, sent: List<u8> = [] }
+
+fn Bench.new(palette: Palette = :direct) -> Bench {
+  Bench {
+    overlay: Overlay(sample_painter(palette), columns, rows),
+    painted: Pane.new(columns, rows, 0),
+    plain: Pane.new(columns, rows, 0),
+  }
+}
+
+fn Bench.pump(edit self) {
+  while @overlay.advance(true) is some(batch) {
+    @sent.extend(batch.bytes)
+    _ = @painted.push(batch.bytes)
+    var replies = Scanner()
+    for question in batch.ours { replies.push(@painted.push(question.sequence())) }
+    while replies.next() is some(token) {
+      @overlay.answer(questions.reply_in(token) else panic("a pane only sends replies"))
+    }
+  }
+}
+
+fn Bench.write(edit self, bytes: [u8]) {
+  _ = @plain.push(bytes)
+  @overlay.push(bytes)
+  @pump()
+}
+
+fn relayed(text: Str, palette: Palette = :basic) -> Text {
+  var bench = Bench(palette)
+  bench.write(ansi(text))
+  (bench.sent + bench.overlay.finish()).utf8_lossy().replace("\u{1b}", "␛")
+}
+
+test "only changes of style are added" {
+  expect relayed("a7z\r\n") == "␛[91ma␛[93m7␛[39mz\r\n"
+  expect relayed("␛[31mz␛[m z") == "␛[31m␛[4mz␛[24m␛[m z"
+  expect relayed("a␛[") == "␛[91ma␛[39m␛["
+}
+
+test "letters that aren't text are left alone" {
+  text = each("␛]0;a title\u{7}", "␛(0qq␛(B", "␛)0\u{e}q\u{f}", "␛[8ma␛[m", "\u{9b}7m")
+  expect relayed(text) == text
+}
+
+test "a terminal that never answers still gets colors" {
+  var mute = Overlay(sample_painter(:basic), columns, rows)
+  mute.push("a")
+  expect mute.advance(false) == Batch { bytes: ansi("␛[91ma").into_bytes(), ours: [], theirs: [] }
+}
+
+const samples: List<Text> = ansi("""
+  a b q 7 z ab7 a-z abqz7abq 0123456789ab 日 é b\u{301} ⚠\u{fe0f} 7\u{fe0f}\u{20e3} 🇫🇷 👩\u{200d}🚀
+  ␣ ↵ ↵↓ ↓ → \u{8} ␛M ␛D ␛E ␛7 ␛8 ␛(0 ␛(B ␛H ␛c ␛#8 ␛[s ␛[u ␛[Z ␛[!p
+  ␛[H ␛[2;11H ␛[4;12H ␛[A ␛[2B ␛[3C ␛[2D ␛[5G ␛[3d ␛[E ␛[F
+  ␛[K ␛[1K ␛[2K ␛[J ␛[1J ␛[2J ␛[2X ␛[2@ ␛[P ␛[L ␛[M ␛[S ␛[T ␛[2;3r ␛[r
+  ␛[4h ␛[4l ␛[?7l ␛[?7h ␛[?6h ␛[?6l ␛[?1049h ␛[?1049l ␛[6n ␛]0;ab\u{7}
+  ␛[m ␛[1m ␛[2m ␛[3m ␛[4m ␛[7m ␛[31m ␛[93m ␛[44m ␛[47m ␛[38;5;208m ␛[48;2;90;90;90m
+  """)
+  .words()
+  .map(word => word.replace("␣", " ").replace("↵", "\r").replace("↓", "\n").replace("→", "\t"))
+
+// Generated numbers lean toward a few values, so a seed spreads the choices.
+fn sample_output(seed: u32, count: u8) -> List<Text> {
+  var rng = random.new(seed)
+  List.filled_by(count, _ => samples[rng.below(samples.size)])
+}
+
+fn cells(pane: Pane) -> List<(Char, tui.Style)> {
+  var found = List<(Char, tui.Style)>()
+  for row in 0..rows {
+    for run in pane.row(pane.lines_scrolled + row) {
+      for char in run.text.chars { found.push((char, run.style)) }
+    }
+  }
+
+  found
+}
+
+fn shade_of(ink: tui.Color, usual: Rgb) -> Rgb {
+  named: List<tui.Color> = [:black, :red, :green, :yellow, :blue, :magenta, :cyan, :white]
+  match ink {
+    :rgb(red, green, blue) => Rgb(red, green, blue)
+    :numbered(index) => standard_shade(index)
+    else => named.find(ink).map(index => standard_shade(u8(index))) else usual
+  }
+}
+
+// The colors of a character and of its background.
+fn seen(shown: tui.Style) -> (Rgb, Rgb) {
+  (front, back) = (shade_of(shown.color, hex(0xe5e5e5)), shade_of(shown.background, hex(0)))
+  if shown.reverse { (back, front) } else { (front, back) }
+}
+
+fn Bench.check_rules(self) {
+  expect @painted.frame(0).text() == @plain.frame(0).text()
+  expect @painted.frame(0).cursor == @plain.frame(0).cursor
+
+  own_cells = cells(@plain).filter(((char, _)) => char is '!'..='~')
+  for at, cell in cells(@painted).filter(((char, _)) => char is '!'..='~') {
+    (ink, paper) = seen(cell.1)
+    if ink != seen(own_cells[at].1).0 {
+      expect cell.0 is 'a' | 'b' | 'q' | '7'
+      expect meets_wcag(ink, paper, 4.50) and not cell.1.dim
+    }
+  }
+}
+
+test "the text stays in place, and only kept letters are recolored, legibly" (
+  seed: u32,
+  count: u8,
+  palette: Palette,
+) {
+  var bench = Bench(palette)
+  for piece in sample_output(seed, count) {
+    bench.write(piece)
+    bench.check_rules()
+  }
+}
+
+test "it doesn't matter how the output is split" (seed: u32, count: u8) {
+  text = sample_output(seed, count).join("")
+  var whole = Bench(), split = Bench()
+  whole.write(text)
+  for byte in text.bytes { split.write([byte]) }
+  expect whole.sent == split.sent
+}
