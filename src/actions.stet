@@ -51,6 +51,14 @@ pub fn Action.may_end_wrap(self) -> Bool {
   }
 }
 
+pub fn Action.saves_cursor(self) -> Bool {
+  self is :save_cursor | :save_or_set_sides(..) | :switch_screen(true, true)
+}
+
+pub fn Action.restores_cursor(self) -> Bool {
+  self is :restore_cursor | :restore_place | :switch_screen(false, true)
+}
+
 fn of_control(byte: u8) -> List<Action> {
   match byte {
     0x08 => [:backspace]

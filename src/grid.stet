@@ -32,6 +32,22 @@ pub fn Grid.cell(self, row: Int, column: Int) -> edit Cell? {
   @lines[row].cells[column]
 }
 
+// The row and column of every known character, in reading order.
+pub fn Grid.places(self) -> List<(Int, Int)> {
+  var found = List<(Int, Int)>()
+  for row, line in @lines {
+    for column, cell in line.cells {
+      if cell is not none { found.push((row, column)) }
+    }
+  }
+
+  found
+}
+
+pub fn Grid.restyle(edit self, row: Int, column: Int, shown: Style) {
+  if edit @cell(row, column) is some(cell) { cell.shown = shown }
+}
+
 pub fn Grid.mark_rewrapping(edit self, row: Int) { @lines[row].may_rewrap = true }
 
 // Forgets the columns `start..end`, and a wide character that reaches into them.

@@ -21,8 +21,8 @@ pub fn Output.add(edit self, bytes: [u8], pen: Style) {
   @bytes.extend(bytes)
 }
 
-// A change of style could part an accent from its letter.
-pub fn Output.add_to_previous(edit self, bytes: [u8]) { @bytes.extend(bytes) }
+// Adds bytes without changing the pen first.
+pub fn Output.add_raw(edit self, bytes: [u8]) { @bytes.extend(bytes) }
 
 // Notes that the program's own sequence has just changed the terminal's pen.
 pub fn Output.assume_pen(edit self, pen: Style) { @pen = pen }

@@ -5,6 +5,7 @@ import ./grid { ascii_charset }
 import ./output { Output }
 import ./paint { Painter }
 import ./questions { Question, Reply }
+import ./redraw { Place }
 import ./screen { Length, Screen }
 import ./style { Style }
 import ./theme { Slot, Theme }
@@ -27,6 +28,8 @@ pub type Overlay {
   held: Token? = none,  // the token that's waiting for a reply
   theirs: List<Question> = [],
   stale_colors: Set<Slot> = Set.of(questions.all_slots),
+  is_on: Bool = true,
+  needs_repaint: Bool = false,
   has_asked: Bool = false,     // about the cursor, since the latest token
   is_hands_off: Bool = false,  // until the next push
 }
@@ -45,6 +48,17 @@ pub fn Overlay.push(edit self, bytes: [u8]) {
   @is_hands_off = @scanner.is_mid_sequence()
 }
 
+pub fn Overlay.switch(edit self) {
+  @is_on = not @is_on
+  @has_asked = false
+  @needs_repaint = true
+}
+
+pub fn Overlay.resize(edit self, columns: Length, rows: Length) {
+  @model.resize(columns, rows)
+  @has_asked = false
+}
+
 pub fn Overlay.answer(edit self, reply: Reply) {
   match reply {
     :cursor(row, column) => @model.settle(row, column)
@@ -57,20 +71,54 @@ pub fn Overlay.answer(edit self, reply: Reply) {
 
 fn Overlay.style_for(edit self, char: Char, charset: u8, own: Style) -> Style {
   // In another character set, a "q" is part of a box.
-  if charset != ascii_charset { return own }
+  if charset != ascii_charset or not @is_on { return own }
 
   if @styles.size >= max_cached_styles { @styles.clear() }
   @styles.get_or_insert_by((char, own), () => @painter.paint(char, own))
 }
 
+// Brings these characters up to date, or with `to_own` gives them back the program's styles.
+fn Overlay.repaint(edit self, places: [Place], to_own: Bool) {
+  if not redraw.is_possible(@model) { return }
+
+  var changed = List<Place>()
+  for (row, column) in places {
+    cell = copy (@model.known.cell(row, column) else continue)
+    wanted = if to_own { cell.own } else { @style_for(cell.char, cell.charset, cell.own) }
+    if wanted == cell.shown { continue }
+    @model.restyle(row, column, wanted)
+    changed.push((row, column))
+  }
+
+  redraw.cells(edit @out, @model, changed)
+}
+
+// The model keeps a screen that's covered, but can't be sure of finding it again.
+fn Overlay.risk_of(self, action: Action) -> screen.Loss {
+  if action is :switch_screen(true, _) { :everything } else { @model.loss_from(action) }
+}
+
+// Characters that the model is about to forget are restored now, since that couldn't be done later.
+fn Overlay.prepare_for(edit self, loss: screen.Loss) {
+  match loss {
+    :nothing => {}
+    :columns(start, end) => {
+      places = List.filled_by(end - start, offset => (@model.cursor.row, start + offset))
+      @repaint(places, to_own: true)
+    }
+    :everything => @repaint(@model.known.places(), to_own: true)
+  }
+}
+
 fn Overlay.print(edit self, char: Char, can_ask: Bool) {
+  @prepare_for(@model.loss_from_printing(char))
   own = @model.cursor.pen
   is_placed = @model.can_place(char)
 
   // A character is only painted if it can be found again, unless this terminal never says where it
   // is.
   var shown = own
-  can_paint = @model.cursor.is_pen_sure and (is_placed or not can_ask) and not @is_hands_off
+  can_paint = @model.cursor.has_sure_look() and (is_placed or not can_ask) and not @is_hands_off
   if can_paint and widths.of(char) is :columns(width) {
     shown = @style_for(char, @model.cursor.charset(), own)
 
@@ -81,8 +129,9 @@ fn Overlay.print(edit self, char: Char, can_ask: Bool) {
     }
   }
 
+  // A change of style could part an accent from its letter.
   if widths.joins_previous(char) {
-    @out.add_to_previous(@scanner.last_bytes())
+    @out.add_raw(@scanner.last_bytes())
   } else {
     @out.add(@scanner.last_bytes(), shown)
   }
@@ -92,9 +141,12 @@ fn Overlay.print(edit self, char: Char, can_ask: Bool) {
 
 // The program's sequences always meet its own pen, since they may erase with it or save it.
 fn Overlay.perform(edit self, steps: [Action]) {
+  for action in steps { @prepare_for(@risk_of(action)) }
   @out.add(@scanner.last_bytes(), @model.cursor.pen)
   for action in steps { @model.apply(action) }
   @out.assume_pen(@model.cursor.pen)
+
+  if steps.any(action => action is :switch_screen(false, _)) { @needs_repaint = true }
 }
 
 fn Overlay.relay(edit self, token: Token, can_ask: Bool) {
@@ -116,9 +168,22 @@ fn printed_by(token: Token) -> Char? {
   }
 }
 
-fn Overlay.needs_cursor_for(self, token: Token) -> Bool {
+// A run of changes to the colors is dealt with once, at the next character or pause.
+fn Overlay.is_time_to_repaint(self, token: Token?) -> Bool {
+  @stale_colors.is_empty() or token is none | some(:char(_))
+}
+
+fn Overlay.redraws_all_for(self, next: Token?) -> Bool {
+  if @needs_repaint and redraw.is_possible(@model) { return true }
+  next is some(token) and actions.of(token).any(action => @risk_of(action) is :everything)
+}
+
+fn Overlay.needs_cursor_for(self, next: Token?) -> Bool {
+  if not @model.needs_report() { return false }
+  token = next else return @needs_repaint
   if printed_by(token) is some(char) { return not @model.continues_cluster(char) }
-  actions.of(token).any(action => not @model.can_skip_report(action))
+  @needs_repaint and @is_time_to_repaint(next)
+    or actions.of(token).any(action => not @model.can_skip_report(action))
 }
 
 // Lists what has to be asked before this token, or before waiting for one. The cursor always comes
@@ -126,9 +191,12 @@ fn Overlay.needs_cursor_for(self, token: Token) -> Bool {
 fn Overlay.questions_before(edit self, token: Token?) -> List<Question> {
   if @is_hands_off { return [] }
 
-  needs_colors = not @stale_colors.is_empty() and token is none | some(:char(_))
-  needs_cursor =
-    @model.needs_report() and not @has_asked and token is some(next) and @needs_cursor_for(next)
+  // Something else may have written to the terminal or cleared it, which would have moved its
+  // cursor.
+  if not @has_asked and @redraws_all_for(token) { @model.suspect(:unconfirmed) }
+
+  needs_colors = not @stale_colors.is_empty() and @is_time_to_repaint(token)
+  needs_cursor = not @has_asked and @needs_cursor_for(token)
   if not needs_colors and not needs_cursor { return [] }
 
   @has_asked = true
@@ -144,6 +212,11 @@ pub fn Overlay.advance(edit self, can_ask: Bool) -> Batch? {
     if not ours.is_empty() {
       @held = token
       break
+    }
+
+    if @needs_repaint and @is_time_to_repaint(token) and redraw.is_possible(@model) {
+      @repaint(@model.known.places(), to_own: false)
+      @needs_repaint = false
     }
 
     @relay(token else break, can_ask)

@@ -135,3 +135,114 @@ test "it doesn't matter how the output is split" (seed: u32, count: u8) {
   for byte in text.bytes { split.write([byte]) }
   expect whole.sent == split.sent
 }
+
+fn Bench.switch(edit self) {
+  @overlay.switch()
+  @pump()
+}
+
+// Every cell's text and style, and the cursor.
+fn picture(pane: Pane) -> Text {
+  var display = tui.Display.new(tui.Modes {})
+  display.draw(pane.frame(0))
+}
+
+fn Bench.is_restored(self) -> Bool { picture(@painted) == picture(@plain) }
+
+test "switching off restores the screen, and switching on paints it again" {
+  var bench = Bench()
+  bench.write(ansi("ab ␛[31mbaz␛[m\r\n␛[7m0123456789ab"))
+  painted = picture(bench.painted)
+  expect not bench.is_restored()
+
+  bench.switch()
+  expect bench.is_restored()
+  bench.switch()
+  expect picture(bench.painted) == painted
+}
+
+test "a switch reaches the main screen once it's uncovered" {
+  var bench = Bench()
+  bench.write(ansi("ab␛[?1049hq"))
+  bench.switch()
+  bench.write(ansi("␛[?1049l"))
+  expect bench.is_restored()
+}
+
+test "nothing is drawn again on a screen that someone else has changed" {
+  var bench = Bench()
+  bench.write("\r\nab")
+  _ = bench.plain.push(ansi("␛[2J␛[H"))
+  _ = bench.painted.push(ansi("␛[2J␛[H"))
+  bench.switch()
+  expect bench.is_restored()
+}
+
+test "output that once went wrong" {
+  var bench = Bench()
+  bench.write(
+    ansi(
+      each(
+        "␛[4h👩\u{200d}🚀b",
+        "␛[2;11H␛[?7lab\u{301}",
+        "␛[93m日␛[2Da",
+        "0123456789ab␛[A🇫🇷",
+        "0123456789ab␛[2D🇫🇷\r",
+        "ab␛[?1049h␛[?6h␛[?1049l",
+        "q␛(0␛[s␛8␛(B",
+        "␛[31m␛[!p👩\u{200d}🚀␛[m7",
+        "␛[31m␛[?1049l␛[47m7",
+      )
+    )
+  )
+  bench.check_rules()
+  bench.switch()
+  expect bench.is_restored()
+}
+
+test "links and rare styles are restored too" {
+  var bench = Bench()
+  bench.write(ansi("␛]8;;file:x␛\\␛[4:3;5;53ma␛[m␛]8;;␛\\"))
+  bench.sent.clear()
+  bench.switch()
+  expect bench.sent == ansi("␛[1;1H␛]8;;file:x␛\\␛[4:3;5;53ma␛]8;;␛\\").bytes
+}
+
+test "a switch waits for as long as the cursor can't be put back" {
+  var bench = Bench()
+  bench.write(ansi(each("ab␛[s␛[31m␛[u", "0123456789ab␛[K")))
+  bench.switch()
+  bench.check_rules()
+  bench.write(ansi("\r␛[m"))
+  expect bench.is_restored()
+}
+
+test "switching never moves the text" (seed: u32, count: u8) {
+  var bench = Bench(), rng = random.new(seed ^ 1)
+  for piece in sample_output(seed, count) {
+    bench.write(piece)
+    if rng.below(4) == 0 { bench.switch() }
+    bench.check_rules()
+  }
+}
+
+test "whenever the overlay is off, the screen is exactly the program's" (
+  seed: u32,
+  count: u8,
+  palette: Palette,
+) {
+  var bench = Bench(palette), rng = random.new(seed ^ 1)
+  for piece in sample_output(seed, count) {
+    bench.write_and_settle(piece)
+    if rng.below(if bench.overlay.is_on { 20 } else { 3 }) == 0 { bench.switch() }
+    expect bench.overlay.is_on or bench.is_restored()
+  }
+}
+
+// Leaves the two states in which a switch has to wait, which the test above covers.
+fn Bench.write_and_settle(edit self, piece: Str) {
+  @write(piece)
+  if not @overlay.model.cursor.has_sure_look() { @write(ansi("␛(B␛[m")) }
+  is_at_edge = @plain.frame(0).cursor?.0 == columns - 1
+  if is_at_edge and not piece.bytes.all(byte => byte is '!'..='~') { @write("\r") }
+}

@@ -1,4 +1,5 @@
 // Decides the style that each character is shown in while the overlay is on.
+import unicode
 import ./color { Contrast, Percent, Rgb, has_contrast }
 import ./highlights
 import ./profile { Letter }
@@ -83,8 +84,13 @@ fn Painter.recolored(self, base: Style, wanted: Rgb) -> Style? {
 
 fn Painter.color_of(self, char: Char) -> Rgb? { @letters.get(try profile.letter_of(char)) }
 
-// Spaces, borders and bars are left as they are, so that a program's layout looks the same.
-fn is_writing(char: Char) -> Bool { char is '!'..='~' or profile.is_letter_or_digit(char) }
+// Spaces, borders and bars are left as they are, so that a program's layout looks the same. So is a
+// wide letter that keeps its color, since half of its tint could outlast it.
+fn Painter.is_writing(self, char: Char) -> Bool {
+  char is '!'..='~'
+    or @color_of(char) is not none
+    or profile.is_letter_or_digit(char) and unicode.char_width(char) == 1
+}
 
 spec fn keeps_color(own: Style, shown: Style) -> Bool {
   shown.foreground == own.foreground
@@ -103,7 +109,7 @@ pub fn Painter.paint(self, char: Char, own: Style) -> Style {
 
   // A selection keeps its background, and a warning gains one or is underlined.
   claim if own.has_background() { fill(@terminal, result) == fill(@terminal, own) }
-  claim if is_writing(char)
+  claim if @is_writing(char)
       and not own.is_hidden
       and highlights.signal(@terminal, own) is not none {
     result.underline is not :off
@@ -113,7 +119,7 @@ pub fn Painter.paint(self, char: Char, own: Style) -> Style {
   // A hidden password stays hidden.
   claim if own.is_hidden { result == own }
 
-  if own.is_hidden or not is_writing(char) { return own }
+  if own.is_hidden or not @is_writing(char) { return own }
   base = highlights.marked(@terminal, own, @contrast)
   @recolored(base, @color_of(char) else return base) else base
 }

@@ -27,12 +27,25 @@ pub data Cursor {
   charset_slot: Int = 0,
 }
 
+const unknown_charset: u8 = 0
+
 pub fn Cursor.charset(self) -> u8 { @charsets[@charset_slot] }
+
+// Whether it's certain how the next character would look.
+pub fn Cursor.has_sure_look(self) -> Bool { @is_pen_sure and @charset() != unknown_charset }
+
+fn Cursor.may_have_charsets_of(edit self, other: Cursor) {
+  if @charset() != other.charset() { @charsets[@charset_slot] = unknown_charset }
+  for slot, name in other.charsets {
+    if @charsets[slot] != name { @charsets[slot] = unknown_charset }
+  }
+}
 
 // Terminals differ in which pen they bring back, if a program mixes the ways of saving one. This
 // notes that the pen could also be `other`'s, which leaves it in doubt until the program resets it.
 fn Cursor.may_have_pen_of(edit self, other: Cursor) {
   @is_pen_sure = @is_pen_sure and other.is_pen_sure and @pen == other.pen
+  @may_have_charsets_of(other)
 }
 
 // Why the cursor's place isn't known. Unless it's `lost`, the grid is still good.
@@ -51,10 +64,11 @@ pub type Screen {
   pub readonly cursor: Cursor = Cursor {},
   pub readonly doubt: Doubt? = :moved,
   pub readonly link: Link? = none,
-  pub readonly top: Int = 0,
+  top: Int = 0,
   end: Int,
   modes: List<Mode> = [:autowrap],
   has_custom_tabs: Bool = false,
+  has_saved_origin: Bool = false,
   has_narrow_sides: Bool = false,
   saved: Saved = Saved {},
   last_saved: Cursor = Cursor {},  // in any of the ways
@@ -67,13 +81,17 @@ pub fn Screen.new(columns: Length, rows: Length) -> Screen {
 
 pub fn Screen.has(self, mode: Mode) -> Bool { @modes.has(mode) }
 
+pub fn Screen.restyle(edit self, row: Int, column: Int, shown: Style) {
+  @known.restyle(row, column, shown)
+}
+
 pub fn Screen.lose_track(edit self) {
   if @doubt != :lost { @known = Grid.unknown(@rows) }
   @doubt = :lost
 }
 
 // Here even the terminal's report wouldn't say where the next character goes.
-fn Screen.is_untrackable(self) -> Bool { @has_narrow_sides or @has(:origin) and @top > 0 }
+fn Screen.is_untrackable(self) -> Bool { @has_narrow_sides or @has(:origin) }
 
 pub fn Screen.needs_report(self) -> Bool { @doubt is not none and not @is_untrackable() }
 
@@ -87,7 +105,11 @@ pub fn Screen.settle(edit self, row: Int, reported_column: Int) {
   column = min(reported_column, @columns - 1)
   match doubt {
     :moved | :lost => {}
-    :unconfirmed => if (row, column) != (@cursor.row, @cursor.column) { @lose_track() }
+    :unconfirmed if (row, column) == (@cursor.row, @cursor.column) => {
+      @doubt = none
+      return
+    }
+    :unconfirmed => @lose_track()
     :printed(cluster) => @settle_printed(cluster, row, column)
     :resized(old_row) => @known.realign(row - old_row, @rows)
   }

@@ -64,7 +64,7 @@ test "the main screen comes back, if the terminal really has two" {
 test "where terminals differ, the cursor is in doubt" {
   expect showing(each("0123456789\u{8}", "0123456789\n", "ab␛[L", "␛H\t", "␛[s␛[u")).doubt == :moved
   expect showing("0123456789\r\n").doubt is none
-  expect showing("0123456789").loss_from(:erase_line(:to_end)) == :last_column
+  expect showing("0123456789").loss_from(:erase_line(:to_end)) == :columns(9, 10)
 }
 
 test "nothing is followed between side margins" {

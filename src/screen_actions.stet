@@ -4,22 +4,22 @@ part of screen
 // The main screen, while the alternate one is shown in its place.
 type Covered { known: Grid, cursor: Cursor, saved: Cursor, is_resized: Bool = false }
 
-type Saved { cursor: Cursor = Cursor {}, has_origin: Bool = false, is_sure: Bool = false }
+type Saved { cursor: Cursor = Cursor {}, is_sure: Bool = false }
 
-// What an action would make the screen forget.
-pub type Loss = nothing | last_column | everything
+// What the model would forget, though it may stay on the screen. The columns are in the cursor's
+// row.
+pub type Loss = nothing | columns(start: Int, end: Int) | everything
 
 pub fn Screen.loss_from(self, action: Action) -> Loss {
+  if @has_saved_origin and action.restores_cursor() { return :everything }
   match action {
-    :unknown => :everything
+    :unknown | :set_mode(:origin, true) => :everything
     :switch_screen(to_alternate, _) if to_alternate == (@covered is not none) => :everything
     :shift_lines(_) if not (@top <= @cursor.row < @end) => :everything
     :save_or_set_sides(left, end) if @narrows_sides(left, end) => :everything
     // While a wrap is pending, xterm's cursor is on the last column, and tmux's is past it.
-    :erase_line(:to_end)
-      | :erase_screen(:to_end)
-      | :erase_chars(_)
-      | :shift_chars(_) => if @cursor.wrap is :clear { :nothing } else { :last_column }
+    _ if action.may_end_wrap() and @cursor.wrap is :pending =>
+      :columns(@previous_column() else @columns, @columns)
     else => :nothing
   }
 }
@@ -37,18 +37,15 @@ pub fn Screen.can_skip_report(self, action: Action) -> Bool {
   }
 }
 
-fn Screen.suspect(edit self, doubt: Doubt) {
+pub fn Screen.suspect(edit self, doubt: Doubt) {
   if @doubt is none { @doubt = doubt }
 }
 
 fn Screen.move_to(edit self, row: Int?, column: Int?) {
-  if row is some(wanted) {
-    @cursor.row = if @has(:origin) { min(@top + wanted, @end - 1) } else { min(wanted, @rows - 1) }
-  }
-
+  if row is some(wanted) { @cursor.row = min(wanted, @rows - 1) }
   @cursor.column = min(column else return, @columns - 1)
   @cursor.wrap = :clear
-  if row is not none and not @has_narrow_sides { @doubt = none }
+  if row is not none and not @is_untrackable() { @doubt = none }
 }
 
 fn Screen.move_down(edit self, count: Int) {
@@ -105,9 +102,8 @@ fn Screen.set_region(edit self, top: Int, wanted_end: Int?) {
 }
 
 fn Screen.save_cursor(edit self) {
-  has_origin = @has(:origin)
-  is_sure = @doubt is none and @cursor.wrap is :clear and not has_origin
-  @saved = Saved { cursor: @cursor, has_origin, is_sure }
+  is_sure = @doubt is none and @cursor.wrap is :clear
+  @saved = Saved { cursor: @cursor, is_sure }
   @last_saved = @cursor
 }
 
@@ -119,8 +115,10 @@ fn Screen.save_aside(edit self) {
 }
 
 fn Screen.restore(edit self, cursor: Cursor) {
+  wrap: Wrap = if cursor.wrap is :clear { :clear } else { :unsure }
   @cursor = Cursor {
     ..cursor,
+    wrap,
     row: min(cursor.row, @rows - 1),
     column: min(cursor.column, @columns - 1),
   }
@@ -128,7 +126,6 @@ fn Screen.restore(edit self, cursor: Cursor) {
 
 fn Screen.restore_cursor(edit self) {
   @restore(@saved.cursor)
-  @set_mode(:origin, @saved.has_origin)
   if not @saved.is_sure { @suspect(:moved) }
 }
 
@@ -143,7 +140,11 @@ fn Screen.save_or_set_sides(edit self, left: Int, end: Int?) {
 
 fn Screen.uncover(edit self, take main: Covered, keeps_cursor: Bool) {
   @saved.cursor.may_have_pen_of(main.saved)
-  if keeps_cursor { @restore(main.cursor) }
+  if keeps_cursor {
+    main.cursor.may_have_charsets_of(@cursor)
+    @restore(main.cursor)
+  }
+
   if @doubt is not none or main.is_resized and not keeps_cursor { return @lose_track() }
 
   @known = main.known
@@ -197,6 +198,8 @@ fn Screen.soft_reset(edit self) {
 
 pub fn Screen.apply(edit self, action: Action) {
   if @loss_from(action) is :everything or not @can_skip_report(action) { @lose_track() }
+  if @has(:origin) and action.saves_cursor() { @has_saved_origin = true }
+  if @has_saved_origin and action.restores_cursor() { @set_mode(:origin, true) }
   if action.may_end_wrap() and @cursor.wrap is not :clear { @suspect(:moved) }
 
   match action {

@@ -4,8 +4,15 @@ part of screen
 // No more than this is kept of a character and its accents.
 const max_cluster_bytes = 48
 
-pub fn Screen.will_wrap(self, width: Int) -> Bool {
+fn Screen.overflows(self, width: Int) -> Bool {
   @cursor.wrap is :pending or @cursor.column + width > @columns
+}
+
+pub fn Screen.will_wrap(self, width: Int) -> Bool { @overflows(width) and @has(:autowrap) }
+
+// Whether a character that can't be placed might change more than what the cursor passes over.
+fn Screen.may_disturb_others(self) -> Bool {
+  @has(:insert) or not @has(:autowrap) and @cursor.column + 2 >= @columns
 }
 
 // The column of the character just before the cursor, if that's known.
@@ -24,9 +31,10 @@ pub fn Screen.previous_column(self) -> Int? {
 pub fn Screen.can_place(self, char: Char) -> Bool {
   if @doubt is not none or @cursor.wrap is :unsure { return false }
   match widths.of(char) {
-    :columns(width) =>
-      not @will_wrap(width) or @has(:autowrap) and not @has(:insert) and width <= @columns
-    :mark => @previous_column() is some(column)
+    :columns(width) => not @overflows(width)
+      or not @has(:insert) and width <= if @has(:autowrap) { @columns } else { 1 }
+    :mark => not @may_disturb_others()
+      and @previous_column() is some(column)
       and @known.cell(@cursor.row, column) is some(base)
       and base.marks.size < max_cluster_bytes
     :disputed | :disputed_join => false
@@ -37,10 +45,31 @@ pub fn Screen.can_place(self, char: Char) -> Bool {
 pub fn Screen.continues_cluster(self, char: Char) -> Bool {
   some(:printed(cluster)) = @doubt else return false
   if cluster.size >= max_cluster_bytes { return false }
-  char == widths.invalid_byte or unicode.grapheme_count("{cluster}{char}") == 1
+  char == widths.invalid_byte
+    or cluster.ends_with("\u{200d}") and Int(char) > 0x2000
+    or unicode.grapheme_count("{cluster}{char}") == 1
+}
+
+pub fn Screen.loss_from_printing(self, char: Char) -> Loss {
+  if @can_place(char) {
+    // Some terminals blank the last column when a wide character doesn't fit there.
+    skips_column =
+      @cursor.wrap is :clear and widths.of(char) is :columns(width) and @will_wrap(width)
+    return if skips_column { :columns(@cursor.column, @columns) } else { :nothing }
+  }
+
+  if @doubt is not none { return :nothing }
+  if @may_disturb_others() { return :everything }
+  if widths.joins_previous(char) and @previous_column() is some(column) {
+    return :columns(column, column + 1)
+  }
+
+  // Near the edge, a report doesn't show whether the last columns were covered.
+  if @cursor.column + 3 >= @columns { :columns(@cursor.column, @columns) } else { :nothing }
 }
 
 fn Screen.wrap_line(edit self) {
+  if @cursor.wrap is not :pending { @known.erase(@cursor.row, @cursor.column, @columns) }
   @known.mark_rewrapping(@cursor.row)
   @index()
   @known.mark_rewrapping(@cursor.row)
@@ -56,14 +85,14 @@ fn Screen.place(edit self, char: Char, width: Int, shown: Style) {
 
   cell = Cell { char, width, charset: @cursor.charset(), link: @link, own: @cursor.pen, shown }
   @known.put(@cursor.row, @cursor.column, cell)
-  if not @cursor.is_pen_sure {
+  if not @cursor.has_sure_look() {
     @known.erase(@cursor.row, @cursor.column, @cursor.column + width)
   }
 
   @cursor.column += width
   if @cursor.column == @columns {
     @cursor.column -= 1
-    @cursor.wrap = if @has(:autowrap) { :pending } else { :clear }
+    @cursor.wrap = :pending
   }
 }
 
@@ -84,8 +113,10 @@ pub fn Screen.print(edit self, char: Char, shown: Style) {
     if @previous_column() is some(column) { @known.add_mark(@cursor.row, column, char) }
   } else if @doubt is some(:printed(cluster)) and @continues_cluster(char) {
     @doubt = :printed("{cluster}{char}")
-  } else if @doubt is none and not @has(:insert) {
+  } else if @doubt is none {
+    forgets_all = @may_disturb_others()
     @begin_cluster(char)
+    if forgets_all { @known = Grid.unknown(@rows) }
   } else {
     @lose_track()
   }
@@ -96,10 +127,7 @@ fn Screen.settle_printed(edit self, cluster: Str, row: Int, column: Int) {
   // On a very narrow screen, it could have wrapped and come back past its start.
   if 2 * cluster.char_count() + 2 >= @columns { return @lose_track() }
 
-  if row != @cursor.row or column < @cursor.column {
-    if @cursor.wrap is :clear { @known.erase(@cursor.row, @cursor.column, @columns) }
-    @wrap_line()
-  }
+  if row != @cursor.row or column < @cursor.column { @wrap_line() }
 
   end = if column == @columns - 1 { @columns } else { column }
   @known.cover(@cursor.row, @cursor.column, end)

@@ -1,0 +1,68 @@
+// Draws characters again in their places, and leaves the terminal as the program had set it up.
+import ./actions { Link }
+import ./output { Output }
+import ./screen { Screen }
+
+// A row and a column.
+pub type Place = (Int, Int)
+
+// The parts of the terminal's state that change as cells are drawn.
+type Brush { place: Place? = none, link: Link?, charset: u8 }
+
+fn Brush.move(edit self, edit out: Output, place: Place) {
+  if @place != place { out.add_raw("\u{1b}[{place.0 + 1};{place.1 + 1}H") }
+  @place = place
+}
+
+fn Brush.load(edit self, edit out: Output, model: Screen, link: Link?, charset: u8) {
+  if @link != link {
+    out.add_raw("\u{1b}]")
+    if link is some(body) { out.add_raw(body[..]) } else { out.add_raw("8;;") }
+    out.add_raw("\u{1b}\\")
+    @link = link
+  }
+
+  if @charset != charset {
+    out.add_raw([0x1b, "()*+"[model.cursor.charset_slot], charset])
+  }
+
+  @charset = charset
+}
+
+fn Brush.draw(edit self, edit out: Output, model: Screen, place: Place) {
+  cell = model.known.cell(place.0, place.1) else panic("only known cells are drawn")
+  @move(edit out, place)
+  @load(edit out, model, cell.link, cell.charset)
+  out.add("{cell.char}{cell.marks}", cell.shown)
+  @place = (place.0, place.1 + cell.width)
+}
+
+// Whether the cursor could be put back afterward. A pending wrap can only be made again by printing
+// the line's last character.
+pub fn is_possible(model: Screen) -> Bool {
+  model.doubt is none
+    and model.cursor.has_sure_look()
+    and (model.cursor.wrap is :clear or model.previous_column() is not none)
+}
+
+// The terminal's own way to save the cursor isn't used, since the program may be using it.
+pub fn cells(edit out: Output, model: Screen, places: [Place]) {
+  require is_possible(model)
+
+  if places.is_empty() { return }
+
+  cursor = model.cursor
+  var brush = Brush { link: model.link, charset: cursor.charset() }
+  if model.has(:insert) { out.add_raw("\u{1b}[4l") }
+  for place in places { brush.draw(edit out, model, place) }
+
+  // Ending with the previous character also lets an accent that's still to come join it.
+  if model.previous_column() is some(column) {
+    if places.last() != (cursor.row, column) { brush.draw(edit out, model, (cursor.row, column)) }
+  } else {
+    brush.move(edit out, (cursor.row, cursor.column))
+  }
+
+  brush.load(edit out, model, model.link, cursor.charset())
+  if model.has(:insert) { out.add_raw("\u{1b}[4h") }
+}
