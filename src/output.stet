@@ -2,7 +2,7 @@
 import ./style { Style }
 
 // `pen` is the style that the terminal will draw with, once it has read `bytes`.
-pub type Output { bytes: List<u8> = [], pen: Style = Style {} }
+pub type Output { bytes: List<u8> = [], pub readonly pen: Style = Style {} }
 
 pub fn Output.new() -> Output { Output {} }
 

@@ -1,6 +1,7 @@
 // Turns a program's output into what the terminal is sent: the same bytes, with changes of style
 // between the characters. It uses no ports, so its caller puts its questions to the terminal.
 import ./actions { Action }
+import ./color { Rgb }
 import ./grid { ascii_charset }
 import ./output { Output }
 import ./paint { Painter }
@@ -21,6 +22,7 @@ pub data Batch { bytes: List<u8>, ours: List<Question>, theirs: List<Question> }
 
 pub type Overlay {
   painter: Painter,
+  usual_colors: Theme,  // what to assume of a color that's reset, if the terminal won't say
   model: Screen,
   styles: Map<(Char, Style), Style> = Map(),  // the painter's earlier answers
   scanner: Scanner = Scanner(),
@@ -28,6 +30,7 @@ pub type Overlay {
   held: Token? = none,  // the token that's waiting for a reply
   theirs: List<Question> = [],
   stale_colors: Set<Slot> = Set.of(questions.all_slots),
+  last_char: Char? = none,  // if it was the latest token
   is_on: Bool = true,
   needs_repaint: Bool = false,
   has_asked: Bool = false,     // about the cursor, since the latest token
@@ -35,7 +38,7 @@ pub type Overlay {
 }
 
 pub fn Overlay.new(painter: Painter, columns: Length, rows: Length) -> Overlay {
-  Overlay { painter, model: Screen(columns, rows) }
+  Overlay { painter, usual_colors: painter.terminal, model: Screen(columns, rows) }
 }
 
 pub fn Overlay.terminal(self) -> read Theme { @painter.terminal }
@@ -52,6 +55,16 @@ pub fn Overlay.switch(edit self) {
   @is_on = not @is_on
   @has_asked = false
   @needs_repaint = true
+  @is_hands_off = @scanner.is_mid_sequence()
+
+  // The user may have changed the terminal's theme.
+  if @is_on { @stale_colors.extend(questions.all_slots) }
+}
+
+// Restores the screen, and passes on the rest of this output as it is, without any more questions.
+pub fn Overlay.hurry(edit self) {
+  @prepare_for(:everything)
+  @is_hands_off = true
 }
 
 pub fn Overlay.resize(edit self, columns: Length, rows: Length) {
@@ -62,16 +75,35 @@ pub fn Overlay.resize(edit self, columns: Length, rows: Length) {
 pub fn Overlay.answer(edit self, reply: Reply) {
   match reply {
     :cursor(row, column) => @model.settle(row, column)
-    :color(slot, shade) => {
-      @painter.terminal.shades[slot] = shade
-      @styles.clear()
-    }
+    :color(slot, shade) => @set_color(slot, shade)
+  }
+}
+
+fn Overlay.set_color(edit self, slot: Slot, shade: Rgb?) {
+  edit shades = @painter.terminal.shades
+  if shades.get(slot) == shade { return }
+  if shade is some(known) { shades[slot] = known } else { _ = shades.swap_remove(slot) }
+  @styles.clear()
+  @needs_repaint = true
+}
+
+// A terminal may ignore a program's change of color, so it's asked what the color has become.
+fn Overlay.note_color_changes(edit self, token: Token) {
+  for slot in questions.colors_set_by(token) {
+    @set_color(slot, none)
+    @stale_colors.add(slot)
+  }
+
+  for slot in questions.colors_reset_by(token) {
+    @set_color(slot, copy @usual_colors.shades.get(slot))
+    @stale_colors.add(slot)
   }
 }
 
 fn Overlay.style_for(edit self, char: Char, charset: u8, own: Style) -> Style {
   // In another character set, a "q" is part of a box.
-  if charset != ascii_charset or not @is_on { return own }
+  if charset != ascii_charset { return own }
+  if not @is_on or @model.has(:reverse_video) { return own }
 
   if @styles.size >= max_cached_styles { @styles.clear() }
   @styles.get_or_insert_by((char, own), () => @painter.paint(char, own))
@@ -146,18 +178,37 @@ fn Overlay.perform(edit self, steps: [Action]) {
   for action in steps { @model.apply(action) }
   @out.assume_pen(@model.cursor.pen)
 
-  if steps.any(action => action is :switch_screen(false, _)) { @needs_repaint = true }
+  if steps.any(action => action is :switch_screen(false, _) | :set_mode(:reverse_video, _)) {
+    @needs_repaint = true
+  }
 }
 
 fn Overlay.relay(edit self, token: Token, can_ask: Bool) {
   @has_asked = false
+  previous = replace(edit @last_char, if token is :char(char) { char } else { none })
   if printed_by(token) is some(char) { return @print(char, can_ask) }
+
+  // Terminals only agree on repeats of ASCII that stay within the line. Others count as unknown.
+  if repeats_in(token) is some(count)
+      and previous is some(char)
+      and char is ' '..='~'
+      and @model.has_room_for(count) {
+    @out.add_raw(@scanner.last_bytes())
+    for _ in 0..count { @model.print(char, @out.pen) }
+    return
+  }
 
   @perform(actions.of(token))
   @theirs.append(questions.asked_by(token))
+  @note_color_changes(token)
 
   // The terminal may be in the middle of a sequence, which anything of ours would break.
   if token is :garbled { @is_hands_off = true }
+}
+
+// How many times this token asks for the last character to be printed again.
+fn repeats_in(token: Token?) -> Int? {
+  if token is some(:csi(csi)) and csi.command == "b" { csi.count() } else { none }
 }
 
 fn printed_by(token: Token) -> Char? {
@@ -170,7 +221,7 @@ fn printed_by(token: Token) -> Char? {
 
 // A run of changes to the colors is dealt with once, at the next character or pause.
 fn Overlay.is_time_to_repaint(self, token: Token?) -> Bool {
-  @stale_colors.is_empty() or token is none | some(:char(_))
+  not @is_hands_off and (@stale_colors.is_empty() or token is none | some(:char(_)))
 }
 
 fn Overlay.redraws_all_for(self, next: Token?) -> Bool {
@@ -189,7 +240,8 @@ fn Overlay.needs_cursor_for(self, next: Token?) -> Bool {
 // Lists what has to be asked before this token, or before waiting for one. The cursor always comes
 // last, since every terminal reports that, and its report shows that no more replies are coming.
 fn Overlay.questions_before(edit self, token: Token?) -> List<Question> {
-  if @is_hands_off { return [] }
+  // After a question, some terminals no longer know which character to repeat.
+  if @is_hands_off or repeats_in(token) is not none { return [] }
 
   // Something else may have written to the terminal or cleared it, which would have moved its
   // cursor.

@@ -246,3 +246,53 @@ fn Bench.write_and_settle(edit self, piece: Str) {
   is_at_edge = @plain.frame(0).cursor?.0 == columns - 1
   if is_at_edge and not piece.bytes.all(byte => byte is '!'..='~') { @write("\r") }
 }
+
+test "letters are fitted again when a program changes the background" {
+  var bench = Bench()
+  bench.write("b")
+  expect cells(bench.painted)[0].1.color == :rgb(0x5e, 0x5e, 0xff)
+
+  bench.painted.set_colors((0, 0, 0), (255, 255, 255))
+  bench.write(ansi("␛]11;white\u{7}"))
+  expect cells(bench.painted)[0].1.color == :rgb(0, 0, 0x80)
+}
+
+test "nothing is recolored while the background isn't known" {
+  (change, undo) = each(("␛]11;white\u{7}", "␛]111\u{7}"), ("␛[?5h", "␛[?5l"))
+  var bench = Bench()
+  bench.write(ansi("a{change}b"))
+  expect bench.is_restored()
+
+  bench.write(ansi(undo))
+  expect cells(bench.painted)[1].1.color == :rgb(0x5e, 0x5e, 0xff)
+}
+
+test "a repeated character is the program's, even after a switch" {
+  var bench = Bench()
+  bench.write("az")
+  bench.switch()
+  bench.write(ansi(each("␛[3b!", "␛[14b!")))
+  expect bench.is_restored()
+  expect relayed("a␛[2bz") == "␛[91ma␛[2b␛[39mz"
+}
+
+test "in a hurry, the rest passes without questions" {
+  var bench = Bench(:basic)
+  bench.write("a")
+  bench.overlay.push("🇫🇷a")
+  bench.overlay.hurry()
+  expect bench.overlay.advance(true)
+    == Batch { bytes: ansi("␛[1;1H␛[39ma🇫🇷a").into_bytes(), ours: [], theirs: [] }
+}
+
+test "no output and no reply can make it panic" (seed: u32, noise: List<List<u8>>) {
+  var rng = random.new(seed), wild = Overlay(sample_painter(), 1, 1)
+  for piece in sample_output(seed, 200) {
+    wild.push(if rng.below(10) == 0 { rng.choice(noise) else [] } else { piece.bytes })
+    if rng.below(10) == 0 { wild.resize(rng.between(1, 12), rng.between(1, 5)) }
+    if rng.below(10) == 0 { wild.switch() }
+    while wild.advance(rng.below(20) > 0) is some(batch) {
+      if not batch.ours.is_empty() { wild.answer(:cursor(rng.below(4), rng.below(6))) }
+    }
+  }
+}

@@ -8,6 +8,10 @@ fn Screen.overflows(self, width: Int) -> Bool {
   @cursor.wrap is :pending or @cursor.column + width > @columns
 }
 
+pub fn Screen.has_room_for(self, width: Int) -> Bool {
+  @doubt is none and @cursor.wrap is :clear and not @overflows(width)
+}
+
 pub fn Screen.will_wrap(self, width: Int) -> Bool { @overflows(width) and @has(:autowrap) }
 
 // Whether a character that can't be placed might change more than what the cursor passes over.
