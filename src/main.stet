@@ -3,12 +3,16 @@ import cli
 import error
 import io
 import terminal
+import ./color { Contrast, Rgb }
+import ./inbox { SwitchKey }
+import ./paint { Painter }
 import ./profile { Letter }
 import ./profile_file
+import ./relay
 import ./rounds { RoundCount }
 import ./sitting
 import ./summary
-import ./theme { Palette }
+import ./theme { Palette, Theme }
 
 // Repaints terminal programs in the colors that you see for letters and digits.
 data Options {
@@ -18,14 +22,27 @@ data Options {
 }
 
 type Action =
-  | pick(Pick)                 // pick your colors, or carry on from where you stopped
-  | show                       // list your letters, and which were kept
+  | pick(Pick)  // pick your colors, or carry on from where you stopped
+  | run(program: Text, arguments: cli.Rest, Run)  // run a program in your colors
+  | show  // list your letters, and which were kept
   | forget(letters: Alphabet)  // discard your picks for these letters
 
 data Pick {
   letters: Alphabet = "abcdefghijklmnopqrstuvwxyz0123456789",  // what to ask about
   rounds: RoundCount = profile.min_rounds,                     // how many times to ask about each
 }
+
+data Run {
+  contrast: Contrast = 4.50,  // the least contrast for a recolored letter
+  key: KeyName = "]",         // with Ctrl, this key switches the overlay off and on
+  background: Rgb?,           // the terminal's background, if it doesn't report that
+  foreground: Rgb?,           // the terminal's text color, if it doesn't report that
+  xterm_colors: Bool,         // assume xterm's 16 colors, if the terminal doesn't report its own
+}
+
+type KeyName = Text
+  where it.size == 1 and SwitchKey.of(it[0]) is not none,
+    "must be ], \\ or a lower-case letter other than h, i, j and m"
 
 type Alphabet = Text
   where not it.is_empty() and it.char_list().all(char => profile.letter_of(char) is not none),
@@ -36,6 +53,13 @@ Options is cli.Cli {
 }
 
 Pick is cli.Cli { letters as "--letters LETTERS" }
+
+Run is cli.Cli {
+  contrast as "--contrast RATIO",
+  key as "--key KEY",
+  background as "--background COLOR",
+  foreground as "--foreground COLOR"
+}
 
 fn letters_in(alphabet: Alphabet) -> List<Letter> {
   Set.of(alphabet.char_list().filter_map(profile.letter_of)).keys()
@@ -69,10 +93,35 @@ fn show(path: Path) -> u8 {
   0
 }
 
+// Exits as the program did, with a shell's codes for one that was killed or couldn't start.
+fn run(path: Path, words: List<Text>, options: Run, palette: Palette) -> u8 {
+  letters = profile_file.load(path).kept_colors()
+  if letters.is_empty() {
+    fail error.other("no letter has a color yet (see `letters pick`)")
+  }
+
+  var assumed = Theme(palette, options.xterm_colors)
+  if options.background is some(shade) { assumed.shades[:background] = shade }
+  if options.foreground is some(shade) { assumed.shades[:foreground] = shade }
+
+  painter = Painter { letters, terminal: assumed, contrast: options.contrast }
+  match relay.run(words, painter, options.key[0]) else return 1 {
+    :exited(code) => u8(code)
+    :killed(signal) => u8(128 + signal)
+    :failed(:missing) => io.report(127, "letters: {words[0]}: no such program")
+    :failed(cause) => io.report(126, "letters: {words[0]}: {cause}")
+    :not_runnable => io.report(126, "letters: {words[0]}: it isn't a program")
+    :timed_out | :needs_terminal | :too_large | :canceled =>
+      io.report(1, "letters: {words[0]} was stopped")
+  }
+}
+
 fn perform(options: Options) -> u8 {
   path = options.profile?.path() else profile_file.default_path()
   match options.action {
     :pick(picking) => pick(path, picking, options.palette else detected_palette())
+    :run(program, arguments, running) =>
+      run(path, [program] + arguments.texts(), running, options.palette else detected_palette())
     :show => show(path)
     :forget(letters) => forget(path, letters)
   }

@@ -1,9 +1,12 @@
 // These tests run the real main on a simulated machine.
+import exec { Script }
 import extra/tui
 import server/scenarios {
   CommandResult, HostProcess, becomes_true, check_all_or_nothing, check_concurrent, run_command,
   start_command,
 }
+
+import ./reference { ansi }
 
 const sample_profile = `
   {"picks": {
@@ -103,4 +106,63 @@ test "whatever fails, the profile is the old one or the new one" with scenarios 
   with_letters(() => check_all_or_nothing("--profile ann.json forget b0", reads: [
     "--profile ann.json show",
   ]))
+}
+
+fn answer(process: HostProcess, replies: Str) {
+  expect becomes_true(1s, () => process.terminal_output().ends_with(ansi("␛[6n")))
+  process.type_text(ansi(replies))
+}
+
+// Starts the overlay around "app", and answers its questions as a black terminal would.
+fn start_relay(typed_ahead: Str = "") -> HostProcess {
+  process = start_command("--profile ann.json run app --fast", has_terminal: true)
+  answer(process, "{typed_ahead}␛]11;rgb:00/00/00␛\\␛[1;1R")
+  process
+}
+
+fn first_color(process: HostProcess) -> tui.Color { screen_of(process).row(0)[0].style.color }
+
+test "a program is painted, switched, typed to, and gives its exit code" with scenarios {
+  with_letters(() => {
+    Exec.register("app", Script { steps: [:stdout("abc"), :read_until("!")], code: 3 })
+    process = start_relay("x")
+    press(process, "", "abc")
+    expect screen_of(process).row(0).map(run => run.style.color).first_items(2)
+      == [:rgb(255, 0, 0), :usual]
+
+    process.type_text("y\u{1d}")
+    answer(process, "␛[1;4R")
+    expect becomes_true(5s, () => first_color(process) is :usual)
+    process.type_text("!")
+    expect process.wait_for_exit(5s) == 3
+    expect Exec.calls == [["app", "--fast"]] and Exec.stdin_of(0) == "xy!"
+  })
+}
+
+test "a lone Esc reaches the program" with scenarios {
+  with_letters(() => {
+    Exec.register("app", Script { steps: [:stdout("abc"), :read_until("\u{1b}")] })
+    process = start_relay()
+    press(process, "\u{1b}", "abc")
+    expect process.wait_for_exit(1s) == 0
+  })
+}
+
+test "the background is never guessed" with scenarios {
+  with_letters(() => {
+    process = start_command("--profile ann.json run app", has_terminal: true)
+    expect process.wait_for_exit(5s) == 1 and Exec.calls.is_empty()
+  })
+}
+
+test "run refuses bad options, an empty profile and a pipe" with scenarios {
+  with_letters(() => {
+    for option in ["--contrast 0.5", "--contrast 22", "--key m", "--background dark"] {
+      expect run_command("run {option} app").exit_code == 2
+    }
+
+    expect run_command("--palette 256 run app").stderr.contains("no letter has a color yet")
+    expect run_command("--palette 256 --profile ann.json run app").stderr
+      .contains("has to be a terminal")
+  })
 }

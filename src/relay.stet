@@ -1,0 +1,209 @@
+// Stands between the real terminal and a program on a pseudo-terminal. One loop owns all the state.
+import children { Children }
+import error
+import exec
+import io
+import sockets
+import tasks
+import ./inbox { Inbox, SwitchKey }
+import ./launch { Plan }
+import ./overlay { Overlay }
+import ./paint { Painter }
+import ./questions { Question, Reply }
+import ./screen { Length }
+
+const reply_timeout = 2s
+
+// How long an Esc waits to see whether it begins a longer sequence.
+const key_timeout = 25ms
+
+// How long one read of the program's output may spend on questions, which can be slow over SSH.
+const question_budget = 250ms
+
+const max_queued_input = 1 << 16
+
+// Children is made for many programs, and this is the key of the only one.
+const only = 0
+
+// `typed` is input that the program hasn't had room for yet.
+type Relay {
+  painting: Overlay,
+  keys: Inbox,
+  size: (Length, Length),
+  program: Children<Int> = Children<Int>.new(max_queued_input),
+  typed: List<u8> = [],
+  last_input_at: MonotonicTime,
+}
+
+fn terminal_size() -> (Length, Length) {
+  if Terminal.size(:output) is :ok(width, height)
+      and Length.of(width) is some(columns)
+      and Length.of(height) is some(rows) {
+    return (columns, rows)
+  }
+
+  (80, 24)
+}
+
+// Returns whether the window's size has changed.
+fn Relay.follow_resize(edit self) -> Bool {
+  (columns, rows) = terminal_size()
+  if (columns, rows) == @size { return false }
+  @size = (columns, rows)
+  @painting.resize(columns, rows)
+  _ = @program.resize(only, rows, columns)
+  true
+}
+
+// Returns the terminal's report of its cursor, if these bytes have one that we asked for.
+fn Relay.receive(edit self, bytes: [u8]) -> Reply? {
+  @last_input_at = Clock.monotonic()
+  var report: Reply? = none
+  for event in @keys.sort(bytes) {
+    match event {
+      :input(input) => @typed.extend(input)
+      :switch => @painting.switch()
+      :reply(reply) => if reply is :cursor(..) { report = reply } else { @painting.answer(reply) }
+    }
+  }
+
+  report
+}
+
+fn Relay.ask(edit self, asked: [Question]) {
+  // This first ends any string that garbled output has left open, which would swallow the
+  // questions.
+  io.write_stdout("\u{1b}\\" + asked.map(question => question.sequence()).join(""))
+  for question in asked { @keys.await_ours(question) }
+
+  tasks.limit_waits(reply_timeout, () => {
+    while @keys.awaits_cursor() and Stdin.read(4096) is :ok(bytes) {
+      // If the window has just changed, there's no telling which size the report is about.
+      if @receive(bytes) is some(report) and not @follow_resize() { @painting.answer(report) }
+    }
+  })
+}
+
+// Sends the terminal all that the overlay has for it. One that owes a reply isn't asked any more.
+fn Relay.show(edit self) {
+  var waited = 0s
+  while @painting.advance(can_ask: not @keys.awaits_cursor()) is some(batch) {
+    io.write_stdout(batch.bytes)
+    for question in batch.theirs { @keys.await_theirs(question) }
+    if batch.ours.is_empty() { continue }
+
+    asked_at = Clock.monotonic()
+    @ask(batch.ours)
+    if waited > question_budget { @painting.hurry() }
+    waited += Clock.monotonic() - asked_at
+  }
+}
+
+// Waits for keys, unless the program has yet to take the last ones.
+fn next_input(is_backed_up: Bool, patience: Duration) -> Stdin.read {
+  if is_backed_up {
+    _ = tasks.sleep(forever)
+    return :canceled
+  }
+
+  tasks.limit_waits(patience, () => Stdin.read(1 << 16))
+}
+
+// Returns how the program ended, or none if a signal came or the terminal was closed first.
+fn Relay.serve(edit self, signals: sockets.SignalQueue) -> exec.ExitStatus? {
+  while not tasks.is_canceled() {
+    if @keys.is_holding() and Clock.monotonic() - @last_input_at >= key_timeout {
+      @typed.append(@keys.flush())
+    }
+
+    if not @typed.is_empty() and @program.send(only, @typed) is not :full { @typed.clear() }
+
+    is_backed_up = not @typed.is_empty()
+    patience = if @keys.is_holding() { key_timeout } else { forever }
+    (_, input, signal) = tasks.race(
+      () => @program.wait(),
+      () => next_input(is_backed_up, patience),
+      () => signals.next(),
+    )
+    match input {
+      :ok(bytes) => _ = @receive(bytes)  // A report that comes this late is out of date.
+      :timed_out | :canceled => {}
+      :closed | :failed(_) | :malformed => break
+    }
+
+    if signal is some(:usr1) { @painting.switch() }
+    if signal is some(:cont) { _ = Terminal.set_input_mode(:raw) }
+    _ = @follow_resize()
+    @show()
+    while @program.next() is some(event) {
+      match event {
+        :output(_, bytes) | :error(_, bytes) => @painting.push(bytes)
+        :writable(_) => {}
+        :exited(_, outcome) => return outcome.status
+      }
+
+      @show()
+    }
+  }
+
+  none
+}
+
+fn run_raw(plan: Plan, painter: Painter, key: SwitchKey) -> exec.ExitStatus? {
+  size = terminal_size()
+  var session = Relay {
+    painting: Overlay(painter, size.0, size.1),
+    keys: Inbox(key),
+    size,
+    last_input_at: Clock.monotonic(),
+  }
+
+  session.show()
+  found = session.painting.terminal()
+  if not found.shades.has(:background) {
+    fail error.other("this terminal doesn't say what its background color is (see --background)")
+  }
+
+  if found.palette is :basic and not found.shades.has(:numbered(0)) {
+    fail error.other(
+      "this terminal doesn't say what its 16 colors are (see --xterm-colors and --palette)"
+    )
+  }
+
+  // Stopping the program looks to it like the closing of its terminal.
+  hang_up = exec.StopOptions { signal: :hup, grace: 3s }
+  _ = session.program.add(only, plan.start(session.size.0, session.size.1), stop: hang_up)
+  status = sockets.receive_signals(
+    [:winch, :usr1, :cont],
+    signals => session.serve(signals),
+  ) catch e {
+    session.program.stop_all()
+    if e.reason is not :canceled { fail e }
+    none
+  }
+
+  session.program.stop_all()
+  as_cleanup(() => io.write_stdout(session.painting.finish()))
+  status
+}
+
+// Runs a program under the overlay. Returns how it ended, or none if it had to be stopped.
+pub fn run(take words: List<Text>, painter: Painter, key: SwitchKey) -> exec.ExitStatus? {
+  if not Terminal.is_terminal(:output) { fail error.other("the output has to be a terminal") }
+
+  plan = Plan(words)
+  :done(usual_mode) =
+    Terminal.set_input_mode(:raw) else fail error.other("can't read keys from the terminal")
+  (status, received) = sockets.until_signal(
+    [:term, :int, :hup, :quit],
+    5s,
+    () => run_raw(plan, painter, key),
+  ) catch e {
+    _ = Terminal.set_input_mode(usual_mode)
+    fail e
+  }
+
+  _ = Terminal.set_input_mode(usual_mode)
+  if received is some(signal) { Signals.exit_with_signal(signal) }
+  status
+}
