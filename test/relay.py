@@ -1,0 +1,150 @@
+#!/usr/bin/env python3
+"""Runs the built program on a real pseudo-terminal, to check its dealings with the system."""
+import fcntl
+import hashlib
+import json
+import os
+import random
+import re
+import select
+import signal
+import struct
+import subprocess
+import termios
+import time
+
+PROGRAM = os.environ["PROGRAM"]
+with open("profile.json", "w") as profile:
+    json.dump({"picks": {"a": ["red"] * 3, "e": ["lime"] * 3}}, profile)
+
+
+class Session:
+    """Plays a black terminal, whose cursor is always said to be at the top left."""
+
+    def __init__(self, *command, stdin=None, is_mute=False):
+        self.master, self.slave = os.openpty()
+        os.set_blocking(self.master, False)
+        self.resize(24, 80)
+        self.modes = termios.tcgetattr(self.slave)
+        self.output, self.to_send, self.is_mute = bytearray(), bytearray(), is_mute
+        self.process = subprocess.Popen(
+            [PROGRAM, "--profile", "profile.json", "--palette", "truecolor", "run", *command],
+            stdin=stdin or self.slave, stdout=self.slave, stderr=self.slave, start_new_session=True,
+            preexec_fn=lambda: fcntl.ioctl(1, termios.TIOCSCTTY, 0))
+
+    def resize(self, rows, columns):
+        fcntl.ioctl(self.master, termios.TIOCSWINSZ, struct.pack("4H", rows, columns, 0, 0))
+
+    def pump(self):
+        """Moves bytes both ways, and returns whether there was any output."""
+        writers = [self.master] if self.to_send else []
+        can_read, can_write, _ = select.select([self.master], writers, [], 0.05)
+        if can_write:
+            del self.to_send[:os.write(self.master, self.to_send[:4096])]
+        if can_read:
+            start = max(len(self.output) - 3, 0)
+            self.output += os.read(self.master, 1 << 16)
+            if not self.is_mute and b"\x1b[6n" in self.output[start:]:
+                if b"\x1b]11;?" in self.output[-20:]:
+                    self.to_send += b"\x1b]11;rgb:00/00/00\x07"
+                self.to_send += b"\x1b[1;1R"
+        return bool(can_read)
+
+    def wait_until(self, is_done):
+        deadline = time.monotonic() + 60
+        while not is_done():
+            assert time.monotonic() < deadline, f"timed out after {bytes(self.output[-300:])}"
+            self.pump()
+
+    def text(self):
+        return re.sub(rb"\x1b(\[[0-9;:]*[mn]|\\|\][^\x1b]*)", b"", self.output)
+
+    def expect(self, text):
+        self.wait_until(lambda: text in self.text())
+
+    def finish(self):
+        self.wait_until(lambda: self.process.poll() is not None)
+        while self.pump():
+            pass
+        assert termios.tcgetattr(self.slave) == self.modes, "the terminal's modes weren't restored"
+        return self.process.returncode
+
+
+def test_exit_codes():
+    assert Session("sh", "-c", "exit 7").finish() == 7
+    assert Session("sh", "-c", "kill -9 $$").finish() == 137
+    assert Session("no-such-program").finish() == 127
+    assert Session("./profile.json").finish() == 126
+
+
+def test_arguments_are_passed_exactly():
+    session = Session("sh", "-c", 'printf "%s|" "$@" > arguments', "-", "--key", "", b"\xff b")
+    assert session.finish() == 0
+    assert open("arguments", "rb").read() == b"--key||\xff b|"
+
+
+def test_resize_and_ctrl_c():
+    session = Session("sh", "-c", "trap 'stty size' WINCH; stty size; while :; do sleep 0.1; done")
+    session.expect(b"24 80\r\n")
+    session.resize(30, 100)
+    session.expect(b"30 100\r\n")
+    session.to_send += b"\x03"
+    assert session.finish() == 130
+
+
+def test_the_program_is_hung_up_on():
+    script = "trap 'sleep 0.2; touch $0; exit' HUP; echo up; while :; do sleep 0.1; done"
+    session = Session("sh", "-c", script, "terminated")
+    session.expect(b"up")
+    session.process.terminate()
+    assert session.finish() == -signal.SIGTERM and os.path.exists("terminated")
+
+    session = Session("sh", "-c", script, "closed")
+    session.expect(b"up")
+    os.close(session.master)
+    session.process.wait(30)
+    assert os.path.exists("closed")
+
+
+def test_piped_input_leaves_the_keyboard_free():
+    script = "cat; read key < /dev/tty; echo got $key"
+    session = Session("sh", "-c", script, stdin=subprocess.PIPE)
+    session.process.stdin.write(b"piped\n")
+    session.process.stdin.close()
+    session.expect(b"piped")
+    session.to_send += b"q\r"
+    assert session.finish() == 0 and b"got q" in session.text()
+
+
+def test_a_terminal_that_never_answers():
+    session = Session("--background", "black", "printf", "a", is_mute=True)
+    assert session.finish() == 0 and session.output.endswith(b"\x1b[38;2;255;0;0ma\x1b[39m")
+
+
+def test_a_large_paste_into_a_slow_program():
+    paste = b"a line of text\n" * 100_000
+    session = Session("sh", "-c", f"stty raw -echo; echo up; sleep 1; head -c {len(paste)} | md5sum")
+    session.expect(b"up")
+    session.to_send += paste
+    assert session.finish() == 0 and hashlib.md5(paste).hexdigest().encode() in session.text()
+
+
+def test_large_output_arrives_whole():
+    lines = b"a quick brown fox jumps over the lazy dog\n" * 200_000
+    with open("lines", "wb") as file:
+        file.write(lines)
+    session = Session("cat", "lines")
+    assert session.finish() == 0 and session.text() == lines.replace(b"\n", b"\r\n")
+
+
+def test_binary_output():
+    with open("noise", "wb") as file:
+        file.write(random.Random(1).randbytes(1 << 20))
+    assert Session("cat", "noise").finish() == 0
+
+
+for name, test in list(globals().items()):
+    if name.startswith("test_"):
+        began = time.monotonic()
+        test()
+        print(f"{name}: {time.monotonic() - began:.1f} s", flush=True)
