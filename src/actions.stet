@@ -81,6 +81,7 @@ fn of_short(name: Str) -> List<Action> {
     ['H'] => [:change_tabs]
     ['M'] => [:reverse_index]
     ['c'] => [:reset]
+    ['#', '8'] => [:unknown, :soft_reset]
     ['n'] => [:use_charset(2)]
     ['o'] => [:use_charset(3)]
     ['=' | '>' | '\\' | 'Z'] | ['%', 'G'] => []
@@ -132,6 +133,7 @@ fn of_csi(csi: Csi) -> List<Action> {
     "d" => [:move_to(count - 1, none)]
     "I" | "a" | "e" | "j" | "k" => [:may_move]
     "Z" => [:tab(-count)]
+    "b" => [:should_not_move]  // a repeat, which the overlay handles if it follows a character
     "g" => [:change_tabs]
     "J" if csi.number(0) == 3 => []
     "J" if csi.number(0) < 3 => [:erase_screen(Extent.all[csi.number(0)])]

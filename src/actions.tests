@@ -22,7 +22,7 @@ test "titles, queries and keyboard settings don't touch the screen" {
 }
 
 test "pictures and rare sequences could do anything" {
-  expect actions_of(each("␛P0;1q~␛\\", "␛_Ga=T␛\\", "␛[1;1;2;2$z", "␛#8")) == [:unknown]
+  expect actions_of(each("␛P0;1q~␛\\", "␛_Ga=T␛\\", "␛[1;1;2;2$z", "␛#6")) == [:unknown]
 }
 
 test "a link ends at an empty address" {

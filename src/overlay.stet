@@ -183,20 +183,26 @@ fn Overlay.perform(edit self, steps: [Action]) {
   }
 }
 
+// Terminals only agree on repeats of ASCII that stay within the line.
+fn Overlay.repeat(edit self, char: Char, count: Int) {
+  if char is not ' '..='~' or not @model.has_room_for(count) {
+    // A redraw may only come first if it would end with the character that's to be repeated.
+    if @model.has(:insert) { @model.lose_track() }
+    return @perform([:unknown])
+  }
+
+  @out.add_raw(@scanner.last_bytes())
+  for _ in 0..count { @model.print(char, @out.pen) }
+}
+
 fn Overlay.relay(edit self, token: Token, can_ask: Bool) {
   @has_asked = false
-  previous = replace(edit @last_char, if token is :char(char) { char } else { none })
+  previous = replace(
+    edit @last_char,
+    if token is :char(char) and widths.of(char) is :columns(_) { char } else { none },
+  )
   if printed_by(token) is some(char) { return @print(char, can_ask) }
-
-  // Terminals only agree on repeats of ASCII that stay within the line. Others count as unknown.
-  if repeats_in(token) is some(count)
-      and previous is some(char)
-      and char is ' '..='~'
-      and @model.has_room_for(count) {
-    @out.add_raw(@scanner.last_bytes())
-    for _ in 0..count { @model.print(char, @out.pen) }
-    return
-  }
+  if repeats_in(token) is some(count) and previous is some(char) { return @repeat(char, count) }
 
   @perform(actions.of(token))
   @theirs.append(questions.asked_by(token))
@@ -241,7 +247,7 @@ fn Overlay.needs_cursor_for(self, next: Token?) -> Bool {
 // last, since every terminal reports that, and its report shows that no more replies are coming.
 fn Overlay.questions_before(edit self, token: Token?) -> List<Question> {
   // After a question, some terminals no longer know which character to repeat.
-  if @is_hands_off or repeats_in(token) is not none { return [] }
+  if @is_hands_off or @last_char is not none and repeats_in(token) is not none { return [] }
 
   // Something else may have written to the terminal or cleared it, which would have moved its
   // cursor.

@@ -186,6 +186,8 @@ test "output that once went wrong" {
         "␛[4h👩\u{200d}🚀b",
         "␛[2;11H␛[?7lab\u{301}",
         "␛[93m日␛[2Da",
+        "\nb␛[H␛[4ha0123456789ab",
+        "ab␛[4;12H␛[?7lq␛[?7h␛[H",
         "0123456789ab␛[A🇫🇷",
         "0123456789ab␛[2D🇫🇷\r",
         "ab␛[?1049h␛[?6h␛[?1049l",
@@ -273,6 +275,7 @@ test "a repeated character is the program's, even after a switch" {
   bench.switch()
   bench.write(ansi(each("␛[3b!", "␛[14b!")))
   expect bench.is_restored()
+  expect relayed("a␛[K␛[2b") == "␛[91ma␛[39m␛[K␛[2b"
   expect relayed("a␛[2bz") == "␛[91ma␛[2b␛[39mz"
 }
 

@@ -67,10 +67,13 @@ pub type Screen {
   top: Int = 0,
   end: Int,
   modes: List<Mode> = [:autowrap],
+  doubted_modes: List<Mode> = [],
+  is_region_sure: Bool = true,
   has_custom_tabs: Bool = false,
   has_saved_origin: Bool = false,
   has_narrow_sides: Bool = false,
   saved: Saved = Saved {},
+  saved_by_switch: Cursor = Cursor {},
   last_saved: Cursor = Cursor {},  // in any of the ways
   covered: Covered? = none,
 }
@@ -91,7 +94,9 @@ pub fn Screen.lose_track(edit self) {
 }
 
 // Here even the terminal's report wouldn't say where the next character goes.
-fn Screen.is_untrackable(self) -> Bool { @has_narrow_sides or @has(:origin) }
+fn Screen.is_untrackable(self) -> Bool {
+  @has_narrow_sides or @has(:origin) or not @doubted_modes.is_empty() or not @is_region_sure
+}
 
 pub fn Screen.needs_report(self) -> Bool { @doubt is not none and not @is_untrackable() }
 

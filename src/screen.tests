@@ -91,3 +91,11 @@ test "the main screen is found again if it was resized while covered" {
   model.settle(1, 1)
   expect sketch(model.known) == "b|c"
 }
+
+test "a mode that a soft reset may have changed isn't relied on until it's set again" {
+  var model = showing("␛[4h␛[!p␛[Ha")
+  expect sketch(model.known) == "||"
+
+  model.feed("␛[4l␛[Hb")
+  expect sketch(model.known) == "b||"
+}

@@ -98,6 +98,7 @@ fn Screen.set_region(edit self, top: Int, wanted_end: Int?) {
   if top + 1 >= end { return @suspect(:moved) }
   @top = top
   @end = end
+  @is_region_sure = true
   @move_to(0, 0)
 }
 
@@ -156,7 +157,11 @@ fn Screen.uncover(edit self, take main: Covered, keeps_cursor: Bool) {
 
 // Some terminals have a saved cursor for each screen, and others share one.
 fn Screen.switch_screen(edit self, to_alternate: Bool, keeps_cursor: Bool) {
-  if to_alternate and keeps_cursor { @saved.cursor.may_have_pen_of(@cursor) }
+  if to_alternate and keeps_cursor {
+    @saved.cursor.may_have_pen_of(@cursor)
+    @saved_by_switch = @cursor
+  }
+
   if to_alternate and @covered is none {
     @covered = Covered {
       known: replace(edit @known, Grid.blank(@rows)),
@@ -169,6 +174,7 @@ fn Screen.switch_screen(edit self, to_alternate: Bool, keeps_cursor: Bool) {
     @uncover(main, keeps_cursor)
   } else if not to_alternate and keeps_cursor {
     @cursor.may_have_pen_of(@saved.cursor)
+    @cursor.may_have_pen_of(@saved_by_switch)
   }
 
   @last_saved.may_have_pen_of(@saved.cursor)
@@ -177,20 +183,20 @@ fn Screen.switch_screen(edit self, to_alternate: Bool, keeps_cursor: Bool) {
 }
 
 fn Screen.set_mode(edit self, mode: Mode, is_on: Bool) {
+  @doubted_modes.retain(other => other != mode)
   if is_on == @has(mode) { return }
   if is_on { @modes.push(mode) } else { @modes.retain(other => other != mode) }
-  if mode is :autowrap and @cursor.column == @columns - 1 { @cursor.wrap = :unsure }
+  if mode is :autowrap and @cursor.wrap is :pending { @cursor.wrap = :unsure }
   if mode is :side_margins { @has_narrow_sides = false }
 }
 
+// tmux ignores this sequence, so whatever it would change is in doubt until the program sets it
+// again.
 fn Screen.soft_reset(edit self) {
-  for mode in [Mode.insert, :origin, :side_margins] { @set_mode(mode, false) }
-  @set_mode(:autowrap, true)
-  @top = 0
-  @end = @rows
-
-  // tmux ignores this sequence.
-  @cursor = Cursor { is_pen_sure: @cursor.is_pen_sure and @cursor.pen == Style {} }
+  if @has(:insert) { @doubted_modes.push_unique(:insert) }
+  if not @has(:autowrap) { @doubted_modes.push_unique(:autowrap) }
+  if (@top, @end) != (0, @rows) { @is_region_sure = false }
+  @cursor.may_have_pen_of(Cursor {})
   @saved.cursor.may_have_pen_of(Cursor {})
   @last_saved.may_have_pen_of(Cursor {})
   @saved.is_sure = false

@@ -14,9 +14,11 @@ pub fn Screen.has_room_for(self, width: Int) -> Bool {
 
 pub fn Screen.will_wrap(self, width: Int) -> Bool { @overflows(width) and @has(:autowrap) }
 
-// Whether a character that can't be placed might change more than what the cursor passes over.
-fn Screen.may_disturb_others(self) -> Bool {
-  @has(:insert) or not @has(:autowrap) and @cursor.column + 2 >= @columns
+// A character that can't be placed may change more of its line than the cursor passes over. If so,
+// this is the first column that it could.
+fn Screen.first_disturbed(self) -> Int? {
+  is_cramped = not @has(:autowrap) and @cursor.column + 2 >= @columns
+  if @has(:insert) or is_cramped { max(@cursor.column - 2, 0) } else { none }
 }
 
 // The column of the character just before the cursor, if that's known.
@@ -37,7 +39,7 @@ pub fn Screen.can_place(self, char: Char) -> Bool {
   match widths.of(char) {
     :columns(width) => not @overflows(width)
       or not @has(:insert) and width <= if @has(:autowrap) { @columns } else { 1 }
-    :mark => not @may_disturb_others()
+    :mark => @first_disturbed() is none
       and @previous_column() is some(column)
       and @known.cell(@cursor.row, column) is some(base)
       and base.marks.size < max_cluster_bytes
@@ -63,7 +65,8 @@ pub fn Screen.loss_from_printing(self, char: Char) -> Loss {
   }
 
   if @doubt is not none { return :nothing }
-  if @may_disturb_others() { return :everything }
+  if @has(:insert) { return :everything }
+  if @first_disturbed() is some(first) { return :columns(first, @columns) }
   if widths.joins_previous(char) and @previous_column() is some(column) {
     return :columns(column, column + 1)
   }
@@ -118,9 +121,9 @@ pub fn Screen.print(edit self, char: Char, shown: Style) {
   } else if @doubt is some(:printed(cluster)) and @continues_cluster(char) {
     @doubt = :printed("{cluster}{char}")
   } else if @doubt is none {
-    forgets_all = @may_disturb_others()
+    if @first_disturbed() is some(first) { @known.cover(@cursor.row, first, @columns) }
+    if @has(:insert) { @known = Grid.unknown(@rows) }
     @begin_cluster(char)
-    if forgets_all { @known = Grid.unknown(@rows) }
   } else {
     @lose_track()
   }

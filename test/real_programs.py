@@ -1,0 +1,114 @@
+#!/usr/bin/env python3
+"""Runs real programs in two tmux windows, one under the overlay, and compares their screens."""
+import colorsys
+import json
+import os
+import re
+import shlex
+import shutil
+import string
+import subprocess
+import sys
+import time
+
+missing = [name for name in ("tmux", "vim", "less", "bash") if not shutil.which(name)]
+if missing:
+    with open(os.environ["SKIP_FILE"], "w") as reason:
+        reason.write(f"it needs {', '.join(missing)}")
+    sys.exit(0)
+
+OVERLAY = [os.environ["PROGRAM"], "--profile", "profile.json", "--palette", "truecolor", "run",
+           "--background", "black", "--foreground", "#e5e5e5", "--xterm-colors"]
+WINDOWS = ("plain", "painted")
+SHELL = ["env", "PS1=ready> ", "HISTFILE=", "bash", "--norc"]
+
+
+def tmux(*words):
+    settings = {"PATH": os.environ["PATH"], "HOME": os.getcwd(), "LC_ALL": "C.UTF-8"}
+    command = ["tmux", "-S", "socket", "-f", "/dev/null", *words]
+    return subprocess.run(command, env=settings, check=True, capture_output=True, text=True).stdout
+
+
+def capture(window, *options):
+    cursor = tmux("display", "-p", "-t", window, "#{cursor_x},#{cursor_y}")
+    return tmux("capture-pane", "-p", "-t", window, *options) + cursor
+
+
+def wait_until(is_done):
+    deadline = time.monotonic() + 30
+    while not is_done():
+        assert time.monotonic() < deadline, "\n".join(repr(capture(name, "-e")) for name in WINDOWS)
+        time.sleep(0.05)
+
+
+def is_painted():
+    return re.search(r"[34]8;2;", capture("painted", "-e")) is not None
+
+
+def check(keys, expected):
+    """Types in both windows. The text has to match, and with the overlay off, so do the styles."""
+    for window in WINDOWS:
+        tmux("send-keys", "-t", window, *keys)
+    wait_until(lambda: expected in capture("plain") == capture("painted") and is_painted())
+    tmux("send-keys", "-t", "painted", "C-]")
+    wait_until(lambda: capture("plain", "-e") == capture("painted", "-e"))
+    tmux("send-keys", "-t", "painted", "C-]")
+    wait_until(lambda: is_painted() and capture("plain") == capture("painted"))
+
+
+def resize(columns, rows):
+    for window in WINDOWS:
+        tmux("resize-window", "-t", window, "-x", str(columns), "-y", str(rows))
+        terminal = tmux("display", "-p", "-t", window, "#{pane_tty}").strip()
+        size = f"{rows} {columns}\n".encode()
+        wait_until(lambda: subprocess.check_output(["stty", "-F", terminal, "size"]) == size)
+
+
+def compare(command, steps):
+    for window, prefix in zip(WINDOWS, ([], OVERLAY)):
+        tmux("new-session", "-d", "-s", window, "-x", "60", "-y", "16", shlex.join(prefix + command))
+    steps()
+    for window in WINDOWS:
+        tmux("kill-session", "-t", window)
+
+
+def use_shell():
+    check([""], "ready>")
+    check(["grep --color=always -m 6 count sample.c", "Enter"], "count_5 ")
+    check(["echo wrold", "Left", "Left", "BSpace", "Left", "o", "Enter"], "\nworld")
+    check(["clear; cat mixed.txt", "Enter"], "done")
+    resize(50, 12)
+    check(["less sample.c", "Enter"], "count_0 ")
+    check(["/count_4", "Enter"], "count_8 ")
+    check(["q"], "ready>")
+
+
+def use_vim():
+    check([""], "count_0 ")
+    check(["3jVj"], "VISUAL LINE")
+    check(["d", "C-e", "C-e", "Oint added", "Escape"], "int added")
+    check([":vsplit", "Enter", "G"], "count_99 ")
+    resize(70, 20)
+    check(["gg"], "count_0 ")
+
+
+hues = [colorsys.hsv_to_rgb(at * 0.38 % 1, 0.9, 1) for at in range(26)]
+picks = {letter: ["#%02x%02x%02x" % tuple(int(255 * part) for part in hue)] * 3
+         for letter, hue in zip(string.ascii_lowercase, hues)}
+files = {
+    "profile.json": json.dumps({"picks": picks}),
+    "sample.c": "".join(f'int count_{n} = {n}; /* TODO: {"a long note " * 4}*/\n' for n in range(100)),
+    "mixed.txt": "\x1b[1;31merror:\x1b[m \x1b[4:3;58:5:3mcurly\x1b[0;5;53m blink\x1b[m\n"
+                 "\u65e5\u672c cafe\u0301 \u26a0\ufe0f flag \U0001f1eb\U0001f1f7\ttab\n"
+                 "\x1b(0lqqk\x1b(B \x1b[7mdone\x1b[m\n",
+}
+for name, text in files.items():
+    with open(name, "w", encoding="utf-8") as file:
+        file.write(text)
+
+tmux("new-session", "-d", "-s", "keep-alive", "sleep 300")
+try:
+    compare(SHELL, use_shell)
+    compare(["vim", "--clean", "-n", "sample.c"], use_vim)
+finally:
+    tmux("kill-server")
