@@ -71,6 +71,11 @@ pub fn Rgb.lab(self) -> Lab {
 // How colorful it is. A gray has 0, and pure red about 0.26.
 pub fn Lab.chroma(self) -> F64 { (@a * @a + @b * @b).sqrt() }
 
+// Whether two colors are within about 25 degrees of each other on the color wheel.
+pub fn Lab.has_hue_of(self, other: Lab) -> Bool {
+  @a * other.a + @b * other.b > 0.9 * @chroma() * other.chroma()
+}
+
 // In thousandths of the distance from black to white.
 pub type Distance = Int where 0 <= it <= 2000
 

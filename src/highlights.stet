@@ -48,14 +48,19 @@ pub spec fn is_noticeable(terminal: Theme, tint: Color) -> Bool {
     and distance(shade, paper) >= 50
 }
 
+// Among 256 colors, the closest to a dark green can be a dark red, which would reverse its meaning.
+fn can_stand_for(near: Rgb, wanted: Rgb) -> Bool {
+  near.lab().chroma() >= min_tint_chroma and near.lab().has_hue_of(wanted.lab())
+}
+
 fn find_tint(terminal: Theme, ink: Rgb, contrast: Contrast) -> Color? {
   claim if result is some(tint) { is_noticeable(terminal, tint) }
 
   paper = try terminal.shade(:usual, :background)
   for share in tint_shares {
-    nearby = terminal.closest(paper.toward(ink, share))
+    wanted = paper.toward(ink, share)
     (tint, _) =
-      nearby.first_where(((_, near)) => near.lab().chroma() >= min_tint_chroma) else continue
+      terminal.closest(wanted).first_where(((_, near)) => can_stand_for(near, wanted)) else continue
     if terminal.shade(tint, :background) is some(shade)
         and is_good_tint(shade, ink, paper, contrast) {
       return tint

@@ -40,3 +40,22 @@ test "dim and gray text is faint" {
   expect is_faint(dark_theme(), each(Style { is_dim: true }, Style { foreground: :basic(8) }))
   expect not is_faint(dark_theme(), each(Style {}, warning, Style { foreground: :basic(7) }))
 }
+
+test "a tint has the hue of the color that it stands for" {
+  var terminal = dark_theme(each(:indexed, :direct))
+  terminal.shades[:background] = hex(each(0x000000, 0x1e1e1e, 0xffffff))
+
+  // The three low bits of a basic color say whether it has red, green and blue.
+  index = u8(each(1..=6) + each(0, 8))
+  tint = marked(terminal, Style { foreground: :basic(index) }, 4.50).background
+  if tint is not :usual and terminal.shade(tint, :background) is some(shade) {
+    channels = [shade.red, shade.green, shade.blue]
+    for bit, level in channels {
+      if ((index >> bit) & 1) == 1 {
+        expect level > (channels.min() else 0)
+      } else {
+        expect level < (channels.max() else 0)
+      }
+    }
+  }
+}
