@@ -76,6 +76,17 @@ test "a sitting can be stopped, corrected and carried on" with scenarios {
   })
 }
 
+test "nothing is picked while the window is too small to show the chart" with scenarios {
+  with_letters(() => {
+    process = start_command("pick", has_terminal: true)
+    press(process, "", "Round 1")
+    process.resize(60, 24)
+    press(process, "", "Enlarge the window")
+    process.type_text("\rq")
+    expect process.wait_for_exit(5s) == 0 and run_command("show").stdout == "Kept 0 of 0.\n"
+  })
+}
+
 test "two sittings at once keep each other's picks" with scenarios {
   with_letters(() => {
     sittings =

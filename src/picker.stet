@@ -89,9 +89,11 @@ fn Picker.draw_chart(self, edit frame: Frame, shades: Chart) {
   }
 }
 
+pub fn fits(size: (Int, Int)) -> Bool { size.0 >= 76 and size.1 >= 23 }
+
 pub fn Picker.draw(self, size: (Int, Int), shades: Chart, progress: Str) -> Frame {
   var frame = Frame.new(size)
-  if size.0 < 76 or size.1 < 23 {
+  if not fits(size) {
     frame.put(0, 0, "Enlarge the window to 76 by 23, or press q.", tui.Style {})
     return frame
   }

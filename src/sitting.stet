@@ -16,7 +16,8 @@ type Booth { display: tui.Display, keys: tui.InputParser, shades: Chart }
 fn Booth.ask(edit self, screen: terminal.Screen, take question: Picker, progress: Str) -> Answer {
   while not tasks.is_canceled() {
     while @keys.next() is some(event) {
-      if question.handle(event, @shades) is some(answer) { return answer }
+      answer = question.handle(event, @shades) else continue
+      if answer is :quit or picker.fits(screen.size()) { return answer }
     }
 
     io.write_stdout(@display.draw(question.draw(screen.size(), @shades, progress)))
