@@ -34,6 +34,7 @@ pub type Overlay {
   is_on: Bool = true,
   needs_repaint: Bool = false,
   has_asked: Bool = false,     // about the cursor, since the latest token
+  is_hurried: Bool = false,    // until the output so far has passed
   is_hands_off: Bool = false,  // until the next push
 }
 
@@ -62,10 +63,14 @@ pub fn Overlay.switch(edit self) {
 }
 
 // Restores the screen, and passes on the rest of this output as it is, without any more questions.
+// Whatever the model could still follow is painted afterward.
 pub fn Overlay.hurry(edit self) {
   @prepare_for(:everything)
-  @is_hands_off = true
+  @is_hurried = true
+  @needs_repaint = true
 }
+
+fn Overlay.may_interrupt(self) -> Bool { not @is_hands_off and not @is_hurried }
 
 pub fn Overlay.resize(edit self, columns: Length, rows: Length) {
   @model.resize(columns, rows)
@@ -150,7 +155,7 @@ fn Overlay.print(edit self, char: Char, can_ask: Bool) {
   // A character is only painted if it can be found again, unless this terminal never says where it
   // is.
   var shown = own
-  can_paint = @model.cursor.has_sure_look() and (is_placed or not can_ask) and not @is_hands_off
+  can_paint = @model.cursor.has_sure_look() and (is_placed or not can_ask) and @may_interrupt()
   if can_paint and widths.of(char) is :columns(width) {
     shown = @style_for(char, @model.cursor.charset(), own)
 
@@ -227,7 +232,7 @@ fn printed_by(token: Token) -> Char? {
 
 // A run of changes to the colors is dealt with once, at the next character or pause.
 fn Overlay.is_time_to_repaint(self, token: Token?) -> Bool {
-  not @is_hands_off and (@stale_colors.is_empty() or token is none | some(:char(_)))
+  @may_interrupt() and (@stale_colors.is_empty() or token is none | some(:char(_)))
 }
 
 fn Overlay.redraws_all_for(self, next: Token?) -> Bool {
@@ -247,7 +252,7 @@ fn Overlay.needs_cursor_for(self, next: Token?) -> Bool {
 // last, since every terminal reports that, and its report shows that no more replies are coming.
 fn Overlay.questions_before(edit self, token: Token?) -> List<Question> {
   // After a question, some terminals no longer know which character to repeat.
-  if @is_hands_off or @last_char is not none and repeats_in(token) is not none { return [] }
+  if not @may_interrupt() or @last_char is not none and repeats_in(token) is not none { return [] }
 
   // Something else may have written to the terminal or cleared it, which would have moved its
   // cursor.
@@ -266,6 +271,7 @@ pub fn Overlay.advance(edit self, can_ask: Bool) -> Batch? {
   var ours = List<Question>()
   while @out.size() < batch_bytes {
     token = @held.take() else @scanner.next()
+    if token is none { @is_hurried = false }
     if can_ask { ours = @questions_before(token) }
     if not ours.is_empty() {
       @held = token

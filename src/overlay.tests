@@ -279,13 +279,16 @@ test "a repeated character is the program's, even after a switch" {
   expect relayed("a␛[2bz") == "␛[91ma␛[2b␛[39mz"
 }
 
-test "in a hurry, the rest passes without questions" {
+test "in a hurry, the rest passes without questions, and is painted afterward" {
   var bench = Bench(:basic)
   bench.write("a")
-  bench.overlay.push("🇫🇷a")
+  bench.overlay.push(ansi("🇫🇷a␛[2Hq"))
   bench.overlay.hurry()
-  expect bench.overlay.advance(true)
-    == Batch { bytes: ansi("␛[1;1H␛[39ma🇫🇷a").into_bytes(), ours: [], theirs: [] }
+  passed = ansi("␛[1;1H␛[39ma🇫🇷a␛[2Hq").into_bytes()
+  expect bench.overlay.advance(true) == Batch { bytes: passed, ours: [:cursor], theirs: [] }
+
+  bench.overlay.answer(:cursor(1, 1))
+  expect bench.overlay.advance(true)?.bytes == ansi("␛[2;1H␛[92mq").into_bytes()
 }
 
 test "no output and no reply can make it panic" (seed: u32, noise: List<List<u8>>) {

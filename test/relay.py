@@ -137,6 +137,15 @@ def test_large_output_arrives_whole():
     assert session.finish() == 0 and session.text() == lines.replace(b"\n", b"\r\n")
 
 
+def test_a_slow_terminal_gets_the_last_output():
+    session = Session("seq", "20000")
+    while session.process.poll() is None:
+        session.pump()
+        time.sleep(0.3 if b"16000" in session.output else 0)
+    assert session.finish() == 0
+    assert session.text() == b"".join(b"%d\r\n" % number for number in range(1, 20001))
+
+
 def test_binary_output():
     with open("noise", "wb") as file:
         file.write(random.Random(1).randbytes(1 << 20))
