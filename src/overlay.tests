@@ -171,7 +171,7 @@ test "a switch reaches the main screen once it's uncovered" {
 
 test "nothing is drawn again on a screen that someone else has changed" {
   var bench = Bench()
-  bench.write("\r\nab")
+  bench.write(ansi(each("\r\nab", "0123456789ab␛[K")))
   _ = bench.plain.push(ansi("␛[2J␛[H"))
   _ = bench.painted.push(ansi("␛[2J␛[H"))
   bench.switch()
@@ -210,9 +210,19 @@ test "links and rare styles are restored too" {
   expect bench.sent == ansi("␛[1;1H␛]8;;file:x␛\\␛[4:3;5;53ma␛]8;;␛\\").bytes
 }
 
+test "a switch doesn't wait after a full line and an erase, which is how top ends its screen" {
+  var bench = Bench()
+  bench.write(ansi("0123456789ab␛[m␛[K␛[44m␛[J␛[m"))
+  bench.switch()
+  expect bench.is_restored()
+
+  bench.write("next")
+  expect bench.is_restored()
+}
+
 test "a switch waits for as long as the cursor can't be put back" {
   var bench = Bench()
-  bench.write(ansi(each("ab␛[s␛[31m␛[u", "0123456789ab␛[K")))
+  bench.write(ansi(each("ab␛[s␛[31m␛[u", "0123456789ab␛[K", "0123456789ab␛[A")))
   bench.switch()
   bench.check_rules()
   bench.write(ansi("\r␛[m"))

@@ -1,5 +1,6 @@
 // Draws characters again in their places, and leaves the terminal as the program had set it up.
 import ./actions { Link }
+import ./grid { Cell }
 import ./output { Output }
 import ./screen { Screen }
 
@@ -31,6 +32,10 @@ fn Brush.load(edit self, edit out: Output, model: Screen, link: Link?, charset: 
 
 fn Brush.draw(edit self, edit out: Output, model: Screen, place: Place) {
   cell = model.known.cell(place.0, place.1) else panic("only known cells are drawn")
+  @put(edit out, model, place, cell)
+}
+
+fn Brush.put(edit self, edit out: Output, model: Screen, place: Place, cell: Cell) {
   @move(edit out, place)
   @load(edit out, model, cell.link, cell.charset)
   out.add("{cell.char}{cell.marks}", cell.shown)
@@ -42,7 +47,9 @@ fn Brush.draw(edit self, edit out: Output, model: Screen, place: Place) {
 pub fn is_possible(model: Screen) -> Bool {
   model.doubt is none
     and model.cursor.has_sure_look()
-    and (model.cursor.wrap is :clear or model.previous_column() is not none)
+    and (model.cursor.wrap is :clear
+      or model.previous_column() is not none
+      or model.ending is not none)
 }
 
 // The terminal's own way to save the cursor isn't used, since the program may be using it.
@@ -59,6 +66,11 @@ pub fn cells(edit out: Output, model: Screen, places: [Place]) {
   // Ending with the previous character also lets an accent that's still to come join it.
   if model.previous_column() is some(column) {
     if places.last() != (cursor.row, column) { brush.draw(edit out, model, (cursor.row, column)) }
+  } else if model.ending is some(ending) {
+    brush.put(edit out, model, (cursor.row, ending.column), ending.cell)
+    for (erasure, pen) in ending.erasures {
+      out.add(if erasure is :rest_of_line { "\u{1b}[K" } else { "\u{1b}[J" }, pen)
+    }
   } else {
     brush.move(edit out, (cursor.row, cursor.column))
   }

@@ -56,6 +56,12 @@ pub type Doubt =
   | resized(Int)   // the grid hasn't been moved yet, and this was the cursor's row in it
   | lost
 
+// A full line's last character, and the erasures that came straight after it, each with its pen.
+// Terminals differ in what those do, but doing the same again leaves any of them as it is now.
+pub data Ending { column: Int, cell: Cell, erasures: List<(Erasure, Style)> }
+
+pub type Erasure = rest_of_line | rest_of_screen
+
 // The rows `top..end` are the ones that scroll.
 pub type Screen {
   pub readonly columns: Length,
@@ -64,6 +70,7 @@ pub type Screen {
   pub readonly cursor: Cursor = Cursor {},
   pub readonly doubt: Doubt? = :moved,
   pub readonly link: Link? = none,
+  pub readonly ending: Ending? = none,
   top: Int = 0,
   end: Int,
   modes: List<Mode> = [:autowrap],
@@ -89,6 +96,7 @@ pub fn Screen.restyle(edit self, row: Int, column: Int, shown: Style) {
 }
 
 pub fn Screen.lose_track(edit self) {
+  @ending = none
   if @doubt != :lost { @known = Grid.unknown(@rows) }
   @doubt = :lost
 }
@@ -109,6 +117,8 @@ pub fn Screen.settle(edit self, row: Int, reported_column: Int) {
   // While a wrap is pending, tmux reports the column after the last.
   column = min(reported_column, @columns - 1)
   match doubt {
+    :moved if @ending is not none and (row, column) != (@cursor.row, @cursor.column) =>
+      @lose_track()
     :moved | :lost => {}
     :unconfirmed if (row, column) == (@cursor.row, @cursor.column) => {
       @doubt = none
@@ -139,6 +149,7 @@ pub fn Screen.resize(edit self, columns: Length, rows: Length) {
     @doubt = :lost
   }
 
+  @ending = none
   @columns = columns
   @rows = rows
   @top = 0

@@ -202,7 +202,28 @@ fn Screen.soft_reset(edit self) {
   @saved.is_sure = false
 }
 
+const max_erasures = 8
+
+fn Screen.ending_after(self, action: Action) -> Ending? {
+  erasure: Erasure = match action {
+    :restyle(_) | :set_link(_) | :load_charset(..) | :use_charset(_) => return @ending
+    :erase_line(:to_end) => :rest_of_line
+    :erase_screen(:to_end) => :rest_of_screen
+    else => return none
+  }
+
+  var longer = @ending else {
+    if @cursor.wrap is not :pending { return none }
+    column = try @previous_column()
+    Ending { column, cell: try @known.cell(@cursor.row, column), erasures: [] }
+  }
+
+  longer.erasures.push((erasure, @cursor.pen))
+  if @cursor.is_pen_sure and longer.erasures.size <= max_erasures { longer } else { none }
+}
+
 pub fn Screen.apply(edit self, action: Action) {
+  @ending = @ending_after(action)
   if @loss_from(action) is :everything or not @can_skip_report(action) { @lose_track() }
   if @has(:origin) and action.saves_cursor() { @has_saved_origin = true }
   if @has_saved_origin and action.restores_cursor() { @set_mode(:origin, true) }

@@ -115,6 +115,7 @@ fn Screen.begin_cluster(edit self, char: Char) {
 }
 
 pub fn Screen.print(edit self, char: Char, shown: Style) {
+  @ending = none
   if @can_place(char) {
     if widths.of(char) is :columns(width) { return @place(char, width, shown) }
     if @previous_column() is some(column) { @known.add_mark(@cursor.row, column, char) }

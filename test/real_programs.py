@@ -77,6 +77,9 @@ def use_shell():
     check(["grep --color=always -m 6 count sample.c", "Enter"], "count_5 ")
     check(["echo wrold", "Left", "Left", "BSpace", "Left", "o", "Enter"], "\nworld")
     check(["clear; cat mixed.txt", "Enter"], "done")
+    check([r"printf 'full%056d\e[K' 7; read -s; echo", "Enter"], "0007")
+    check(["Enter"], "0007\nready>")
+    check(["clear; echo cleared", "Enter"], "cleared\nready>")
     resize(50, 12)
     check(["less sample.c", "Enter"], "count_0 ")
     check(["/count_4", "Enter"], "count_8 ")
