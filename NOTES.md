@@ -1,8 +1,22 @@
 # Notes
 
 ## Open questions
-- Does "switching the overlay off" cover lines that have scrolled out of the window? No program can
-  rewrite a terminal's scrollback, so they keep the colors that they had when they left it.
+- **Which wins when restoring a character's style might move the text?** Here the text does, so a
+  character is only drawn again if its place is certain. These keep their colors when the overlay is
+  switched off, until the program draws over them:
+  - The scrollback, which no program can rewrite, and lines that a taller window pulls back from it.
+  - After a resize, the lines below the cursor. If the width changed, also the last long line at or
+    above the cursor, and all that's above it, since terminals wrap those in different ways.
+    Full-screen programs redraw at a resize, so this mostly shows in a shell.
+  - A screen that something else has written to, or any on a terminal that never reports its cursor.
+  - A screen that gets a sequence the overlay can't follow while a switch would have to wait (below).
+
+  Drawing the whole screen as tmux does would close these gaps, but would give up the terminal's own
+  scrollback, pictures and rarer styles.
+- **How close is "consistent"?** Every two of a letter's picks have to be within 0.15 in Oklab, which
+  just tells red from orange. The registry may have a measure of its own.
+- **Do a capital and an accented letter share a letter's color?** A capital does. An é is a letter of
+  its own, though an e that's followed by a separate accent counts as an e.
 
 ## Rules that must always hold
 1. The text that a program shows, and where it shows it, never change.
@@ -12,3 +26,27 @@
 5. Switching the overlay off gives me the program's own styling back, exactly.
 6. The program gets everything that I type, apart from the switch key, and nothing that I didn't.
 7. A pick that I've made is never lost, unless I ask for that.
+
+## Other rules
+- A letter that had "no color" in any round isn't kept. A kept one gets its most central pick.
+- The chart turns at random for each question, and `show` hides an unfinished letter's picks, so that
+  an answer can't be copied. Picking needs 256 colors and a window of 76 by 23.
+- `run` refuses to start until some letter is kept, or if its output isn't a terminal.
+- A color that's hard to read is made just light or dark enough, and then fitted to the palette.
+- A letter keeps the program's color if its background is unknown, or if nothing in the palette has
+  the chosen contrast on it.
+- Colored text gets a tint of its hue. It's underlined instead if it has a background already, if no
+  tint would leave it readable, or if there are only 16 colors.
+- Spaces, borders, symbols outside ASCII, and wide letters that aren't kept are never restyled.
+- Letters in dim or gray text get a fainter shade of their color, which still meets the contrast.
+- Before a picture, or another sequence that the overlay can't follow, the letters on the screen go
+  back to the program's colors. Nothing is recolored in origin mode, between side margins, or while
+  the whole screen is in reverse video.
+- A switch waits for the program's next move or reset of style if terminals would disagree on how to
+  put the cursor back, as they do after a relative move from the end of a full line.
+- Output that needs many questions to the terminal, such as a binary file, passes unpainted.
+- The terminal is taken to use UTF-8, and to give East Asian "ambiguous" characters one column.
+- SIGUSR1 switches the overlay too. Switching it on asks for the terminal's colors again, so do that
+  after changing the theme. The switch key does nothing inside a bracketed paste.
+- `run` exits with the program's code, 128 plus its signal, 127 if it's missing or 126 if it can't
+  start. If `letters` is told to stop, the program gets SIGHUP and three seconds.
