@@ -1,4 +1,4 @@
-import ./reference { dark_theme, hex }
+import ./reference { are_hues_within, chroma, dark_theme, hex, solarized_theme, ubuntu_theme }
 
 const warning = Style { foreground: :basic(1) }
 
@@ -59,3 +59,33 @@ test "a tint has the hue of the color that it stands for" {
     }
   }
 }
+
+// Returns the tint that colored text is put on, or none if it's underlined in its own color.
+fn checked_tint(terminal: Theme, ink: Color, contrast: Contrast = 4.50) -> Rgb? {
+  own = Style { foreground: ink }
+  shown = marked(terminal, own, contrast)
+  if shown.background is :usual {
+    expect shown == Style { ..own, underline: :single, underline_color: ink }
+    return none
+  }
+
+  tint = terminal.shade(shown.background, :background)
+  expect tint is some(shade)
+    and terminal.shade(ink, :foreground) is some(meant)
+    and are_hues_within(shade, meant, 30.0)
+    and chroma(shade) >= 0.025
+  tint
+}
+
+fn red_green_and_yellow_tints(terminal: Theme) -> List<Rgb> {
+  inks: List<Color> = [:basic(1), :basic(2), :basic(3)]
+  inks.filter_map(ink => checked_tint(terminal, ink))
+}
+
+test "red, green and yellow keep their own hues on a colored background" {
+  tints =
+    red_green_and_yellow_tints(each(ubuntu_theme(:indexed), ubuntu_theme(), solarized_theme()))
+  expect Set.of(tints).size == tints.size
+}
+
+expect red_green_and_yellow_tints(dark_theme()) == [hex(0x3e0000), hex(0x003e00), hex(0x3e3e00)]

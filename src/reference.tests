@@ -23,6 +23,34 @@ pub fn meets_wcag(a: Rgb, b: Rgb, contrast: Contrast) -> Bool {
   ratio >= F64(contrast.units) / 100.0 - 0.000001
 }
 
+// Oklab's a and b, by its author's formula.
+fn opponents(shade: Rgb) -> (F64, F64) {
+  (red, green, blue) = (linear(shade.red), linear(shade.green), linear(shade.blue))
+  long = (0.4122214708 * red + 0.5363325363 * green + 0.0514459929 * blue).cbrt()
+  medium = (0.2119034982 * red + 0.6806995451 * green + 0.1073969566 * blue).cbrt()
+  short = (0.0883024619 * red + 0.2817188376 * green + 0.6299787005 * blue).cbrt()
+  a = 1.9779984951 * long - 2.4285922050 * medium + 0.4505937099 * short
+  b = 0.0259040371 * long + 0.7827717662 * medium - 0.8086757660 * short
+  (a, b)
+}
+
+pub fn chroma(shade: Rgb) -> F64 {
+  (a, b) = opponents(shade)
+  a.hypot(b)
+}
+
+// In degrees. Black, white and pure grays have none.
+pub fn hue(shade: Rgb) -> F64? {
+  if shade.red == shade.green and shade.green == shade.blue { return none }
+  (a, b) = opponents(shade)
+  b.atan2(a).to_degrees()
+}
+
+pub fn are_hues_within(first: Rgb, second: Rgb, degrees: F64) -> Bool {
+  gap = ((hue(first) else return false) - (hue(second) else return false)).abs()
+  gap <= degrees or 360.0 - gap <= degrees
+}
+
 // Lets a test write ESC as ␛.
 pub fn ansi(text: Str) -> Text { text.replace("␛", "\u{1b}") }
 
@@ -32,6 +60,39 @@ pub fn dark_theme(palette: Palette = :direct) -> Theme {
   dark.shades[:foreground] = hex(0xe5e5e5)
   dark.shades[:background] = hex(0x000000)
   dark
+}
+
+pub fn light_theme(palette: Palette = :direct) -> Theme {
+  var light = Theme(palette, has_xterm_colors: true)
+  light.shades[:foreground] = hex(0x000000)
+  light.shades[:background] = hex(0xffffff)
+  light
+}
+
+pub fn custom_theme(palette: Palette, text: Rgb, paper: Rgb, basic: [Rgb]) -> Theme {
+  var custom = Theme(palette)
+  custom.shades[:foreground] = text
+  custom.shades[:background] = paper
+  for index, shade in basic { custom.shades[:numbered(u8(index))] = shade }
+  custom
+}
+
+const ubuntu_colors: [u32; 16] = [
+  0x2e3436, 0xcc0000, 0x4e9a06, 0xc4a000, 0x3465a4, 0x75507b, 0x06989a, 0xd3d7cf,
+  0x555753, 0xef2929, 0x8ae234, 0xfce94f, 0x729fcf, 0xad7fa8, 0x34e2e2, 0xeeeeec,
+]
+
+pub fn ubuntu_theme(palette: Palette = :direct) -> Theme {
+  custom_theme(palette, hex(0xffffff), hex(0x300a24), ubuntu_colors.map(hex))
+}
+
+const solarized_colors: [u32; 16] = [
+  0x073642, 0xdc322f, 0x859900, 0xb58900, 0x268bd2, 0xd33682, 0x2aa198, 0xeee8d5,
+  0x002b36, 0xcb4b16, 0x586e75, 0x657b83, 0x839496, 0x6c71c4, 0x93a1a1, 0xfdf6e3,
+]
+
+pub fn solarized_theme(palette: Palette = :direct) -> Theme {
+  custom_theme(palette, hex(0x839496), hex(0x002b36), solarized_colors.map(hex))
 }
 
 // This volunteer's a is red, b is navy, q is green and 7 is yellow.
