@@ -76,6 +76,16 @@ pub fn Lab.has_hue_of(self, other: Lab) -> Bool {
   @a * other.a + @b * other.b > 0.9 * @chroma() * other.chroma()
 }
 
+fn Rgb.is_pure_gray(self) -> Bool { @red == @green and @green == @blue }
+
+// How many degrees apart two colors are on the color wheel. Black, white and pure grays aren't on
+// it.
+pub fn hue_gap(first: Rgb, second: Rgb) -> F64? {
+  if first.is_pure_gray() or second.is_pure_gray() { return none }
+  (x, y) = (first.lab(), second.lab())
+  (x.a * y.b - x.b * y.a).atan2(x.a * y.a + x.b * y.b).abs().to_degrees()
+}
+
 // In thousandths of the distance from black to white.
 pub type Distance = Int where 0 <= it <= 2000
 

@@ -1,6 +1,6 @@
 // Moves the meaning of a program's colored text into a background or an underline, which frees the
 // letters to take their own colors.
-import ./color { Contrast, Distance, Percent, Rgb, distance }
+import ./color { Contrast, Distance, Percent, Rgb, distance, hue_gap }
 import ./style { Color, Style }
 import ./theme { Theme, standard_shade }
 
@@ -48,6 +48,15 @@ pub spec fn is_noticeable(terminal: Theme, tint: Color) -> Bool {
     and distance(shade, paper) >= 50
 }
 
+// As this terminal shows them, the tint has the hue of `ink`, and enough color for that to be seen.
+pub spec fn shows_hue_of(terminal: Theme, tint: Color, ink: Color) -> Bool {
+  terminal.shade(tint, :background) is some(shade)
+    and terminal.shade(ink, :foreground) is some(meant)
+    and hue_gap(shade, meant) is some(gap)
+    and gap <= 30.0
+    and shade.lab().chroma() >= 0.025
+}
+
 // Among 256 colors, the closest to a dark green can be a dark red, which would reverse its meaning.
 fn can_stand_for(near: Rgb, wanted: Rgb) -> Bool {
   near.lab().chroma() >= min_tint_chroma and near.lab().has_hue_of(wanted.lab())
@@ -81,6 +90,7 @@ pub fn marked(terminal: Theme, own: Style, contrast: Contrast) -> Style {
   }
 
   claim if own.has_background() { result.background == own.background }
+  claim result.background == own.background or shows_hue_of(terminal, result.background, own.ink())
   claim if own.underline is not :off { result.underline == own.underline }
   claim if signal(terminal, own) is none {
     result == own

@@ -1,4 +1,8 @@
-import ./reference { are_hues_within, chroma, dark_theme, hex, solarized_theme, ubuntu_theme }
+import random
+import ./reference {
+  are_hues_within, chroma, dark_theme, hex, random_shade, random_theme, solarized_theme,
+  ubuntu_theme,
+}
 
 const warning = Style { foreground: :basic(1) }
 
@@ -89,3 +93,30 @@ test "red, green and yellow keep their own hues on a colored background" {
 }
 
 expect red_green_and_yellow_tints(dark_theme()) == [hex(0x3e0000), hex(0x003e00), hex(0x3e3e00)]
+
+test "on any theme, colored text is on a tint of its hue, or is underlined" (
+  seed: u32,
+  contrast: Contrast,
+) {
+  var rng = random.new(seed)
+  terminal = random_theme(edit rng, each(:indexed, :direct))
+  inks: List<Color> = [
+    :basic(u8(rng.between(1, 6))),
+    :indexed(u8(rng.below(256))),
+    :direct(random_shade(edit rng)),
+  ]
+
+  for ink in inks {
+    if signal(terminal, Style { foreground: ink }) is not none {
+      _ = checked_tint(terminal, ink, contrast)
+    }
+  }
+}
+
+test "a color that the theme makes gray, or that the terminal doesn't report, is underlined" {
+  var terminal = dark_theme(each(:indexed, :direct))
+  terminal.shades[:background] = hex(each(0x000000, 0x300a24))
+  terminal.shades[:numbered(1)] = hex(0xc0c0c0)
+  _ = terminal.shades.swap_remove(:numbered(11))
+  expect checked_tint(terminal, :basic(each(1, 11))) is none
+}

@@ -116,6 +116,11 @@ pub fn Painter.paint(self, char: Char, own: Style) -> Style {
       or not own.has_background() and highlights.is_noticeable(@terminal, result.background)
   }
 
+  // A background that stands for the program's color has that color's hue.
+  claim if not own.has_background() and result.has_background() {
+    not result.is_reversed and highlights.shows_hue_of(@terminal, result.background, own.foreground)
+  }
+
   // A hidden password stays hidden.
   claim if own.is_hidden { result == own }
 

@@ -1,4 +1,5 @@
 // Helpers for the tests, which share no arithmetic with the program.
+import random
 import ./color { Contrast, Rgb }
 import ./grid { Grid }
 import ./paint { Painter }
@@ -93,6 +94,16 @@ const solarized_colors: [u32; 16] = [
 
 pub fn solarized_theme(palette: Palette = :direct) -> Theme {
   custom_theme(palette, hex(0x839496), hex(0x002b36), solarized_colors.map(hex))
+}
+
+pub fn random_shade(edit rng: random.Rng) -> Rgb { hex(u32(rng.below(1 << 24))) }
+
+// Most real backgrounds are nearly black or nearly white, so most of these are too.
+pub fn random_theme(edit rng: random.Rng, palette: Palette) -> Theme {
+  extreme = hex(if rng.below(2) == 0 { 0x000000 } else { 0xffffff })
+  paper = extreme.toward(random_shade(edit rng), if rng.below(4) == 0 { 100 } else { 20 })
+  text = random_shade(edit rng)
+  custom_theme(palette, text, paper, List.filled_by(16, _ => random_shade(edit rng)))
 }
 
 // This volunteer's a is red, b is navy, q is green and 7 is yellow.
