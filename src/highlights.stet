@@ -7,11 +7,13 @@ import ./theme { Theme, standard_shade }
 // Anything less colorful than this is taken for a theme's shade of white or gray.
 const min_signal_chroma = 0.07
 
+const max_tint_hue_gap = 30.0
 const min_tint_chroma = 0.025
 const min_tint_distance: Distance = 50
 const tint_shares: [Percent; 4] = [30, 25, 20, 15]
 
-// What a color probably looks like. That's enough to choose a mark, but not to promise contrast.
+// What a color probably looks like. That's enough to tell if it needs a mark, but not to choose a
+// tint.
 fn likely_shade(terminal: Theme, ink: Color) -> Rgb? {
   if ink is :usual { return none }
   terminal.shade(ink, :foreground) else ink.index().map(standard_shade)
@@ -62,15 +64,26 @@ fn can_stand_for(near: Rgb, wanted: Rgb) -> Bool {
   near.lab().chroma() >= min_tint_chroma and near.lab().has_hue_of(wanted.lab())
 }
 
-fn find_tint(terminal: Theme, ink: Rgb, contrast: Contrast) -> Color? {
-  claim if result is some(tint) { is_noticeable(terminal, tint) }
+// A mix takes on some of the paper's hue, so the tint is judged against the ink itself.
+fn keeps_hue(tint: Rgb, ink: Rgb) -> Bool {
+  hue_gap(tint, ink) is some(gap)
+    and gap <= max_tint_hue_gap
+    and tint.lab().chroma() >= min_tint_chroma
+}
 
+fn find_tint(terminal: Theme, meant: Color, contrast: Contrast) -> Color? {
+  claim if result is some(tint) {
+    is_noticeable(terminal, tint) and shows_hue_of(terminal, tint, meant)
+  }
+
+  ink = try terminal.shade(meant, :foreground)
   paper = try terminal.shade(:usual, :background)
   for share in tint_shares {
     wanted = paper.toward(ink, share)
     (tint, _) =
       terminal.closest(wanted).first_where(((_, near)) => can_stand_for(near, wanted)) else continue
     if terminal.shade(tint, :background) is some(shade)
+        and keeps_hue(shade, ink)
         and is_good_tint(shade, ink, paper, contrast) {
       return tint
     }
@@ -99,9 +112,9 @@ pub fn marked(terminal: Theme, own: Style, contrast: Contrast) -> Style {
       or not own.has_background() and is_noticeable(terminal, result.background)
   }
 
-  ink = signal(terminal, own) else return own
+  if signal(terminal, own) is none { return own }
   can_tint = terminal.palette is not :basic and not own.has_background()
-  if can_tint and find_tint(terminal, ink, contrast) is some(tint) {
+  if can_tint and find_tint(terminal, own.ink(), contrast) is some(tint) {
     return Style { ..own, background: tint }
   }
 
