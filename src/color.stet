@@ -78,6 +78,12 @@ pub fn Lab.has_hue_of(self, other: Lab) -> Bool {
 
 fn Rgb.is_pure_gray(self) -> Bool { @red == @green and @green == @blue }
 
+// Returns the pure gray that's as light as this color.
+pub fn Rgb.grayed(self) -> Rgb {
+  level = colors.oklab(@lab().lightness, 0.0, 0.0).green()
+  Rgb(level, level, level)
+}
+
 // How many degrees apart two colors are on the color wheel. Black, white and pure grays aren't on
 // it.
 pub fn hue_gap(first: Rgb, second: Rgb) -> F64? {

@@ -33,8 +33,14 @@ test "hue and chroma match Oklab's formula" (a: Rgb, b: Rgb) {
   }
 }
 
+test "a gray is its own gray" {
+  gray = hex(u32(each(0..256) * 0x010101))
+  expect gray.grayed() == gray
+}
+
 test "a color reads back from its text" (shade: Rgb) { expect Rgb.read("{shade}") == shade }
 
 expect Rgb.read("white") == white
 expect Rgb.read("transparent") is none
 expect distance(black, white) == 1000
+expect hex(0xff0000).grayed() == hex(0x888888)

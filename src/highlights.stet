@@ -78,14 +78,18 @@ fn find_tint(terminal: Theme, meant: Color, contrast: Contrast) -> Color? {
 
   ink = try terminal.shade(meant, :foreground)
   paper = try terminal.shade(:usual, :background)
-  for share in tint_shares {
-    wanted = paper.toward(ink, share)
-    (tint, _) =
-      terminal.closest(wanted).first_where(((_, near)) => can_stand_for(near, wanted)) else continue
-    if terminal.shade(tint, :background) is some(shade)
-        and keeps_hue(shade, ink)
-        and is_good_tint(shade, ink, paper, contrast) {
-      return tint
+
+  // If the paper's own hue spoils every mix, a gray takes its place.
+  for base in Set.of([paper, paper.grayed()]) {
+    for share in tint_shares {
+      wanted = base.toward(ink, share)
+      (tint, _) = terminal.closest(wanted).first_where(((_, near)) => can_stand_for(near, wanted))
+        else continue
+      if terminal.shade(tint, :background) is some(shade)
+          and keeps_hue(shade, ink)
+          and is_good_tint(shade, ink, paper, contrast) {
+        return tint
+      }
     }
   }
 

@@ -92,6 +92,11 @@ test "red, green and yellow keep their own hues on a colored background" {
   expect Set.of(tints).size == tints.size
 }
 
+test "a colored background doesn't cost text its tint" {
+  expect red_green_and_yellow_tints(each(ubuntu_theme(), solarized_theme())).size == 3
+  expect checked_tint(ubuntu_theme(:indexed), :basic(10)) == hex(0x005f00)
+}
+
 expect red_green_and_yellow_tints(dark_theme()) == [hex(0x3e0000), hex(0x003e00), hex(0x3e3e00)]
 
 test "on any theme, colored text is on a tint of its hue, or is underlined" (
