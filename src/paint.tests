@@ -1,4 +1,6 @@
-import ./reference { hex, meets_wcag, sample_painter }
+import ./reference {
+  are_hues_within, chroma, dark_theme, hex, light_theme, meets_wcag, sample_painter, ubuntu_theme,
+}
 import ./theme { Palette }
 
 const painter = sample_painter()
@@ -49,3 +51,37 @@ test "any pick can be shown at 4.5 on any background" (wanted: Rgb, paper: Rgb, 
   expect custom.terminal.shade(shown.foreground, :foreground) is some(ink)
     and meets_wcag(ink, paper, 4.50)
 }
+
+// This volunteer's a is red, e is green, y is yellow and x is black.
+fn aeyx_painter(terminal: Theme) -> Painter {
+  var letters = Map<Letter, Rgb>()
+  letters["a"] = hex(0xe02020)
+  letters["e"] = hex(0x40b040)
+  letters["y"] = hex(0xf0e040)
+  letters["x"] = hex(0x000000)
+  Painter { letters, terminal, contrast: 4.50 }
+}
+
+fn Painter.shades_of(self, text: Str, own: Style = Style {}) -> List<Rgb> {
+  text.char_list().filter_map(char => @terminal.shade(@paint(char, own).foreground, :foreground))
+}
+
+test "a letter is gray if the palette has nothing legible in its hue" {
+  expect aeyx_painter(light_theme(:basic)).shades_of("aeyx")
+    == [hex(0xcd0000), hex(0x000000), hex(0x000000), hex(0x000000)]
+}
+
+test "a red or a black letter isn't shown in purple" {
+  expect aeyx_painter(ubuntu_theme(:basic)).shades_of("aeyx")
+    == [hex(0xd3d7cf), hex(0x4e9a06), hex(0xfce94f), hex(0xd3d7cf)]
+}
+
+test "a faint letter doesn't take on its background's hue" {
+  dim_on_blue = Style { is_dim: true, background: :basic(4) }
+  [e, x] = aeyx_painter(dark_theme()).shades_of("ex", dim_on_blue) else panic("both are known")
+  expect are_hues_within(e, hex(0x40b040), 45.0) and meets_wcag(e, hex(0x0000ee), 4.50)
+  expect chroma(x) < 0.04 and meets_wcag(x, hex(0x0000ee), 4.50)
+}
+
+expect aeyx_painter(dark_theme()).shades_of("aeyx")
+  == [hex(0xe42020), hex(0x40b040), hex(0xf0e040), hex(0x757575)]
