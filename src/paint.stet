@@ -1,6 +1,6 @@
 // Decides the style that each character is shown in while the overlay is on.
 import unicode
-import ./color { Contrast, Percent, Rgb, has_contrast }
+import ./color { Contrast, Percent, Rgb, has_contrast, hue_gap }
 import ./highlights
 import ./profile { Letter }
 import ./style { Color, Style }
@@ -29,6 +29,14 @@ spec fn is_legible(terminal: Theme, shown: Style, contrast: Contrast) -> Bool {
       and displayed(terminal, shown.background, :background, is_bright and shown.is_reversed)
         is some(back)
       and has_contrast(front, back, contrast)
+  }
+}
+
+// The character is a gray or has the hue of `pick`, however the terminal treats bold text.
+spec fn is_true_to(terminal: Theme, shown: Style, pick: Rgb) -> Bool {
+  shown.ink() is not :usual and every brightens: Bool {
+    displayed(terminal, shown.ink(), :foreground, brightens and shown.is_bold) is some(front)
+      and (front.lab().chroma() < 0.04 or hue_gap(front, pick) is some(gap) and gap <= 45.0)
   }
 }
 
@@ -106,6 +114,10 @@ pub fn Painter.paint(self, char: Char, own: Style) -> Style {
 
   // Only a letter that was kept is recolored.
   claim keeps_color(own, result) or profile.letter_of(char) is some(letter) and @letters.has(letter)
+
+  // A letter is never recolored in a hue that wasn't picked for it.
+  claim keeps_color(own, result)
+    or @color_of(char) is some(pick) and is_true_to(@terminal, result, pick)
 
   // A selection keeps its background, and a warning gains one or is underlined.
   claim if own.has_background() { fill(@terminal, result) == fill(@terminal, own) }

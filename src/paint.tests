@@ -1,5 +1,8 @@
+import random
+import ./color { distance }
 import ./reference {
-  are_hues_within, chroma, dark_theme, hex, light_theme, meets_wcag, sample_painter, ubuntu_theme,
+  are_hues_within, chroma, dark_theme, hex, light_theme, meets_wcag, random_shade, random_theme,
+  sample_painter, ubuntu_theme,
 }
 import ./theme { Palette }
 
@@ -85,3 +88,64 @@ test "a faint letter doesn't take on its background's hue" {
 
 expect aeyx_painter(dark_theme()).shades_of("aeyx")
   == [hex(0xe42020), hex(0x40b040), hex(0xf0e040), hex(0x757575)]
+
+// A plain model of the colors that a letter may have.
+fn may_show(shade: Rgb, pick: Rgb, paper: Rgb, contrast: Contrast) -> Bool {
+  (chroma(shade) < 0.04 or are_hues_within(shade, pick, 45.0))
+    and meets_wcag(shade, paper, contrast)
+}
+
+// Draws a theme, a pick for "a", which may be a pure gray, and a contrast.
+fn random_painter(edit rng: random.Rng, palette: Palette) -> Painter {
+  var letters = Map<Letter, Rgb>()
+  letters["a"] = if rng.below(4) == 0 {
+    hex(u32(rng.below(256) * 0x010101))
+  } else {
+    random_shade(edit rng)
+  }
+
+  contrasts: List<Contrast> = [1.00, 3.00, 4.50, 7.00]
+  Painter { letters, terminal: random_theme(edit rng, palette), contrast: contrasts[rng.below(4)] }
+}
+
+test "on any theme, a letter gets the closest color that's legible and true to its pick" (
+  seed: u32,
+) {
+  var rng = random.new(seed)
+  drawn = random_painter(edit rng, each(:basic, :indexed))
+  own = Style { is_dim: each(false, true), is_bold: rng.below(2) == 0, background: :basic(0) }
+  shades = List.filled_by(256, index => drawn.terminal.shades[:numbered(u8(index))])
+  (pick, paper) = (drawn.letters["a"], shades[0])
+
+  allowed = List
+    .filled_by(if drawn.terminal.palette is :basic { 16 } else { 256 }, index => index)
+    .filter(index => {
+      bright = if own.is_bold and index < 8 { index + 8 } else { index }
+      [index, bright].all(seen => may_show(shades[seen], pick, paper, drawn.contrast))
+    })
+
+  shown = drawn.paint('a', own)
+  if allowed.is_empty() {
+    expect shown == own
+  } else {
+    ideal = pick.toward(paper, if own.is_dim { 35 } else { 0 }).made_legible(paper, drawn.contrast)
+      else panic("some color is legible")
+    expect shown.foreground.index().map(index => Int(index))
+      == allowed.min_by(index => distance(shades[index], ideal))
+  }
+}
+
+test "with true color, a letter is true to its pick wherever any color is legible" (seed: u32) {
+  var rng = random.new(seed)
+  drawn = random_painter(edit rng, :direct)
+  paper = random_shade(edit rng)
+  own = Style { is_dim: each(false, true), background: :direct(paper) }
+
+  shown = drawn.paint('a', own)
+  if [color.black, color.white].any(ink => meets_wcag(ink, paper, drawn.contrast)) {
+    expect shown.foreground is :direct(ink)
+      and may_show(ink, drawn.letters["a"], paper, drawn.contrast)
+  } else {
+    expect shown == own
+  }
+}
