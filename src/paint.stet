@@ -9,6 +9,11 @@ import ./theme { Slot, Theme }
 // How far a letter fades toward its background, in text that the program plays down.
 const fade: Percent = 35
 
+const max_letter_hue_gap = 45.0
+
+// Anything less colorful than this is a gray, which any letter may be shown in.
+const gray_chroma = 0.04
+
 pub data Painter { letters: Map<Letter, Rgb>, terminal: Theme, contrast: Contrast }
 
 // What a terminal shows for a color. Some show the first eight as the next eight, in bold text.
@@ -49,29 +54,43 @@ spec fn fill(terminal: Theme, shown: Style) -> Rgb? {
   }
 }
 
-fn Painter.can_read(self, ink: Color, is_bold: Bool, paper: Rgb) -> Bool {
+fn Painter.suits(self, shade: Rgb, pick: Rgb, paper: Rgb) -> Bool {
+  shade.is_legible_on(paper, @contrast)
+    and (shade.lab().chroma() < gray_chroma
+      or hue_gap(shade, pick) is some(gap) and gap <= max_letter_hue_gap)
+}
+
+fn Painter.can_use(self, ink: Color, is_bold: Bool, pick: Rgb, paper: Rgb) -> Bool {
   bright: Color = if is_bold and ink.index() is some(n) and n < 8 { :indexed(n + 8) } else { ink }
   @terminal.shade(ink, :foreground) is some(plain_shade)
     and @terminal.shade(bright, :foreground) is some(bright_shade)
-    and plain_shade.is_legible_on(paper, @contrast)
-    and bright_shade.is_legible_on(paper, @contrast)
+    and @suits(plain_shade, pick, paper)
+    and @suits(bright_shade, pick, paper)
 }
 
-// Returns the palette's closest color to `wanted` that can be read on `paper`.
-fn Painter.fit(self, wanted: Rgb, is_bold: Bool, paper: Rgb) -> Color? {
-  claim if result is some(ink) { @can_read(ink, is_bold, paper) and ink is not :usual }
+// Returns the palette's closest color to the faded pick that's true to it and can be read on
+// `paper`.
+fn Painter.fit(self, pick: Rgb, fading: Percent, is_bold: Bool, paper: Rgb) -> Color? {
+  claim if result is some(ink) { @can_use(ink, is_bold, pick, paper) and ink is not :usual }
 
-  for (ink, _) in @terminal.closest(try wanted.made_legible(paper, @contrast)) {
-    if ink is not :usual and @can_read(ink, is_bold, paper) { return ink }
+  // True color only offers the one shade that's wanted, which the paper may have turned to its own
+  // hue.
+  faded = pick.toward(paper, fading)
+  for wanted in [faded, pick.toward(paper.grayed(), fading), faded.grayed()] {
+    for (ink, _) in @terminal.closest(try wanted.made_legible(paper, @contrast)) {
+      if ink is not :usual and @can_use(ink, is_bold, pick, paper) { return ink }
+    }
   }
 
   none
 }
 
-// Returns none if the background isn't known, or if nothing has enough contrast against it.
-fn Painter.recolored(self, base: Style, wanted: Rgb) -> Style? {
+// Returns none if the background isn't known, or if nothing that's true to the pick has enough
+// contrast against it.
+fn Painter.recolored(self, base: Style, pick: Rgb) -> Style? {
   claim if result is some(shown) {
     is_legible(@terminal, shown, @contrast)
+      and is_true_to(@terminal, shown, pick)
       and fill(@terminal, shown) == fill(@terminal, base)
       and shown.underline == base.underline
       and (base.is_reversed or shown.background == base.background)
@@ -79,8 +98,8 @@ fn Painter.recolored(self, base: Style, wanted: Rgb) -> Style? {
 
   backing = if base.is_reversed { base.foreground } else { base.background }
   paper = try @terminal.shade(backing, if base.is_reversed { :foreground } else { :background })
-  target = if highlights.is_faint(@terminal, base) { wanted.toward(paper, fade) } else { wanted }
-  ink = try @fit(target, base.is_bold, paper)
+  fading: Percent = if highlights.is_faint(@terminal, base) { fade } else { 0 }
+  ink = try @fit(pick, fading, base.is_bold, paper)
 
   // The usual text color can only fill a cell in reverse video. Dimming would spoil the contrast.
   if base.is_reversed and backing is :usual {

@@ -86,6 +86,19 @@ test "a faint letter doesn't take on its background's hue" {
   expect chroma(x) < 0.04 and meets_wcag(x, hex(0x0000ee), 4.50)
 }
 
+test "a pick that's almost black is gray if fading it loses its hue" {
+  var custom = sample_painter()
+  custom.letters["a"] = hex(0x030201)
+  expect custom.shades_of("a", Style { is_dim: true }).map(shade => chroma(shade) < 0.04) == [true]
+}
+
+test "a bold letter avoids a color whose bright form has another hue" {
+  var custom = aeyx_painter(dark_theme(:basic))
+  custom.terminal.shades[:numbered(10)] = hex(0xff80ff)
+  expect custom.paint('e', Style {}).foreground == :basic(2)
+  expect custom.paint('e', Style { is_bold: true }).foreground == :basic(3)
+}
+
 expect aeyx_painter(dark_theme()).shades_of("aeyx")
   == [hex(0xe42020), hex(0x40b040), hex(0xf0e040), hex(0x757575)]
 
