@@ -2,7 +2,7 @@
 import random
 import extra/tui { Pane }
 import ./color { Rgb }
-import ./reference { ansi, hex, meets_wcag, sample_painter }
+import ./reference { ansi, are_hues_within, chroma, hex, meets_wcag, sample_painter }
 import ./theme { Palette, standard_shade }
 
 const columns = 12
@@ -109,9 +109,12 @@ fn Bench.check_rules(self) {
   own_cells = cells(@plain).filter(((char, _)) => char is '!'..='~')
   for at, cell in cells(@painted).filter(((char, _)) => char is '!'..='~') {
     (ink, paper) = seen(cell.1)
-    if ink != seen(own_cells[at].1).0 {
+    (own_ink, own_paper) = seen(own_cells[at].1)
+    if paper != own_paper { expect are_hues_within(paper, own_ink, 30.0) }
+    if ink != own_ink {
       expect cell.0 is 'a' | 'b' | 'q' | '7'
       expect meets_wcag(ink, paper, 4.50) and not cell.1.dim
+      expect chroma(ink) < 0.04 or are_hues_within(ink, @overlay.painter.letters["{cell.0}"], 45.0)
     }
   }
 }
