@@ -59,7 +59,11 @@ pub Profile is Json { is_saved = true }
 
 pub fn Profile.new() -> Profile { Profile { picks: Map() } }
 
-pub fn Profile.picks_for(self, letter: Letter) -> List<Pick> { @picks.get(letter) else [] }
+pub fn Profile.picks_for(self, letter: Letter) -> List<Pick> {
+  claim if @picks.get(letter) is some(picks) { result == picks } else { result == [] }
+
+  @picks.get(letter) else []
+}
 
 pub type Change = add(Letter, Pick) | undo(Letter) | forget(Letter)
 
@@ -69,11 +73,19 @@ pub fn Change.letter(self) -> Letter {
   }
 }
 
+spec fn all_but_last(picks: [Pick]) -> [Pick] { picks[..max(picks.size - 1, 0)] }
+
 pub fn Profile.apply(edit self, change: Change) {
   claim if change is :add(letter, pick) {
     @picks_for(letter) == (old self).picks_for(letter) + [pick]
   }
 
+  // An undo takes back the last pick and no other.
+  claim if change is :undo(letter) {
+    @picks_for(letter) == all_but_last((old self).picks_for(letter))
+  }
+
+  claim if change is :forget(letter) { @picks_for(letter) == [] }
   claim every other: Letter {
     if other != change.letter() { @picks.get(other) == (old @picks).get(other) }
   }
@@ -89,6 +101,10 @@ pub fn Profile.apply(edit self, change: Change) {
 pub fn Profile.kept_colors(self) -> Map<Letter, Rgb> {
   claim every letter, shade in result {
     @picks.get(letter) is some(picks) and judge(picks) == :kept(shade)
+  }
+
+  claim every letter, picks in @picks {
+    if judge(picks) is :kept(shade) { result.get(letter) == shade }
   }
 
   var kept = Map<Letter, Rgb>()
