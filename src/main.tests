@@ -1,11 +1,13 @@
 // These tests run the real main on a simulated machine.
 import exec { Script }
+import json
 import extra/tui
 import server/scenarios {
-  CommandResult, HostProcess, becomes_true, check_all_or_nothing, check_concurrent, run_command,
-  start_command,
+  CommandResult, HostProcess, becomes_true, check_all_or_nothing, check_concurrent, read_file,
+  run_command, start_command,
 }
 
+import ./profile { Profile }
 import ./reference { ansi }
 
 const sample_profile = `
@@ -95,6 +97,22 @@ test "two sittings at once keep each other's picks" with scenarios {
     for process in sittings { process.type_text("nnn") }
     for process in sittings { expect process.wait_for_exit(5s) == 0 }
     expect run_command("show").stdout == "x  no color\ny  no color\nKept 0 of 2.\n"
+  })
+}
+
+test "an undo doesn't take back a pick that another sitting has made since" with scenarios {
+  with_letters(() => {
+    first = start_command("--profile x.json pick --letters x", has_terminal: true)
+    press(first, "", "Round 1")
+    press(first, "\r", "Round 2")
+
+    second = start_command("--profile x.json pick --letters x", has_terminal: true)
+    press(second, "", "Round 2")
+    press(second, "n", "Round 3")
+
+    first.type_text("\u{7f}q")
+    expect first.wait_for_exit(5s) == 0
+    expect json.decode<Profile>(read_file("x.json") else "").picks_for("x") == [none]
   })
 }
 

@@ -65,24 +65,31 @@ pub fn Profile.picks_for(self, letter: Letter) -> List<Pick> {
   @picks.get(letter) else []
 }
 
-pub type Change = add(Letter, Pick) | undo(Letter) | forget(Letter)
+// An undo names its pick, since another sitting may have added one after it.
+pub type Change = add(Letter, Pick) | undo(Letter, Pick) | forget(Letter)
 
 pub fn Change.letter(self) -> Letter {
   match self {
-    :add(letter, _) | :undo(letter) | :forget(letter) => letter
+    :add(letter, _) | :undo(letter, _) | :forget(letter) => letter
   }
 }
 
-spec fn all_but_last(picks: [Pick]) -> [Pick] { picks[..max(picks.size - 1, 0)] }
+spec fn without_latest(picks: [Pick], pick: Pick) -> [Pick] {
+  if picks.find_last(pick) is some(at) { picks.without(at) } else { picks }
+}
 
 pub fn Profile.apply(edit self, change: Change) {
   claim if change is :add(letter, pick) {
     @picks_for(letter) == (old self).picks_for(letter) + [pick]
   }
 
-  // An undo takes back the last pick and no other.
-  claim if change is :undo(letter) {
-    @picks_for(letter) == all_but_last((old self).picks_for(letter))
+  // An undo takes back one pick, which is the last unless other picks have come since.
+  claim if change is :undo(letter, pick) {
+    @picks_for(letter) == without_latest((old self).picks_for(letter), pick)
+  }
+
+  claim if change is :undo(letter, pick) and (old self).picks_for(letter).last() == some(pick) {
+    @picks_for(letter) + [pick] == (old self).picks_for(letter)
   }
 
   claim if change is :forget(letter) { @picks_for(letter) == [] }
@@ -92,7 +99,9 @@ pub fn Profile.apply(edit self, change: Change) {
 
   match change {
     :add(letter, pick) => @picks.get_or_insert(letter, []).push(pick)
-    :undo(letter) => if edit @picks.get(letter) is some(picks) { _ = picks.pop() }
+    :undo(letter, pick) => if edit @picks.get(letter) is some(picks) {
+      if picks.find_last(pick) is some(at) { _ = picks.remove(at) }
+    }
     :forget(letter) => @picks[letter] = []
   }
 }

@@ -36,10 +36,18 @@ test "a profile keeps only its consistent letters" {
   expect profile.kept_colors().keys() == ["a"]
   expect json.decode<Profile>(json.encode(profile)) == profile
 
-  profile.apply(:undo("a"))
+  profile.apply(:undo("a", crimson))
   profile.apply(:forget("b"))
   expect profile.picks_for("a") == [red, brick] and profile.picks_for("b") == []
   expect profile.kept_colors().is_empty()
+}
+
+test "an undo leaves later picks, and does nothing once its own is gone" {
+  var profile = Profile()
+  for pick in [red, brick, red, orange] { profile.apply(:add("a", pick)) }
+  profile.apply(:undo("a", red))
+  profile.apply(:undo("a", crimson))
+  expect profile.picks_for("a") == [red, brick, orange]
 }
 
 expect letter_of('Ж') == "ж" and letter_of('7') == "7" and letter_of('-') is none

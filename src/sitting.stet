@@ -6,7 +6,7 @@ import terminal
 import extra/tui
 import ./chart { Chart }
 import ./picker { Answer, Picker }
-import ./profile { Letter }
+import ./profile { Letter, Pick }
 import ./profile_file
 import ./rounds { RoundCount }
 import ./theme { Palette, Theme }
@@ -56,7 +56,7 @@ fn ask_all(
     shades: Chart(Theme(palette)),
   }
 
-  var saved = profile_file.load(path), answered = List<Letter>()
+  var saved = profile_file.load(path), answered = List<(Letter, Pick)>()
   var rng = random.new(Random.below(1 << 62))
   var next = rounds.next_letter(saved, letters, total, none, edit rng)
   while next is some(letter) {
@@ -66,11 +66,11 @@ fn ask_all(
     match booth.ask(screen, Picker(letter, edit rng), progress) {
       :picked(pick) => {
         saved = profile_file.change(path, [:add(letter, pick)])
-        answered.push(letter)
+        answered.push((letter, pick))
         next = rounds.next_letter(saved, letters, total, letter, edit rng)
       }
-      :go_back => if answered.pop() is some(earlier) {
-        saved = profile_file.change(path, [:undo(earlier)])
+      :go_back => if answered.pop() is some((earlier, pick)) {
+        saved = profile_file.change(path, [:undo(earlier, pick)])
         next = earlier
       }
       :quit => return
