@@ -1,6 +1,7 @@
 // The command line of `letters`.
 import cli
 import error
+import exec
 import io
 import terminal
 import ./color { Contrast, Rgb }
@@ -84,6 +85,10 @@ fn pick(path: Path, options: Pick, palette: Palette) -> u8 {
 }
 
 fn forget(path: Path, letters: Alphabet) -> u8 {
+  claim before profile_file.change(_, changes) {
+    every change in changes { letters_in(letters).has(change.letter()) }
+  }
+
   _ = profile_file.change(path, letters_in(letters).map(letter => profile.Change.forget(letter)))
   0
 }
@@ -95,6 +100,13 @@ fn show(path: Path) -> u8 {
 
 // Exits as the program did, with a shell's codes for one that was killed or couldn't start.
 fn run(path: Path, words: List<Text>, options: Run, palette: Palette) -> u8 {
+  // The program is painted in the profile's kept colors, at the contrast that was asked for.
+  claim before relay.run(_, painter, _) {
+    painter.contrast == options.contrast
+      and last profile_file.load returned saved
+      and painter.letters == saved.kept_colors()
+  }
+
   letters = profile_file.load(path).kept_colors()
   if letters.is_empty() {
     fail error.other("no letter has a color yet (see `letters pick`)")
@@ -117,6 +129,17 @@ fn run(path: Path, words: List<Text>, options: Run, palette: Palette) -> u8 {
 }
 
 fn perform(options: Options) -> u8 {
+  // Only `pick` and `forget` change the saved picks, apart from the program that the user runs.
+  claim never uses files except [
+    files.read,
+    io.make_private_folders,
+    profile_file.change,
+    exec.start,
+  ]
+  claim never uses profile_file.change except [sitting.ask_all, forget]
+  claim before profile_file.change(_, _) { options.action is :pick(_) | :forget(_) }
+  claim before forget(_, letters) { options.action == :forget(letters) }
+
   path = options.profile?.path() else profile_file.default_path()
   match options.action {
     :pick(picking) => pick(path, picking, options.palette else detected_palette())

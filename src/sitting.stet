@@ -45,6 +45,15 @@ fn ask_all(
   total: RoundCount,
   palette: Palette,
 ) {
+  // A sitting saves the answer that was just given, and only takes a pick back when it's asked to.
+  claim before profile_file.change(_, changes) {
+    changes is [change] and match change {
+      :add(_, pick) => last Booth.ask returned :picked(picked) and picked == pick
+      :undo(..) => last Booth.ask returned :go_back
+      :forget(_) => false
+    }
+  }
+
   modes = tui.Modes {
     mouse: true,
     palette: if palette is :direct { :true_color } else { :ansi256 },
