@@ -1,5 +1,6 @@
 // Colors as the eye sees them: how alike two are, and how well one can be read on another.
 import colors
+import ./terms
 
 pub data Rgb { red: u8, green: u8, blue: u8 }
 
@@ -87,6 +88,10 @@ pub fn Rgb.grayed(self) -> Rgb {
 // How many degrees apart two colors are on the color wheel. Black, white and pure grays aren't on
 // it.
 pub fn hue_gap(first: Rgb, second: Rgb) -> F64? {
+  claim every degrees: F64 {
+    (result is some(gap) and gap <= degrees) == terms.are_hues_within(first, second, degrees)
+  }
+
   if first.is_pure_gray() or second.is_pure_gray() { return none }
   (x, y) = (first.lab(), second.lab())
   (x.a * y.b - x.b * y.a).atan2(x.a * y.a + x.b * y.b).abs().to_degrees()
@@ -96,6 +101,8 @@ pub fn hue_gap(first: Rgb, second: Rgb) -> F64? {
 pub type Distance = Int where 0 <= it <= 2000
 
 pub fn distance(first: Rgb, second: Rgb) -> Distance {
+  claim terms.thousandths_apart(first, second) == Int(result)
+
   (x, y) = (first.lab(), second.lab())
   squared = (x.lightness - y.lightness).powi(2) + (x.a - y.a).powi(2) + (x.b - y.b).powi(2)
   (squared.sqrt() * 1000.0).round().to_int(0, 2000) else panic("Oklab is less than 2 across")

@@ -2,6 +2,7 @@
 // letters to take their own colors.
 import ./color { Contrast, Distance, Percent, Rgb, distance, hue_gap }
 import ./style { Color, Style }
+import ./terms { is_colored, is_filled, is_marked, is_noticeable, is_plain, shows_hue_of, strokes }
 import ./theme { Theme, standard_shade }
 
 // Anything less colorful than this is taken for a theme's shade of white or gray.
@@ -21,7 +22,8 @@ fn likely_shade(terminal: Theme, ink: Color) -> Rgb? {
 
 // Returns the color of this style's characters, if it's one that could carry a meaning.
 pub fn signal(terminal: Theme, own: Style) -> Rgb? {
-  claim if own.ink() is :basic(1..=6 | 9..=14) { result is not none }
+  claim if is_colored(terminal, own) { result is not none }
+  claim if is_plain(terminal, own) { result is none }
 
   shade = try likely_shade(terminal, own.ink())
   is_named_hue = own.ink().index() is some(1..=6 | 9..=14)
@@ -42,21 +44,6 @@ fn is_good_tint(tint: Rgb, ink: Rgb, paper: Rgb, contrast: Contrast) -> Bool {
     and distance(tint, ink) >= 2 * min_tint_distance
     and (ink.is_legible_on(tint, contrast) or not tint.is_legible_on(paper, 1.35))
     and (color.black.is_legible_on(tint, contrast) or color.white.is_legible_on(tint, contrast))
-}
-
-pub spec fn is_noticeable(terminal: Theme, tint: Color) -> Bool {
-  terminal.shade(tint, :background) is some(shade)
-    and terminal.shade(:usual, :background) is some(paper)
-    and distance(shade, paper) >= 50
-}
-
-// As this terminal shows them, the tint has the hue of `ink`, and enough color for that to be seen.
-pub spec fn shows_hue_of(terminal: Theme, tint: Color, ink: Color) -> Bool {
-  terminal.shade(tint, :background) is some(shade)
-    and terminal.shade(ink, :foreground) is some(meant)
-    and hue_gap(shade, meant) is some(gap)
-    and gap <= 30.0
-    and shade.lab().chroma() >= 0.025
 }
 
 // Among 256 colors, the closest to a dark green can be a dark red, which would reverse its meaning.
@@ -106,15 +93,13 @@ pub fn marked(terminal: Theme, own: Style, contrast: Contrast) -> Style {
     underline_color: result.underline_color,
   }
 
-  claim if own.has_background() { result.background == own.background }
-  claim result.background == own.background or shows_hue_of(terminal, result.background, own.ink())
+  claim if is_filled(own) { result.background == own.background }
+  claim result.background == own.background
+    or shows_hue_of(terminal, result.background, strokes(own))
   claim if own.underline is not :off { result.underline == own.underline }
-  claim if signal(terminal, own) is none {
-    result == own
-  } else {
-    result.underline is not :off
-      or not own.has_background() and is_noticeable(terminal, result.background)
-  }
+  claim if is_colored(terminal, own) { is_marked(terminal, own, result) }
+  claim if is_plain(terminal, own) { result == own }
+  claim result == own or is_marked(terminal, own, result)
 
   if signal(terminal, own) is none { return own }
   can_tint = terminal.palette is not :basic and not own.has_background()

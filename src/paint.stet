@@ -4,7 +4,8 @@ import ./color { Contrast, Percent, Rgb, has_contrast, hue_gap }
 import ./highlights
 import ./profile { Letter }
 import ./style { Color, Style }
-import ./theme { Slot, Theme }
+import ./terms { displayed, fill, is_filled, pick_for, strokes }
+import ./theme { Theme }
 
 // How far a letter fades toward its background, in text that the program plays down.
 const fade: Percent = 35
@@ -15,16 +16,6 @@ const max_letter_hue_gap = 45.0
 const gray_chroma = 0.04
 
 pub data Painter { letters: Map<Letter, Rgb>, terminal: Theme, contrast: Contrast }
-
-// What a terminal shows for a color. Some show the first eight as the next eight, in bold text.
-spec fn displayed(terminal: Theme, ink: Color, usual: Slot, is_brightened: Bool) -> Rgb? {
-  match ink {
-    :usual => terminal.shades.get(usual)
-    :basic(n) => terminal.shades.get(:numbered(if is_brightened and n < 8 { n + 8 } else { n }))
-    :indexed(n) => terminal.shades.get(:numbered(if is_brightened and n < 8 { n + 8 } else { n }))
-    :direct(shade) => shade
-  }
-}
 
 // Both of a style's colors are known and have this contrast, however the terminal treats bold text.
 spec fn is_legible(terminal: Theme, shown: Style, contrast: Contrast) -> Bool {
@@ -39,18 +30,9 @@ spec fn is_legible(terminal: Theme, shown: Style, contrast: Contrast) -> Bool {
 
 // The character is a gray or has the hue of `pick`, however the terminal treats bold text.
 spec fn is_true_to(terminal: Theme, shown: Style, pick: Rgb) -> Bool {
-  shown.ink() is not :usual and every brightens: Bool {
-    displayed(terminal, shown.ink(), :foreground, brightens and shown.is_bold) is some(front)
-      and (front.lab().chroma() < 0.04 or hue_gap(front, pick) is some(gap) and gap <= 45.0)
-  }
-}
-
-// The color that fills a cell, which is the foreground if it's reversed.
-spec fn fill(terminal: Theme, shown: Style) -> Rgb? {
-  if shown.is_reversed {
-    displayed(terminal, shown.foreground, :foreground, false)
-  } else {
-    displayed(terminal, shown.background, :background, false)
+  strokes(shown) is not :usual and every brightens: Bool {
+    displayed(terminal, strokes(shown), :foreground, brightens and shown.is_bold) is some(front)
+      and (terms.chroma(front) < 0.04 or terms.are_hues_within(front, pick, 45.0))
   }
 }
 
@@ -93,7 +75,9 @@ fn Painter.recolored(self, base: Style, pick: Rgb) -> Style? {
       and is_true_to(@terminal, shown, pick)
       and fill(@terminal, shown) == fill(@terminal, base)
       and shown.underline == base.underline
-      and (base.is_reversed or shown.background == base.background)
+      and (shown.is_hidden, shown.is_bold, shown.effects)
+        == (base.is_hidden, base.is_bold, base.effects)
+      and (base.is_reversed or not shown.is_reversed and shown.background == base.background)
   }
 
   backing = if base.is_reversed { base.foreground } else { base.background }
@@ -109,11 +93,17 @@ fn Painter.recolored(self, base: Style, pick: Rgb) -> Style? {
   }
 }
 
-fn Painter.color_of(self, char: Char) -> Rgb? { @letters.get(try profile.letter_of(char)) }
+fn Painter.color_of(self, char: Char) -> Rgb? {
+  claim result == pick_for(@letters, char)
+
+  @letters.get(try profile.letter_of(char))
+}
 
 // Spaces, borders and bars are left as they are, so that a program's layout looks the same. So is a
 // wide letter that keeps its color, since half of its tint could outlast it.
 fn Painter.is_writing(self, char: Char) -> Bool {
+  claim result == terms.is_writing(@letters, char)
+
   char is '!'..='~'
     or @color_of(char) is not none
     or profile.is_letter_or_digit(char) and unicode.char_width(char) == 1
@@ -131,26 +121,39 @@ pub fn Painter.paint(self, char: Char, own: Style) -> Style {
   // Every recolored character meets the chosen contrast against its actual background.
   claim keeps_color(own, result) or is_legible(@terminal, result, @contrast)
 
-  // Only a letter that was kept is recolored.
-  claim keeps_color(own, result) or profile.letter_of(char) is some(letter) and @letters.has(letter)
-
-  // A letter is never recolored in a hue that wasn't picked for it.
+  // Only a letter that was kept is recolored, and never in a hue that wasn't picked for it.
   claim keeps_color(own, result)
-    or @color_of(char) is some(pick) and is_true_to(@terminal, result, pick)
+    or pick_for(@letters, char) is some(pick) and is_true_to(@terminal, result, pick)
 
   // A selection keeps its background, and a warning gains one or is underlined.
-  claim if own.has_background() { fill(@terminal, result) == fill(@terminal, own) }
-  claim if @is_writing(char)
+  claim if is_filled(own) { fill(@terminal, result) == fill(@terminal, own) }
+  claim if terms.is_writing(@letters, char)
       and not own.is_hidden
-      and highlights.signal(@terminal, own) is not none {
-    result.underline is not :off
-      or not own.has_background() and highlights.is_noticeable(@terminal, result.background)
+      and terms.is_colored(@terminal, own) {
+    terms.is_marked(@terminal, own, result)
   }
 
-  // A background that stands for the program's color has that color's hue.
-  claim if not own.has_background() and result.has_background() {
-    not result.is_reversed and highlights.shows_hue_of(@terminal, result.background, own.foreground)
+  // Whatever counts as writing, a warning never loses its color without gaining a mark.
+  claim if terms.is_colored(@terminal, own) {
+    result == own or terms.is_marked(@terminal, own, result)
   }
+
+  // Plain text is never made to look like a warning, and spaces and borders aren't touched.
+  claim if terms.is_plain(@terminal, own) {
+    result.underline == own.underline and fill(@terminal, result) == fill(@terminal, own)
+  }
+
+  claim if not terms.is_writing(@letters, char) { result == own }
+
+  // A background that stands for the program's color has that color's hue.
+  claim if not is_filled(own) and is_filled(result) {
+    not result.is_reversed and terms.shows_hue_of(@terminal, result.background, own.foreground)
+  }
+
+  // No text is hidden, and none loses its bold, italics, underline or other effects.
+  claim (result.is_hidden, result.is_bold, result.effects)
+    == (own.is_hidden, own.is_bold, own.effects)
+  claim if own.underline is not :off { result.underline == own.underline }
 
   // A hidden password stays hidden.
   claim if own.is_hidden { result == own }

@@ -2,6 +2,7 @@
 import json { Json }
 import unicode
 import ./color { Distance, Rgb, distance }
+import ./terms { thousandths_apart }
 
 // A letter is judged once it has this many picks.
 pub const min_rounds = 3
@@ -28,7 +29,10 @@ pub type Verdict = kept(Rgb) | inconsistent | colorless | unfinished
 spec fn all_agree(picks: [Pick]) -> Bool {
   every first in picks {
     every second in picks {
-      first is some(a) and second is some(b) and distance(a, b) <= tolerance
+      first is some(a)
+        and second is some(b)
+        and thousandths_apart(a, b) is some(apart)
+        and apart <= 150
     }
   }
 }

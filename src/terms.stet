@@ -1,0 +1,115 @@
+// What the words in the claims about colors mean. None of this is built, and none of it calls the
+// functions that it's used to judge, so a slip in one of those breaks a proof.
+import colors
+import unicode
+import ./color { Rgb }
+import ./profile { Letter }
+import ./style { Color, Style }
+import ./theme { Slot, Theme }
+
+pub spec fn oklab(shade: Rgb) -> (F64, F64, F64) {
+  colors.rgb(shade.red, shade.green, shade.blue).to_oklab()
+}
+
+pub spec fn chroma(shade: Rgb) -> F64 {
+  (_, a, b) = oklab(shade)
+  (a * a + b * b).sqrt()
+}
+
+pub spec fn has_no_hue(shade: Rgb) -> Bool { shade.red == shade.green and shade.red == shade.blue }
+
+// Both colors have a hue, and the angle between the two is at most this.
+pub spec fn are_hues_within(first: Rgb, second: Rgb, degrees: F64) -> Bool {
+  (_, a, b) = oklab(first)
+  (_, c, d) = oklab(second)
+  angle = (a * d - b * c).atan2(a * c + b * d)
+  not has_no_hue(first) and not has_no_hue(second) and angle.abs().to_degrees() <= degrees
+}
+
+// In whole thousandths of the way from black to white.
+pub spec fn thousandths_apart(first: Rgb, second: Rgb) -> Int? {
+  (x, y) = (oklab(first), oklab(second))
+  squared = (x.0 - y.0).powi(2) + (x.1 - y.1).powi(2) + (x.2 - y.2).powi(2)
+  (squared.sqrt() * 1000.0).round().to_int(0, 2000)
+}
+
+// What a terminal shows for a color. Some show the first eight as the next eight, in bold text.
+pub spec fn displayed(terminal: Theme, ink: Color, usual: Slot, is_brightened: Bool) -> Rgb? {
+  match ink {
+    :usual => terminal.shades.get(usual)
+    :basic(n) => terminal.shades.get(:numbered(if is_brightened and n < 8 { n + 8 } else { n }))
+    :indexed(n) => terminal.shades.get(:numbered(if is_brightened and n < 8 { n + 8 } else { n }))
+    :direct(shade) => shade
+  }
+}
+
+// The color of a character's strokes, which is the background if it's reversed.
+pub spec fn strokes(shown: Style) -> Color {
+  if shown.is_reversed { shown.background } else { shown.foreground }
+}
+
+// The color that fills a cell, which is the foreground if it's reversed.
+pub spec fn fill(terminal: Theme, shown: Style) -> Rgb? {
+  if shown.is_reversed {
+    displayed(terminal, shown.foreground, :foreground, false)
+  } else {
+    displayed(terminal, shown.background, :background, false)
+  }
+}
+
+// The cell has a background of its own, as a selection's does.
+pub spec fn is_filled(shown: Style) -> Bool { shown.is_reversed or shown.background != :usual }
+
+// Red, green, yellow, blue, magenta or cyan, or a bright form of one.
+spec fn is_named_hue(ink: Color) -> Bool {
+  ink is :basic(1..=6 | 9..=14) or ink is :indexed(1..=6 | 9..=14)
+}
+
+// The program's text is in a color that could be a warning. A color that the terminal doesn't
+// report may be neither this nor `is_plain`.
+pub spec fn is_colored(terminal: Theme, own: Style) -> Bool {
+  is_named_hue(strokes(own))
+    or strokes(own) != :usual
+      and displayed(terminal, strokes(own), :foreground, false) is some(shade)
+      and chroma(shade) >= 0.07
+}
+
+// The program's text is in the usual color, or in black, white or a gray.
+pub spec fn is_plain(terminal: Theme, own: Style) -> Bool {
+  strokes(own) == :usual
+    or displayed(terminal, strokes(own), :foreground, false) is not none
+      and not is_colored(terminal, own)
+}
+
+// The text is underlined, or has gained a background that can be told from the terminal's.
+pub spec fn is_marked(terminal: Theme, own: Style, shown: Style) -> Bool {
+  shown.underline != :off
+    or not is_filled(own) and not shown.is_reversed and is_noticeable(terminal, shown.background)
+}
+
+pub spec fn is_noticeable(terminal: Theme, tint: Color) -> Bool {
+  displayed(terminal, tint, :background, false) is some(shade)
+    and terminal.shades.get(:background) is some(paper)
+    and thousandths_apart(shade, paper) is some(apart)
+    and apart >= 50
+}
+
+// As this terminal shows them, the tint has the hue of `ink`, and enough color for that to be seen.
+pub spec fn shows_hue_of(terminal: Theme, tint: Color, ink: Color) -> Bool {
+  displayed(terminal, tint, :background, false) is some(shade)
+    and displayed(terminal, ink, :foreground, false) is some(meant)
+    and are_hues_within(shade, meant, 30.0)
+    and chroma(shade) >= 0.025
+}
+
+// The color that was kept for this character, or for its lower case.
+pub spec fn pick_for(letters: Map<Letter, Rgb>, char: Char) -> Rgb? {
+  letters.get(try Letter.of("{unicode.lower_char(char)}"))
+}
+
+// Visible ASCII, a kept letter, or any other letter or digit that's one column wide.
+pub spec fn is_writing(letters: Map<Letter, Rgb>, char: Char) -> Bool {
+  33 <= Int(char) <= 126
+    or pick_for(letters, char) is not none
+    or unicode.char_width(char) == 1 and (unicode.is_letter(char) or unicode.is_digit(char))
+}
