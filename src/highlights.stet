@@ -32,6 +32,8 @@ pub fn signal(terminal: Theme, own: Style) -> Rgb? {
 
 // Whether the program plays this text down, as it might a hint or a comment.
 pub fn is_faint(terminal: Theme, own: Style) -> Bool {
+  claim if result { terms.may_be_faint(terminal, own) }
+
   if own.is_dim { return true }
   shade = likely_shade(terminal, own.ink()) else return false
   signal(terminal, own) is none and 0.35 < shade.lab().lightness < 0.7

@@ -28,17 +28,36 @@ spec fn is_legible(terminal: Theme, shown: Style, contrast: Contrast) -> Bool {
   }
 }
 
+spec fn may_stand_for(shade: Rgb, pick: Rgb) -> Bool {
+  shade == pick or terms.chroma(shade) < 0.04 or terms.are_hues_within(shade, pick, 45.0)
+}
+
 // The character is a gray or has the hue of `pick`, however the terminal treats bold text.
 spec fn is_true_to(terminal: Theme, shown: Style, pick: Rgb) -> Bool {
   strokes(shown) is not :usual and every brightens: Bool {
     displayed(terminal, strokes(shown), :foreground, brightens and shown.is_bold) is some(front)
-      and (terms.chroma(front) < 0.04 or terms.are_hues_within(front, pick, 45.0))
+      and may_stand_for(front, pick)
   }
+}
+
+// The terminal has true color, the text isn't played down, and the pick can be read in `cell`.
+spec fn needs_no_fitting(
+  terminal: Theme,
+  own: Style,
+  cell: Style,
+  pick: Rgb,
+  contrast: Contrast,
+) -> Bool {
+  terminal.palette is :direct
+    and not terms.may_be_faint(terminal, own)
+    and fill(terminal, cell) is some(paper)
+    and has_contrast(pick, paper, contrast)
 }
 
 fn Painter.suits(self, shade: Rgb, pick: Rgb, paper: Rgb) -> Bool {
   shade.is_legible_on(paper, @contrast)
-    and (shade.lab().chroma() < gray_chroma
+    and (shade == pick
+      or shade.lab().chroma() < gray_chroma
       or hue_gap(shade, pick) is some(gap) and gap <= max_letter_hue_gap)
 }
 
@@ -54,6 +73,9 @@ fn Painter.can_use(self, ink: Color, is_bold: Bool, pick: Rgb, paper: Rgb) -> Bo
 // `paper`.
 fn Painter.fit(self, pick: Rgb, fading: Percent, is_bold: Bool, paper: Rgb) -> Color? {
   claim if result is some(ink) { @can_use(ink, is_bold, pick, paper) and ink is not :usual }
+  claim if @terminal.palette is :direct and fading == 0 and has_contrast(pick, paper, @contrast) {
+    result == :direct(pick)
+  }
 
   // True color only offers the one shade that's wanted, which the paper may have turned to its own
   // hue.
@@ -78,6 +100,10 @@ fn Painter.recolored(self, base: Style, pick: Rgb) -> Style? {
       and (shown.is_hidden, shown.is_bold, shown.effects)
         == (base.is_hidden, base.is_bold, base.effects)
       and (base.is_reversed or not shown.is_reversed and shown.background == base.background)
+  }
+
+  claim if needs_no_fitting(@terminal, base, base, pick, @contrast) {
+    result is some(shown) and strokes(shown) == :direct(pick)
   }
 
   backing = if base.is_reversed { base.foreground } else { base.background }
@@ -124,6 +150,13 @@ pub fn Painter.paint(self, char: Char, own: Style) -> Style {
   // Only a letter that was kept is recolored, and never in a hue that wasn't picked for it.
   claim keeps_color(own, result)
     or pick_for(@letters, char) is some(pick) and is_true_to(@terminal, result, pick)
+
+  // With true color, a pick that can be read as it is gets exactly its own color.
+  claim if pick_for(@letters, char) is some(pick)
+      and not own.is_hidden
+      and needs_no_fitting(@terminal, own, result, pick, @contrast) {
+    strokes(result) == :direct(pick)
+  }
 
   // A selection keeps its background, and a warning gains one or is underlined.
   claim if is_filled(own) { fill(@terminal, result) == fill(@terminal, own) }

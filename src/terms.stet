@@ -81,6 +81,15 @@ pub spec fn is_plain(terminal: Theme, own: Style) -> Bool {
       and not is_colored(terminal, own)
 }
 
+// The program plays this text down, by dimming it or with a middling gray. Text in a color that the
+// terminal doesn't report may be.
+pub spec fn may_be_faint(terminal: Theme, own: Style) -> Bool {
+  if own.is_dim { return true }
+  if strokes(own) == :usual or is_colored(terminal, own) { return false }
+  shade = displayed(terminal, strokes(own), :foreground, false) else return true
+  0.35 < oklab(shade).0 < 0.7
+}
+
 // The text is underlined, or has gained a background that can be told from the terminal's.
 pub spec fn is_marked(terminal: Theme, own: Style, shown: Style) -> Bool {
   shown.underline != :off

@@ -57,6 +57,8 @@ pub fn Theme.shade(self, ink: Color, usual: Slot) -> Rgb? {
 
 // Lists the known colors that this terminal could show for `wanted`, closest first.
 pub fn Theme.closest(self, wanted: Rgb) -> List<(Color, Rgb)> {
+  claim if @palette is :direct { result == [(Color.direct(wanted), wanted)] }
+
   inks: List<Color> = match @palette {
     :basic => List.filled_by(16, index => Color.basic(u8(index)))
     :indexed => List.filled_by(256, index => Color.indexed(u8(index)))
