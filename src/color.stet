@@ -77,10 +77,12 @@ pub fn Lab.has_hue_of(self, other: Lab) -> Bool {
   @a * other.a + @b * other.b > 0.9 * @chroma() * other.chroma()
 }
 
-fn Rgb.is_pure_gray(self) -> Bool { @red == @green and @green == @blue }
+pub fn Rgb.is_pure_gray(self) -> Bool { @red == @green and @green == @blue }
 
 // Returns the pure gray that's as light as this color.
 pub fn Rgb.grayed(self) -> Rgb {
+  claim terms.has_no_hue(result)
+
   level = colors.oklab(@lab().lightness, 0.0, 0.0).green()
   Rgb(level, level, level)
 }
@@ -133,6 +135,9 @@ fn Rgb.at_full_strength(self) -> Rgb {
 fn first_legible(start: Rgb, end: Rgb, background: Rgb, contrast: Contrast) -> Rgb? {
   claim if result is some(found) { has_contrast(found, background, contrast) }
   claim (result is none) == not has_contrast(end, background, contrast)
+  claim if terms.has_no_hue(start) and terms.has_no_hue(end) and result is some(found) {
+    terms.has_no_hue(found)
+  }
 
   if not end.is_legible_on(background, contrast) { return none }
   for share in 0..100 {
@@ -148,8 +153,10 @@ pub fn Rgb.made_legible(self, background: Rgb, contrast: Contrast) -> Rgb? {
   claim if result is some(shade) { has_contrast(shade, background, contrast) }
   claim if has_contrast(self, background, contrast) { result == self }
   claim if result is none {
-    not has_contrast(black, background, contrast) and not has_contrast(white, background, contrast)
+    every shade: Rgb { not has_contrast(shade, background, contrast) }
   }
+
+  claim if terms.has_no_hue(self) and result is some(shade) { terms.has_no_hue(shade) }
 
   if @is_legible_on(background, contrast) { return self }
 

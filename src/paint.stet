@@ -29,7 +29,10 @@ spec fn is_legible(terminal: Theme, shown: Style, contrast: Contrast) -> Bool {
 }
 
 spec fn may_stand_for(shade: Rgb, pick: Rgb) -> Bool {
-  shade == pick or terms.chroma(shade) < 0.04 or terms.are_hues_within(shade, pick, 45.0)
+  shade == pick
+    or terms.has_no_hue(shade)
+    or terms.chroma(shade) < 0.04
+    or terms.are_hues_within(shade, pick, 45.0)
 }
 
 // The character is a gray or has the hue of `pick`, however the terminal treats bold text.
@@ -37,6 +40,28 @@ spec fn is_true_to(terminal: Theme, shown: Style, pick: Rgb) -> Bool {
   strokes(shown) is not :usual and every brightens: Bool {
     displayed(terminal, strokes(shown), :foreground, brightens and shown.is_bold) is some(front)
       and may_stand_for(front, pick)
+  }
+}
+
+// A letter with this pick may be drawn in `ink` on `paper`, however the terminal treats bold text.
+spec fn Painter.allows(self, ink: Color, is_bold: Bool, pick: Rgb, paper: Rgb) -> Bool {
+  displayed(@terminal, ink, :foreground, false) is some(plain)
+    and displayed(@terminal, ink, :foreground, is_bold) is some(bright)
+    and may_stand_for(plain, pick)
+    and has_contrast(plain, paper, @contrast)
+    and may_stand_for(bright, pick)
+    and has_contrast(bright, paper, @contrast)
+}
+
+// The terminal has some color that would do.
+spec fn Painter.can_show(self, is_bold: Bool, pick: Rgb, paper: Rgb) -> Bool {
+  if @terminal.palette is :direct {
+    any shade: Rgb { has_contrast(shade, paper, @contrast) }
+  } else {
+    any number: u8 {
+      terms.numbered_ink(@terminal.palette, number) is some(ink)
+        and @allows(ink, is_bold, pick, paper)
+    }
   }
 }
 
@@ -55,13 +80,16 @@ spec fn needs_no_fitting(
 }
 
 fn Painter.suits(self, shade: Rgb, pick: Rgb, paper: Rgb) -> Bool {
-  shade.is_legible_on(paper, @contrast)
-    and (shade == pick
-      or shade.lab().chroma() < gray_chroma
-      or hue_gap(shade, pick) is some(gap) and gap <= max_letter_hue_gap)
+  claim result == (may_stand_for(shade, pick) and has_contrast(shade, paper, @contrast))
+
+  if not shade.is_legible_on(paper, @contrast) { return false }
+  is_gray = shade.is_pure_gray() or shade.lab().chroma() < gray_chroma
+  is_gray or shade == pick or hue_gap(shade, pick) is some(gap) and gap <= max_letter_hue_gap
 }
 
 fn Painter.can_use(self, ink: Color, is_bold: Bool, pick: Rgb, paper: Rgb) -> Bool {
+  claim result == @allows(ink, is_bold, pick, paper)
+
   bright: Color = if is_bold and ink.index() is some(n) and n < 8 { :indexed(n + 8) } else { ink }
   @terminal.shade(ink, :foreground) is some(plain_shade)
     and @terminal.shade(bright, :foreground) is some(bright_shade)
@@ -69,10 +97,26 @@ fn Painter.can_use(self, ink: Color, is_bold: Bool, pick: Rgb, paper: Rgb) -> Bo
     and @suits(bright_shade, pick, paper)
 }
 
+fn Painter.closest_usable(self, wanted: Rgb, is_bold: Bool, pick: Rgb, paper: Rgb) -> Color? {
+  claim if result is some(ink) { @allows(ink, is_bold, pick, paper) and ink is not :usual }
+  claim if @terminal.palette is :direct {
+    if @allows(:direct(wanted), is_bold, pick, paper) { result == :direct(wanted) }
+  } else {
+    if @can_show(is_bold, pick, paper) { result is not none }
+  }
+
+  for (ink, _) in @terminal.closest(wanted) {
+    if ink is not :usual and @can_use(ink, is_bold, pick, paper) { return ink }
+  }
+
+  none
+}
+
 // Returns the palette's closest color to the faded pick that's true to it and can be read on
 // `paper`.
 fn Painter.fit(self, pick: Rgb, fading: Percent, is_bold: Bool, paper: Rgb) -> Color? {
-  claim if result is some(ink) { @can_use(ink, is_bold, pick, paper) and ink is not :usual }
+  claim if result is some(ink) { @allows(ink, is_bold, pick, paper) and ink is not :usual }
+  claim if @can_show(is_bold, pick, paper) { result is not none }
   claim if @terminal.palette is :direct and fading == 0 and has_contrast(pick, paper, @contrast) {
     result == :direct(pick)
   }
@@ -81,9 +125,8 @@ fn Painter.fit(self, pick: Rgb, fading: Percent, is_bold: Bool, paper: Rgb) -> C
   // hue.
   faded = pick.toward(paper, fading)
   for wanted in [faded, pick.toward(paper.grayed(), fading), faded.grayed()] {
-    for (ink, _) in @terminal.closest(try wanted.made_legible(paper, @contrast)) {
-      if ink is not :usual and @can_use(ink, is_bold, pick, paper) { return ink }
-    }
+    legible = try wanted.made_legible(paper, @contrast)
+    if @closest_usable(legible, is_bold, pick, paper) is some(ink) { return ink }
   }
 
   none
@@ -100,6 +143,10 @@ fn Painter.recolored(self, base: Style, pick: Rgb) -> Style? {
       and (shown.is_hidden, shown.is_bold, shown.effects)
         == (base.is_hidden, base.is_bold, base.effects)
       and (base.is_reversed or not shown.is_reversed and shown.background == base.background)
+  }
+
+  claim if fill(@terminal, base) is some(paper) and @can_show(base.is_bold, pick, paper) {
+    result is not none
   }
 
   claim if needs_no_fitting(@terminal, base, base, pick, @contrast) {
@@ -150,6 +197,14 @@ pub fn Painter.paint(self, char: Char, own: Style) -> Style {
   // Only a letter that was kept is recolored, and never in a hue that wasn't picked for it.
   claim keeps_color(own, result)
     or pick_for(@letters, char) is some(pick) and is_true_to(@terminal, result, pick)
+
+  // A kept letter is recolored whenever the terminal has a color that would do.
+  claim if pick_for(@letters, char) is some(pick)
+      and not own.is_hidden
+      and fill(@terminal, result) is some(paper)
+      and @can_show(own.is_bold, pick, paper) {
+    is_legible(@terminal, result, @contrast) and is_true_to(@terminal, result, pick)
+  }
 
   // With true color, a pick that can be read as it is gets exactly its own color.
   claim if pick_for(@letters, char) is some(pick)

@@ -5,7 +5,7 @@ import unicode
 import ./color { Rgb }
 import ./profile { Letter }
 import ./style { Color, Style }
-import ./theme { Slot, Theme }
+import ./theme { Palette, Slot, Theme }
 
 pub spec fn oklab(shade: Rgb) -> (F64, F64, F64) {
   colors.rgb(shade.red, shade.green, shade.blue).to_oklab()
@@ -40,6 +40,15 @@ pub spec fn displayed(terminal: Theme, ink: Color, usual: Slot, is_brightened: B
     :basic(n) => terminal.shades.get(:numbered(if is_brightened and n < 8 { n + 8 } else { n }))
     :indexed(n) => terminal.shades.get(:numbered(if is_brightened and n < 8 { n + 8 } else { n }))
     :direct(shade) => shade
+  }
+}
+
+// The palette's color with this number, if it has one. True color isn't chosen by number.
+pub spec fn numbered_ink(palette: Palette, number: u8) -> Color? {
+  match palette {
+    :basic => if number < 16 { :basic(number) } else { none }
+    :indexed => :indexed(number)
+    :direct => none
   }
 }
 

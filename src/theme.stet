@@ -2,6 +2,7 @@
 import cli
 import ./color { Rgb, distance }
 import ./style { Color }
+import ./terms { numbered_ink }
 
 // The colors that a terminal can draw with.
 pub type Palette = basic | indexed | direct
@@ -58,6 +59,12 @@ pub fn Theme.shade(self, ink: Color, usual: Slot) -> Rgb? {
 // Lists the known colors that this terminal could show for `wanted`, closest first.
 pub fn Theme.closest(self, wanted: Rgb) -> List<(Color, Rgb)> {
   claim if @palette is :direct { result == [(Color.direct(wanted), wanted)] }
+  claim every number: u8 {
+    if numbered_ink(@palette, number) is some(ink)
+        and @shades.get(:numbered(number)) is some(shade) {
+      result.has((ink, shade))
+    }
+  }
 
   inks: List<Color> = match @palette {
     :basic => List.filled_by(16, index => Color.basic(u8(index)))
