@@ -65,6 +65,25 @@ spec fn Painter.can_show(self, is_bold: Bool, pick: Rgb, paper: Rgb) -> Bool {
   }
 }
 
+// None of the palette's numbered colors that would do is closer to `wanted` than `ink` is.
+spec fn Painter.is_closest(
+  self,
+  ink: Color,
+  wanted: Rgb,
+  is_bold: Bool,
+  pick: Rgb,
+  paper: Rgb,
+) -> Bool {
+  every number: u8 {
+    if terms.numbered_ink(@terminal.palette, number) is some(other)
+        and @allows(other, is_bold, pick, paper) {
+      displayed(@terminal, ink, :foreground, false) is some(chosen)
+        and @terminal.shades.get(:numbered(number)) is some(rival)
+        and terms.is_no_farther(chosen, rival, wanted)
+    }
+  }
+}
+
 // The terminal has true color, the text isn't played down, and the pick can be read in `cell`.
 spec fn needs_no_fitting(
   terminal: Theme,
@@ -99,6 +118,7 @@ fn Painter.can_use(self, ink: Color, is_bold: Bool, pick: Rgb, paper: Rgb) -> Bo
 
 fn Painter.closest_usable(self, wanted: Rgb, is_bold: Bool, pick: Rgb, paper: Rgb) -> Color? {
   claim if result is some(ink) { @allows(ink, is_bold, pick, paper) and ink is not :usual }
+  claim if result is some(ink) { @is_closest(ink, wanted, is_bold, pick, paper) }
   claim if @terminal.palette is :direct {
     if @allows(:direct(wanted), is_bold, pick, paper) { result == :direct(wanted) }
   } else {
@@ -119,6 +139,10 @@ fn Painter.fit(self, pick: Rgb, fading: Percent, is_bold: Bool, paper: Rgb) -> C
   claim if @can_show(is_bold, pick, paper) { result is not none }
   claim if @terminal.palette is :direct and fading == 0 and has_contrast(pick, paper, @contrast) {
     result == :direct(pick)
+  }
+
+  claim if fading == 0 and has_contrast(pick, paper, @contrast) and result is some(ink) {
+    @is_closest(ink, pick, is_bold, pick, paper)
   }
 
   // True color only offers the one shade that's wanted, which the paper may have turned to its own
@@ -151,6 +175,13 @@ fn Painter.recolored(self, base: Style, pick: Rgb) -> Style? {
 
   claim if needs_no_fitting(@terminal, base, base, pick, @contrast) {
     result is some(shown) and strokes(shown) == :direct(pick)
+  }
+
+  claim if not terms.may_be_faint(@terminal, base)
+      and fill(@terminal, base) is some(paper)
+      and has_contrast(pick, paper, @contrast)
+      and result is some(shown) {
+    @is_closest(strokes(shown), pick, base.is_bold, pick, paper)
   }
 
   backing = if base.is_reversed { base.foreground } else { base.background }
@@ -211,6 +242,15 @@ pub fn Painter.paint(self, char: Char, own: Style) -> Style {
       and not own.is_hidden
       and needs_no_fitting(@terminal, own, result, pick, @contrast) {
     strokes(result) == :direct(pick)
+  }
+
+  // With fewer colors, such a pick gets the closest that would do.
+  claim if pick_for(@letters, char) is some(pick)
+      and not own.is_hidden
+      and not terms.may_be_faint(@terminal, own)
+      and fill(@terminal, result) is some(paper)
+      and has_contrast(pick, paper, @contrast) {
+    @is_closest(strokes(result), pick, own.is_bold, pick, paper)
   }
 
   // A selection keeps its background, and a warning gains one or is underlined.

@@ -33,6 +33,10 @@ pub spec fn thousandths_apart(first: Rgb, second: Rgb) -> Int? {
   (squared.sqrt() * 1000.0).round().to_int(0, 2000)
 }
 
+pub spec fn is_no_farther(first: Rgb, second: Rgb, from: Rgb) -> Bool {
+  (thousandths_apart(first, from) else 2000) <= (thousandths_apart(second, from) else 2000)
+}
+
 // What a terminal shows for a color. Some show the first eight as the next eight, in bold text.
 pub spec fn displayed(terminal: Theme, ink: Color, usual: Slot, is_brightened: Bool) -> Rgb? {
   match ink {

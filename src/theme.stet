@@ -66,6 +66,13 @@ pub fn Theme.closest(self, wanted: Rgb) -> List<(Color, Rgb)> {
     }
   }
 
+  claim every (ink, shade) in result { terms.displayed(self, ink, :foreground, false) == shade }
+  claim every later in 0..result.size {
+    every earlier in 0..=later {
+      terms.is_no_farther(result[earlier].1, result[later].1, wanted)
+    }
+  }
+
   inks: List<Color> = match @palette {
     :basic => List.filled_by(16, index => Color.basic(u8(index)))
     :indexed => List.filled_by(256, index => Color.indexed(u8(index)))
