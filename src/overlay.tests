@@ -1,21 +1,52 @@
 // These tests send the same output to two terminal emulators, one of them through the overlay.
 import random
 import extra/tui { Pane }
-import ./color { Rgb }
-import ./reference { ansi, are_hues_within, chroma, hex, meets_wcag, sample_painter }
-import ./theme { Palette, standard_shade }
+import ./color { Contrast, Rgb }
+import ./reference {
+  ansi, are_hues_within, chroma, dark_theme, light_theme, meets_wcag, random_theme, sample_painter,
+  solarized_theme, ubuntu_theme,
+}
+import ./theme { Palette }
 
 const columns = 12
 const rows = 4
 
-type Bench { overlay: Overlay, painted: Pane, plain: Pane, sent: List<u8> = [] }
+// `colors` are the terminal's real ones, which it reports if `tells_colors` is set.
+type Bench {
+  overlay: Overlay,
+  painted: Pane = Pane.new(columns, rows, 0),
+  plain: Pane = Pane.new(columns, rows, 0),
+  sent: List<u8> = [],
+  colors: Theme,
+  contrast: Contrast,
+  tells_colors: Bool,
+}
 
+// The overlay is told this terminal's colors in advance.
 fn Bench.new(palette: Palette = :direct) -> Bench {
   Bench {
     overlay: Overlay(sample_painter(palette), columns, rows),
-    painted: Pane.new(columns, rows, 0),
-    plain: Pane.new(columns, rows, 0),
+    colors: dark_theme(palette),
+    contrast: 4.50,
+    tells_colors: false,
   }
+}
+
+// Draws a theme and a contrast. The overlay has to ask for the colors.
+fn Bench.drawn(seed: u32, palette: Palette) -> Bench {
+  var rng = random.new(seed ^ 2)
+  colors = match rng.below(6) {
+    0 => dark_theme(palette)
+    1 => light_theme(palette)
+    2 => ubuntu_theme(palette)
+    3 => solarized_theme(palette)
+    else => random_theme(edit rng, palette)
+  }
+
+  contrasts: List<Contrast> = [1.00, 3.00, 4.50, 7.00, 12.00]
+  contrast = contrasts[rng.below(contrasts.size)]
+  painter = Painter { ..sample_painter(palette, contrast), terminal: Theme(palette) }
+  Bench { overlay: Overlay(painter, columns, rows), colors, contrast, tells_colors: true }
 }
 
 fn Bench.pump(edit self) {
@@ -23,7 +54,14 @@ fn Bench.pump(edit self) {
     @sent.extend(batch.bytes)
     _ = @painted.push(batch.bytes)
     var replies = Scanner()
-    for question in batch.ours { replies.push(@painted.push(question.sequence())) }
+    for question in batch.ours {
+      if @tells_colors and question is :color(slot) {
+        @overlay.answer(:color(slot, @colors.shades[slot]))
+      } else {
+        replies.push(@painted.push(question.sequence()))
+      }
+    }
+
     while replies.next() is some(token) {
       @overlay.answer(questions.reply_in(token) else panic("a pane only sends replies"))
     }
@@ -87,35 +125,65 @@ fn cells(pane: Pane) -> List<(Char, tui.Style)> {
   found
 }
 
-fn shade_of(ink: tui.Color, usual: Rgb) -> Rgb {
+fn number_of(ink: tui.Color) -> u8? {
   named: List<tui.Color> = [:black, :red, :green, :yellow, :blue, :magenta, :cyan, :white]
-  match ink {
-    :rgb(red, green, blue) => Rgb(red, green, blue)
-    :numbered(index) => standard_shade(index)
-    else => named.find(ink).map(index => standard_shade(u8(index))) else usual
-  }
+  if ink is :numbered(number) { number } else { u8(try named.find(ink)) }
+}
+
+fn Bench.shade_of(self, ink: tui.Color, usual: Slot) -> Rgb {
+  if ink is :rgb(red, green, blue) { return Rgb(red, green, blue) }
+  @colors.shades[number_of(ink).map(number => Slot.numbered(number)) else usual]
 }
 
 // The colors of a character and of its background.
-fn seen(shown: tui.Style) -> (Rgb, Rgb) {
-  (front, back) = (shade_of(shown.color, hex(0xe5e5e5)), shade_of(shown.background, hex(0)))
+fn Bench.seen(self, shown: tui.Style) -> (Rgb, Rgb) {
+  (front, back) = (@shade_of(shown.color, :foreground), @shade_of(shown.background, :background))
   if shown.reverse { (back, front) } else { (front, back) }
+}
+
+fn Bench.is_warning(self, own: tui.Style) -> Bool {
+  ink = if own.reverse { own.background } else { own.color }
+  number_of(ink) is some(1..=6 | 9..=14) or ink is not :usual and chroma(@seen(own).0) >= 0.07
+}
+
+fn Bench.is_marked(self, shown: tui.Style, own: tui.Style) -> Bool {
+  shown.underline or color.distance(@seen(shown).1, @seen(own).1) >= 50
+}
+
+fn Bench.may_show(self, char: Char, ink: Rgb, paper: Rgb) -> Bool {
+  pick = sample_letters.get("{char}") else return false
+  meets_wcag(ink, paper, @contrast) and (chroma(ink) < 0.04 or are_hues_within(ink, pick, 45.0))
+}
+
+const sample_letters = sample_painter().letters
+
+// Each character of visible ASCII, with the style that it's shown in and the program's own.
+fn Bench.writing(self) -> List<(Char, tui.Style, tui.Style)> {
+  own_cells = cells(@plain).filter(((char, _)) => char is '!'..='~')
+  shown_cells = cells(@painted).filter(((char, _)) => char is '!'..='~')
+  List.filled_by(shown_cells.size, at => (shown_cells[at].0, shown_cells[at].1, own_cells[at].1))
 }
 
 fn Bench.check_rules(self) {
   expect @painted.frame(0).text() == @plain.frame(0).text()
   expect @painted.frame(0).cursor == @plain.frame(0).cursor
 
-  own_cells = cells(@plain).filter(((char, _)) => char is '!'..='~')
-  for at, cell in cells(@painted).filter(((char, _)) => char is '!'..='~') {
-    (ink, paper) = seen(cell.1)
-    (own_ink, own_paper) = seen(own_cells[at].1)
-    if paper != own_paper { expect are_hues_within(paper, own_ink, 30.0) }
-    if ink != own_ink {
-      expect cell.0 is 'a' | 'b' | 'q' | '7'
-      expect meets_wcag(ink, paper, 4.50) and not cell.1.dim
-      expect chroma(ink) < 0.04 or are_hues_within(ink, @overlay.painter.letters["{cell.0}"], 45.0)
+  for (char, shown, own) in @writing() {
+    (ink, paper) = @seen(shown)
+    (own_ink, own_paper) = @seen(own)
+    if ink != own_ink { expect @may_show(char, ink, paper) and not shown.dim }
+    if paper != own_paper {
+      expect not own.reverse and own.background is :usual
+      expect are_hues_within(paper, own_ink, 30.0) and chroma(paper) >= 0.025
     }
+
+    if @is_warning(own) {
+      expect shown == own or @is_marked(shown, own)
+    } else {
+      expect (paper, shown.underline) == (own_paper, own.underline)
+    }
+
+    expect (shown.bold, shown.italic) == (own.bold, own.italic)
   }
 }
 
@@ -124,10 +192,59 @@ test "the text stays in place, and only kept letters are recolored, legibly" (
   count: u8,
   palette: Palette,
 ) {
-  var bench = Bench(palette)
+  var bench = Bench.drawn(seed, palette)
   for piece in sample_output(seed, count) {
     bench.write(piece)
     bench.check_rules()
+  }
+}
+
+// Whether the terminal has a color that this character may be shown in.
+fn Bench.can_show(self, char: Char, is_bold: Bool, paper: Rgb) -> Bool {
+  if @colors.palette is :direct {
+    return [color.black, color.white].any(ink => @may_show(char, ink, paper))
+  }
+
+  for number in 0..(if @colors.palette is :basic { 16 } else { 256 }) {
+    forms = [number, if is_bold and number < 8 { number + 8 } else { number }]
+    if forms.all(form => @may_show(char, @colors.shades[:numbered(u8(form))], paper)) {
+      return true
+    }
+  }
+
+  false
+}
+
+// Text that's left as the program drew it meets `check_rules`, but not this.
+fn Bench.check_all_is_painted(self) {
+  for (char, shown, own) in @writing() {
+    (ink, paper) = @seen(shown)
+    if @is_warning(own) { expect @is_marked(shown, own) }
+    if sample_letters.get("{char}") is some(pick) and @can_show(char, own.bold, paper) {
+      expect @may_show(char, ink, paper) and not shown.dim
+      is_faint = own.dim or not @is_warning(own) and own.reverse and own.background is not :usual
+      if @colors.palette is :direct and not is_faint and meets_wcag(pick, paper, @contrast) {
+        expect ink == pick
+      }
+    }
+  }
+}
+
+// Output that never makes the overlay lose track of a character.
+const ordinary_samples: List<Text> = samples.filter(piece => {
+  piece.bytes.all(byte => byte is ' '..='~') or piece.ends_with("m") or piece == "\r\n"
+})
+
+test "every warning is marked and every kept letter is painted, at once and after a switch" (
+  seed: u32,
+  count: u8,
+  palette: Palette,
+) {
+  var bench = Bench.drawn(seed, palette), rng = random.new(seed)
+  for _ in 0..count {
+    bench.write(ordinary_samples[rng.below(ordinary_samples.size)])
+    if rng.below(10) == 0 { bench.switch() }
+    if bench.overlay.is_on { bench.check_all_is_painted() }
   }
 }
 
@@ -233,7 +350,7 @@ test "a switch waits for as long as the cursor can't be put back" {
 }
 
 test "switching never moves the text" (seed: u32, count: u8) {
-  var bench = Bench(), rng = random.new(seed ^ 1)
+  var bench = Bench.drawn(seed, :direct), rng = random.new(seed ^ 1)
   for piece in sample_output(seed, count) {
     bench.write(piece)
     if rng.below(4) == 0 { bench.switch() }
@@ -246,7 +363,7 @@ test "whenever the overlay is off, the screen is exactly the program's" (
   count: u8,
   palette: Palette,
 ) {
-  var bench = Bench(palette), rng = random.new(seed ^ 1)
+  var bench = Bench.drawn(seed, palette), rng = random.new(seed ^ 1)
   for piece in sample_output(seed, count) {
     bench.write_and_settle(piece)
     if rng.below(if bench.overlay.is_on { 20 } else { 3 }) == 0 { bench.switch() }
