@@ -37,6 +37,13 @@ pub type Overlay {
   is_hurried: Bool = false,    // until the output so far has passed
   is_hands_off: Bool = false,  // until the next push
 }
+  // No answer is remembered from before a change of theme.
+  claim every (char, own), shown in @styles { shown == @painter.paint(char, own) }
+
+  // The kept colors and the contrast never change.
+  claim every method {
+    @painter.letters == old @painter.letters and @painter.contrast == old @painter.contrast
+  }
 
 pub fn Overlay.new(painter: Painter, columns: Length, rows: Length) -> Overlay {
   Overlay { painter, usual_colors: painter.terminal, model: Screen(columns, rows) }
@@ -106,6 +113,12 @@ fn Overlay.note_color_changes(edit self, token: Token) {
 }
 
 fn Overlay.style_for(edit self, char: Char, charset: u8, own: Style) -> Style {
+  claim if @is_on and charset == 'B' and not @model.has(:reverse_video) {
+    result == @painter.paint(char, own)
+  } else {
+    result == own
+  }
+
   // In another character set, a "q" is part of a box.
   if charset != ascii_charset { return own }
   if not @is_on or @model.has(:reverse_video) { return own }
