@@ -9,6 +9,9 @@ pub type SwitchKey = u8 where it is 'a'..='g' | 'k' | 'l' | 'n'..='z' | ']' | '\
 
 pub type Event = input(List<u8>) | switch | reply(Reply)
 
+// A token that the terminal sent, and whether the program gets it.
+spec data Piece { token: Token, bytes: List<u8>, is_passed: Bool }
+
 // `ours` has the questions of ours that await a reply, and `theirs` counts the program's.
 pub type Inbox {
   switch_key: SwitchKey,
@@ -16,6 +19,7 @@ pub type Inbox {
   ours: Set<Question> = Set(),
   theirs: Map<Question, Int> = Map(),
   is_pasting: Bool = false,
+  pieces: ProofOnly<List<Piece>> = proof_only([]),  // what the latest `sort` found
 }
 
 pub fn Inbox.new(switch_key: SwitchKey) -> Inbox { Inbox { switch_key } }
@@ -30,10 +34,23 @@ pub fn Inbox.awaits_cursor(self) -> Bool { @ours.has(:cursor) }
 pub fn Inbox.is_holding(self) -> Bool { not @scanner.unread().is_empty() }
 
 // Gives up on the rest of a sequence, and returns what there is as the program's input.
-pub fn Inbox.flush(edit self) -> List<u8> { @scanner.flush() }
+pub fn Inbox.flush(edit self) -> List<u8> {
+  claim result == (old @scanner).unread() and not @is_holding()
+
+  @scanner.flush()
+}
+
+// Ctrl and the key, as one byte, or as a sequence that names the key and no modifier but Ctrl.
+spec fn is_key(token: Token, key: SwitchKey) -> Bool {
+  :csi(csi) = token else return token is :control(byte) and byte == key % 32
+  csi.number(1) % 64 == 5
+    and (csi.command == "u" and csi.number(0) == key or csi.command == "~" and csi.number(2) == key)
+}
 
 // Programs such as Vim ask for keys in xterm's or kitty's longer forms.
 fn is_switch(token: Token, key: SwitchKey) -> Bool {
+  claim if result { is_key(token, key) }
+
   :csi(csi) = token else return token == :control(key & 0x1f)
 
   // Kitty adds 64 for Caps Lock and 128 for Num Lock, and marks a key's release with a 3.
@@ -56,10 +73,55 @@ fn Inbox.claim_reply(edit self, question: Question) -> Bool {
   @ours.swap_remove(question)
 }
 
+// All that these events give the program.
+pub spec fn input_in(events: [Event]) -> [u8] {
+  events.flat_map(event => if event is :input(bytes) { bytes } else { [] })
+}
+
+fn add_input(edit events: List<Event>, bytes: [u8]) {
+  claim input_in(events) == input_in(old events) + bytes
+
+  if edit events.last() is some(:input(earlier)) {
+    earlier.extend(bytes)
+  } else {
+    events.push(:input(copy bytes))
+  }
+}
+
+spec fn all_bytes(pieces: [Piece]) -> [u8] { pieces.flat_map(piece => piece.bytes) }
+
+spec fn passed_bytes(pieces: [Piece]) -> [u8] {
+  pieces.flat_map(piece => if piece.is_passed { piece.bytes } else { [] })
+}
+
+spec fn is_for_us(piece: Piece, key: SwitchKey, asked: Set<Question>) -> Bool {
+  tokens.is_spelled(piece.token, piece.bytes)
+    and (is_key(piece.token, key)
+      or piece.token is :csi(_) | :string(..)
+        and questions.reply_in(piece.token) is some(reply)
+        and asked.has(reply.question()))
+}
+
 pub fn Inbox.sort(edit self, bytes: [u8]) -> List<Event> {
+  // Every byte is in one piece, or is held because its sequence isn't finished.
+  claim all_bytes(@pieces) + @scanner.unread() == (old @scanner).unread() + bytes
+  claim tokens.may_be_unfinished(@scanner.unread())
+
+  // The program gets those pieces in order, and nothing else. It only misses the switch key, and
+  // replies to questions that we were waiting on.
+  claim input_in(result) == passed_bytes(@pieces)
+  claim every piece in @pieces { piece.is_passed or is_for_us(piece, @switch_key, old @ours) }
+
   var events = List<Event>()
+  @pieces = proof_only([])
   @scanner.push(bytes)
   while @scanner.next() is some(token) {
+    invariant all_bytes(@pieces) + @scanner.unread() == (old @scanner).unread() + bytes
+    invariant input_in(events) == passed_bytes(@pieces)
+    invariant every piece in @pieces { piece.is_passed or is_for_us(piece, @switch_key, old @ours) }
+    invariant every question in @ours { (old @ours).has(question) }
+
+    spec var is_passed = false
     if token is :csi(csi) and csi.command == "~" and csi.number(0) is 200 | 201 {
       @is_pasting = csi.number(0) == 200
     }
@@ -68,11 +130,12 @@ pub fn Inbox.sort(edit self, bytes: [u8]) -> List<Event> {
       events.push(:reply(reply))
     } else if is_switch(token, @switch_key) and not @is_pasting {
       events.push(:switch)
-    } else if edit events.last() is some(:input(earlier)) {
-      earlier.extend(@scanner.last_bytes())
     } else {
-      events.push(:input(copy @scanner.last_bytes()))
+      add_input(edit events, @scanner.last_bytes())
+      spec is_passed = true
     }
+
+    @pieces = proof_only(@pieces + [Piece { token, bytes: @scanner.last_bytes(), is_passed }])
   }
 
   events

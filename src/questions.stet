@@ -65,6 +65,12 @@ fn parse_color(value: Str) -> Rgb? {
 
 // Reads something that the terminal sent.
 pub fn reply_in(token: Token) -> Reply? {
+  claim match result {
+    some(:cursor(..)) => token is :csi(csi) and csi.command == "R"
+    some(:color(..)) => token is :string(']', _)
+    none => true
+  }
+
   if token is :csi(csi) and csi.command == "R" and csi.parameters.size == 2 {
     return :cursor(csi.count(0) - 1, csi.count(1) - 1)
   }

@@ -57,6 +57,12 @@ fn Relay.follow_resize(edit self) -> Bool {
 
 // Returns the terminal's report of its cursor, if these bytes have one that we asked for.
 fn Relay.receive(edit self, bytes: [u8]) -> Reply? {
+  // These bytes are sorted once, and what's for the program joins the end of its queue.
+  claim Inbox.sort.calls.size == 1
+  claim any Inbox.sort(_, sorted) returned events {
+    sorted == bytes and @typed == old @typed + inbox.input_in(events)
+  }
+
   @last_input_at = Clock.monotonic()
   var report: Reply? = none
   for event in @keys.sort(bytes) {

@@ -118,6 +118,7 @@ fn scan(bytes: [u8]) -> (Token, Int)? {
 
 // The latest token is at `start..end`. `long_string` is the kind of one that's passing in pieces.
 pub type Scanner { buffer: List<u8> = [], start: Size = 0, end: Size = 0, long_string: u8? = none }
+  claim @start <= @end <= @buffer.size
 
 pub fn Scanner.new() -> Scanner { Scanner {} }
 
@@ -140,6 +141,8 @@ pub fn Scanner.push(edit self, bytes: [u8]) {
 
 // Takes the unread bytes as they are, without waiting for the rest of their sequence.
 pub fn Scanner.flush(edit self) -> List<u8> {
+  claim result == (old self).unread() and @unread() == []
+
   rest = copy @unread()
   self = Scanner()
   rest
@@ -166,12 +169,32 @@ fn scan_stream(bytes: [u8], edit long_string: u8?) -> (Token, Int)? {
   (:garbled, piece_size(bytes))
 }
 
+// A token is never mistaken for a control character, or for a sequence, unless its bytes are one.
+pub spec fn is_spelled(token: Token, bytes: [u8]) -> Bool {
+  match token {
+    :control(byte) => bytes == [byte]
+    :short(_) | :csi(_) | :string(..) => bytes.size >= 2 and bytes[0] == 0x1b
+    :char(_) | :not_utf8 | :garbled => true
+  }
+}
+
+// These bytes are nothing, or begin as a sequence or a character outside ASCII does.
+pub spec fn may_be_unfinished(bytes: [u8]) -> Bool {
+  bytes.size == 0 or bytes[0] == 0x1b or bytes[0] >= 0x80
+}
+
 pub fn Scanner.next(edit self) -> Token? {
   // No byte is lost, repeated or moved.
   claim if result is none {
     @unread() == (old self).unread()
   } else {
     @last_bytes() + @unread() == (old self).unread()
+  }
+
+  claim if result is some(token) {
+    is_spelled(token, @last_bytes())
+  } else {
+    may_be_unfinished(@unread())
   }
 
   (token, size) = try scan_stream(@buffer[@end..], edit @long_string)
