@@ -1,6 +1,7 @@
 // These tests run the real main on a simulated machine.
 import exec { Script }
 import json
+import tasks
 import extra/tui
 import server/scenarios {
   CommandResult, HostProcess, becomes_true, check_all_or_nothing, check_concurrent, read_file,
@@ -174,6 +175,37 @@ test "a lone Esc reaches the program" with scenarios {
     process = start_relay()
     press(process, "\u{1b}", "abc")
     expect process.wait_for_exit(1s) == 0
+  })
+}
+
+test "a lone Esc reaches a program that never pauses" with scenarios {
+  with_letters(() => {
+    chatter =
+      List.filled(400, [exec.ScriptStep.stdout("\rabc"), :sleep(5ms)]).flat_map(pair => pair)
+    Exec.register("app", Script { steps: chatter })
+    process = start_relay()
+    process.type_text("\u{1b}")
+    _ = tasks.sleep(100ms)
+    expect Exec.stdin_of(0) == "\u{1b}" and process.exit_code() is none
+  })
+}
+
+test "a paste reaches a busy program whole, wherever its markers are split" with scenarios {
+  with_letters(() => {
+    Exec.register("app", Script { steps: [:stdout("abc"), :sleep(2s), :read_until("!")] })
+    process = start_relay()
+    press(process, "", "abc")
+
+    // Each part stops in the middle of a paste's marker, and each paste holds the switch key.
+    parts = List.filled(40, ansi("00~\u{1d}{"x".repeat(8000)}␛[201~␛[2"))
+    typed = [ansi("␛[2")] + parts + [ansi("00~␛[201~!")]
+    for part in typed {
+      process.type_text(part)
+      _ = tasks.sleep(1ms)
+    }
+
+    expect process.wait_for_exit(10s) == 0
+    expect Exec.stdin_of(0).count("\u{1d}") == 40 and Exec.stdin_of(0) == typed.join("")
   })
 }
 

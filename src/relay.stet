@@ -105,6 +105,13 @@ fn Relay.show(edit self) {
   }
 }
 
+// Only call this after a read that found nothing, or the rest of the sequence may be waiting there.
+fn Relay.release_held_keys(edit self) {
+  if @keys.is_holding() and Clock.monotonic() - @last_input_at >= key_timeout {
+    @typed.append(@keys.flush())
+  }
+}
+
 // Waits for keys, unless the program has yet to take the last ones.
 fn next_input(is_backed_up: Bool, patience: Duration) -> Stdin.read {
   if is_backed_up {
@@ -118,10 +125,6 @@ fn next_input(is_backed_up: Bool, patience: Duration) -> Stdin.read {
 // Returns how the program ended, or none if a signal came or the terminal was closed first.
 fn Relay.serve(edit self, signals: sockets.SignalQueue) -> exec.ExitStatus? {
   while not tasks.is_canceled() {
-    if @keys.is_holding() and Clock.monotonic() - @last_input_at >= key_timeout {
-      @typed.append(@keys.flush())
-    }
-
     if not @typed.is_empty() and @program.send(only, @typed) is not :full { @typed.clear() }
 
     is_backed_up = not @typed.is_empty()
@@ -133,7 +136,7 @@ fn Relay.serve(edit self, signals: sockets.SignalQueue) -> exec.ExitStatus? {
     )
     match input {
       :ok(bytes) => _ = @receive(bytes)  // A report that comes this late is out of date.
-      :timed_out | :canceled => {}
+      :timed_out | :canceled => if not is_backed_up { @release_held_keys() }
       :closed | :failed(_) | :malformed => break
     }
 
