@@ -51,9 +51,16 @@ pub fn Overlay.new(painter: Painter, columns: Length, rows: Length) -> Overlay {
 
 pub fn Overlay.terminal(self) -> read Theme { @painter.terminal }
 
+// All the program's output so far: what has been passed on, and then what's still to be.
+spec fn Overlay.received(self) -> [u8] {
+  @out.passed() + (if @held is none { [] } else { @scanner.last_bytes() }) + @scanner.unread()
+}
+
 // Takes more of the program's output, once `advance` has returned none.
 pub fn Overlay.push(edit self, bytes: [u8]) {
   require @held is none
+
+  claim @received() == (old self).received() + bytes
 
   @scanner.push(bytes)
   @is_hands_off = @scanner.is_mid_sequence()
@@ -72,6 +79,8 @@ pub fn Overlay.switch(edit self) {
 // Restores the screen, and passes on the rest of this output as it is, without any more questions.
 // Whatever the model could still follow is painted afterward.
 pub fn Overlay.hurry(edit self) {
+  claim @received() == (old self).received()
+
   @prepare_for(:everything)
   @is_hurried = true
   @needs_repaint = true
@@ -129,6 +138,8 @@ fn Overlay.style_for(edit self, char: Char, charset: u8, own: Style) -> Style {
 
 // Brings these characters up to date, or with `to_own` gives them back the program's styles.
 fn Overlay.repaint(edit self, places: [Place], to_own: Bool) {
+  claim @out.passed() == (old @out).passed()
+
   if not redraw.is_possible(@model) { return }
 
   var changed = List<Place>()
@@ -150,6 +161,8 @@ fn Overlay.risk_of(self, action: Action) -> screen.Loss {
 
 // Characters that the model is about to forget are restored now, since that couldn't be done later.
 fn Overlay.prepare_for(edit self, loss: screen.Loss) {
+  claim @out.passed() == (old @out).passed()
+
   match loss {
     :nothing => {}
     :columns(start, end) => {
@@ -161,6 +174,8 @@ fn Overlay.prepare_for(edit self, loss: screen.Loss) {
 }
 
 fn Overlay.print(edit self, char: Char, can_ask: Bool) {
+  claim @out.passed() == (old @out).passed() + @scanner.last_bytes()
+
   @prepare_for(@model.loss_from_printing(char))
   own = @model.cursor.pen
   is_placed = @model.can_place(char)
@@ -174,25 +189,23 @@ fn Overlay.print(edit self, char: Char, can_ask: Bool) {
 
     // A wrap can scroll in a new line, which would be filled with the pen's background.
     if is_placed and @model.will_wrap(width) and shown.background != own.background {
-      @out.add(@scanner.last_bytes(), own)
-      @out.add("\r", own)
+      redraw.wrap_with(edit @out, @scanner.last_bytes(), own)
     }
   }
 
   // A change of style could part an accent from its letter.
-  if widths.joins_previous(char) {
-    @out.add_raw(@scanner.last_bytes())
-  } else {
-    @out.add(@scanner.last_bytes(), shown)
-  }
-
+  if not widths.joins_previous(char) { @out.use_pen(shown) }
+  @out.pass(@scanner.last_bytes())
   @model.print(char, shown)
 }
 
 // The program's sequences always meet its own pen, since they may erase with it or save it.
 fn Overlay.perform(edit self, steps: [Action]) {
+  claim @out.passed() == (old @out).passed() + @scanner.last_bytes()
+
   for action in steps { @prepare_for(@risk_of(action)) }
-  @out.add(@scanner.last_bytes(), @model.cursor.pen)
+  @out.use_pen(@model.cursor.pen)
+  @out.pass(@scanner.last_bytes())
   for action in steps { @model.apply(action) }
   @out.assume_pen(@model.cursor.pen)
 
@@ -203,17 +216,21 @@ fn Overlay.perform(edit self, steps: [Action]) {
 
 // Terminals only agree on repeats of ASCII that stay within the line.
 fn Overlay.repeat(edit self, char: Char, count: Int) {
+  claim @out.passed() == (old @out).passed() + @scanner.last_bytes()
+
   if char is not ' '..='~' or not @model.has_room_for(count) {
     // A redraw may only come first if it would end with the character that's to be repeated.
     if @model.has(:insert) { @model.lose_track() }
     return @perform([:unknown])
   }
 
-  @out.add_raw(@scanner.last_bytes())
+  @out.pass(@scanner.last_bytes())
   for _ in 0..count { @model.print(char, @out.pen) }
 }
 
 fn Overlay.relay(edit self, token: Token, can_ask: Bool) {
+  claim @out.passed() == (old @out).passed() + @scanner.last_bytes()
+
   @has_asked = false
   previous = replace(
     edit @last_char,
@@ -281,6 +298,17 @@ fn Overlay.questions_before(edit self, token: Token?) -> List<Question> {
 
 // Returns none when all the output so far has been dealt with.
 pub fn Overlay.advance(edit self, can_ask: Bool) -> Batch? {
+  // The program's output goes on whole and in order. Only changes of style and redraws join it.
+  claim @received() == (old self).received()
+  claim @out.taken == old @out.taken + (if result is some(batch) { batch.bytes } else { [] })
+  claim @out.size() == 0
+  claim never uses Output.insert except [redraw.cells, redraw.wrap_with]
+
+  // In the end, nothing is kept back but the start of a sequence or of a character.
+  claim if result is none {
+    @held is none and tokens.may_be_unfinished(@scanner.unread())
+  }
+
   var ours = List<Question>()
   while @out.size() < batch_bytes {
     token = @held.take() else @scanner.next()
@@ -306,6 +334,11 @@ pub fn Overlay.advance(edit self, can_ask: Bool) -> Batch? {
 // Returns what leaves the terminal with the program's own pen, and any sequence that it didn't
 // finish.
 pub fn Overlay.finish(edit self) -> List<u8> {
-  @out.add(@scanner.flush(), @model.cursor.pen)
+  claim @out.passed() == (old @out).passed() + (old @scanner).unread()
+  claim @out.taken == old @out.taken + result and @out.size() == 0
+  claim @out.pen == @model.cursor.pen
+
+  @out.use_pen(@model.cursor.pen)
+  @out.pass(@scanner.flush())
   @out.take_bytes()
 }

@@ -3,6 +3,7 @@ import ./actions { Link }
 import ./grid { Cell }
 import ./output { Output }
 import ./screen { Screen }
+import ./style { Style }
 
 // A row and a column.
 pub type Place = (Int, Int)
@@ -11,20 +12,20 @@ pub type Place = (Int, Int)
 type Brush { place: Place? = none, link: Link?, charset: u8 }
 
 fn Brush.move(edit self, edit out: Output, place: Place) {
-  if @place != place { out.add_raw("\u{1b}[{place.0 + 1};{place.1 + 1}H") }
+  if @place != place { out.insert("\u{1b}[{place.0 + 1};{place.1 + 1}H") }
   @place = place
 }
 
 fn Brush.load(edit self, edit out: Output, model: Screen, link: Link?, charset: u8) {
   if @link != link {
-    out.add_raw("\u{1b}]")
-    if link is some(body) { out.add_raw(body[..]) } else { out.add_raw("8;;") }
-    out.add_raw("\u{1b}\\")
+    out.insert("\u{1b}]")
+    if link is some(body) { out.insert(body[..]) } else { out.insert("8;;") }
+    out.insert("\u{1b}\\")
     @link = link
   }
 
   if @charset != charset {
-    out.add_raw([0x1b, "()*+"[model.cursor.charset_slot], charset])
+    out.insert([0x1b, "()*+"[model.cursor.charset_slot], charset])
   }
 
   @charset = charset
@@ -38,7 +39,8 @@ fn Brush.draw(edit self, edit out: Output, model: Screen, place: Place) {
 fn Brush.put(edit self, edit out: Output, model: Screen, place: Place, cell: Cell) {
   @move(edit out, place)
   @load(edit out, model, cell.link, cell.charset)
-  out.add("{cell.char}{cell.marks}", cell.shown)
+  out.use_pen(cell.shown)
+  out.insert("{cell.char}{cell.marks}")
   @place = (place.0, place.1 + cell.width)
 }
 
@@ -56,11 +58,13 @@ pub fn is_possible(model: Screen) -> Bool {
 pub fn cells(edit out: Output, model: Screen, places: [Place]) {
   require is_possible(model)
 
+  claim out.passed() == (old out).passed()
+
   if places.is_empty() { return }
 
   cursor = model.cursor
   var brush = Brush { link: model.link, charset: cursor.charset() }
-  if model.has(:insert) { out.add_raw("\u{1b}[4l") }
+  if model.has(:insert) { out.insert("\u{1b}[4l") }
   for place in places { brush.draw(edit out, model, place) }
 
   // Ending with the previous character also lets an accent that's still to come join it.
@@ -69,12 +73,22 @@ pub fn cells(edit out: Output, model: Screen, places: [Place]) {
   } else if model.ending is some(ending) {
     brush.put(edit out, model, (cursor.row, ending.column), ending.cell)
     for (erasure, pen) in ending.erasures {
-      out.add(if erasure is :rest_of_line { "\u{1b}[K" } else { "\u{1b}[J" }, pen)
+      out.use_pen(pen)
+      out.insert(if erasure is :rest_of_line { "\u{1b}[K" } else { "\u{1b}[J" })
     }
   } else {
     brush.move(edit out, (cursor.row, cursor.column))
   }
 
   brush.load(edit out, model, model.link, cursor.charset())
-  if model.has(:insert) { out.add_raw("\u{1b}[4h") }
+  if model.has(:insert) { out.insert("\u{1b}[4h") }
+}
+
+// Makes a character wrap the line in the program's own pen, and goes back to draw over it.
+pub fn wrap_with(edit out: Output, char_bytes: [u8], own: Style) {
+  claim out.passed() == (old out).passed()
+
+  out.use_pen(own)
+  out.insert(char_bytes)
+  out.insert("\r")
 }
