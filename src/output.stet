@@ -13,6 +13,9 @@ pub type Output {
 }
   // Every byte for the terminal is the program's, or part of a change of style or of a redraw.
   claim @taken + @bytes == @pieces.flat_map(piece => piece.bytes)
+  claim every piece in @pieces {
+    if piece.source is :style_change { style.is_style_change(piece.bytes) }
+  }
 
 // What's left of all the bytes so far, without the changes of style and the redraws.
 pub spec fn Output.passed(self) -> [u8] {
@@ -32,6 +35,8 @@ pub fn Output.take_bytes(edit self) -> List<u8> {
 }
 
 fn Output.append(edit self, source: ProofOnly<Source>, bytes: [u8]) {
+  proved require if source is :style_change { style.is_style_change(bytes) }
+
   claim @passed() == (old self).passed() + if source is :program { bytes } else { [] }
 
   @bytes.extend(bytes)

@@ -124,8 +124,26 @@ pub fn Style.apply(edit self, parameters: [List<u16>]) {
   }
 }
 
+spec fn is_code_byte(byte: u8) -> Bool { byte is '0'..='9' | ':' | ';' }
+
+// One sequence that changes the style, and so neither prints nor moves the cursor.
+pub spec fn is_style_change(bytes: [u8]) -> Bool {
+  bytes.size >= 3
+    and (bytes[0], bytes[1], bytes[bytes.size - 1]) == (0x1b, '[', 'm')
+    and every at in 2..bytes.size - 1 { is_code_byte(bytes[at]) }
+}
+
+// The start of such a sequence.
+spec fn is_begun(codes: [u8]) -> Bool {
+  codes.size >= 2
+    and (codes[0], codes[1]) == (0x1b, '[')
+    and every at in 2..codes.size { is_code_byte(codes[at]) }
+}
+
 // `base` is 30 for the foreground and 40 for the background.
-fn add_color(edit codes: Text, base: Int, ink: Color) {
+fn add_color(edit codes: Text, base: u8, ink: Color) {
+  claim if is_begun(old codes) { is_begun(codes) and codes.size > old codes.size }
+
   match ink {
     :usual => codes.add("{base + 9};")
     :basic(index) => codes.add("{if index < 8 { base + index } else { base + 60 + index - 8 }};")
@@ -134,11 +152,12 @@ fn add_color(edit codes: Text, base: Int, ink: Color) {
   }
 }
 
-// Returns a sequence that changes one style to another, and leaves alone what they share.
-pub fn transition(from: Style, to: Style) -> Text {
-  if from == to { return "" }
+fn add_attributes(edit codes: Text, from: Style, to: Style) {
+  claim if is_begun(old codes) { is_begun(codes) and codes.size >= old codes.size }
+  claim codes.size > old codes.size
+    or (from.is_bold, from.is_dim, from.underline, from.is_reversed, from.is_hidden)
+      == (to.is_bold, to.is_dim, to.underline, to.is_reversed, to.is_hidden)
 
-  var codes = "\u{1b}["
   if from.is_bold != to.is_bold or from.is_dim != to.is_dim {
     codes.add("22;")
     if to.is_bold { codes.add("1;") }
@@ -153,17 +172,38 @@ pub fn transition(from: Style, to: Style) -> Text {
   if from.is_hidden != to.is_hidden {
     codes.add(if to.is_hidden { "8;" } else { "28;" })
   }
+}
 
-  if from.effects != to.effects {
-    for at, code in from.effects {
-      if code != 0 { codes.add("{Effect.all[at].off};") }
-    }
+fn add_effects(edit codes: Text, from: Style, to: Style) {
+  proved require is_begun(codes)
 
-    for code in to.effects {
-      if code != 0 { codes.add("{code};") }
-    }
+  claim is_begun(codes) and (codes.size > old codes.size or from.effects == to.effects)
+
+  for at, code in from.effects {
+    invariant is_begun(codes) and codes.size >= old codes.size
+    invariant codes.size > old codes.size or every done in 0..at { from.effects[done] == 0 }
+
+    if code != 0 { codes.add("{Effect.all[at].off};") }
   }
 
+  spec cleared = codes.size
+  for at, code in to.effects {
+    invariant is_begun(codes) and codes.size >= cleared
+    invariant codes.size > cleared or every done in 0..at { to.effects[done] == 0 }
+
+    if code != 0 { codes.add("{code};") }
+  }
+}
+
+// Returns a sequence that changes one style to another, and leaves alone what they share.
+pub fn transition(from: Style, to: Style) -> Text {
+  claim if from == to { result == "" } else { is_style_change(result) }
+
+  if from == to { return "" }
+
+  var codes = "\u{1b}["
+  add_attributes(edit codes, from, to)
+  if from.effects != to.effects { add_effects(edit codes, from, to) }
   if from.foreground != to.foreground { add_color(edit codes, 30, to.foreground) }
   if from.background != to.background { add_color(edit codes, 40, to.background) }
   if from.underline_color != to.underline_color {
@@ -177,6 +217,8 @@ pub fn transition(from: Style, to: Style) -> Text {
 
 // This uses colons, since a terminal without colored underlines would read each number as a code.
 fn add_underline_color(edit codes: Text, ink: Color) {
+  claim if is_begun(old codes) { is_begun(codes) and codes.size > old codes.size }
+
   match ink {
     :usual => codes.add("59;")
     :basic(index) => codes.add("58:5:{index};")
