@@ -21,6 +21,14 @@ pub data Line { cells: List<Cell?> = [], may_rewrap: Bool = false }
 
 pub type Grid { pub readonly lines: List<Line> }
 
+pub spec fn Grid.at(self, row: Int, column: Int) -> Cell? {
+  if 0 <= row < @lines.size and 0 <= column < @lines[row].cells.size {
+    @lines[row].cells[column]
+  } else {
+    none
+  }
+}
+
 pub fn Grid.blank(rows: Size) -> Grid { Grid { lines: List.filled(rows, Line {}) } }
 
 pub fn Grid.unknown(rows: Size) -> Grid {

@@ -37,6 +37,8 @@ fn Brush.draw(edit self, edit out: Output, model: Screen, place: Place) {
 }
 
 fn Brush.put(edit self, edit out: Output, model: Screen, place: Place, cell: Cell) {
+  claim out.pen == cell.shown and out.passed() == (old out).passed()
+
   @move(edit out, place)
   @load(edit out, model, cell.link, cell.charset)
   out.use_pen(cell.shown)
@@ -57,6 +59,20 @@ pub fn is_possible(model: Screen) -> Bool {
 // The terminal's own way to save the cursor isn't used, since the program may be using it.
 pub fn cells(edit out: Output, model: Screen, places: [Place]) {
   require is_possible(model)
+
+  // Nothing is drawn but what the model has in that place, and only while it's sure of the cursor.
+  claim before Brush.put(place: place, cell: cell) {
+    model.doubt is none
+      and (model.known.at(place.0, place.1) == cell
+        or model.ending is some(ending)
+          and place == (model.cursor.row, ending.column)
+          and cell == ending.cell)
+  }
+
+  // None of these places is left out.
+  claim every wanted in places {
+    any Brush.put(place: place) returned _ { place == wanted }
+  }
 
   claim out.passed() == (old out).passed()
 

@@ -92,6 +92,14 @@ fn Relay.ask(edit self, asked: [Question]) {
 
 // Sends the terminal all that the overlay has for it. One that owes a reply isn't asked any more.
 fn Relay.show(edit self) {
+  claim if succeeds {
+    after Overlay.advance returned some(batch) {
+      any io.write_stdout(sent) returned _ { sent == batch.bytes }
+    }
+  }
+
+  claim if succeeds { last Overlay.advance returned none }
+
   var waited = 0s
   while @painting.advance(can_ask: not @keys.awaits_cursor()) is some(batch) {
     io.write_stdout(batch.bytes)
