@@ -20,12 +20,38 @@ pub data Cell {
 pub data Line { cells: List<Cell?> = [], may_rewrap: Bool = false }
 
 pub type Grid { pub readonly lines: List<Line> }
+  // Moving or forgetting characters never brings back a style of the overlay's.
+  claim every method except [cell, put, restyle] {
+    if (old self).is_restored() { @is_restored() }
+  }
+
+pub spec fn has_own_style(cell: Cell?) -> Bool {
+  if cell is some(known) { known.shown == known.own }
+}
+
+// Every known character is shown in the style that the program gave it.
+pub spec fn Grid.is_restored(self) -> Bool {
+  every line in @lines {
+    every cell in line.cells { has_own_style(cell) }
+  }
+}
 
 pub spec fn Grid.at(self, row: Int, column: Int) -> Cell? {
   if 0 <= row < @lines.size and 0 <= column < @lines[row].cells.size {
     @lines[row].cells[column]
   } else {
     none
+  }
+}
+
+spec fn unpainted(cell: Cell?) -> Cell? { cell.map(known => Cell { ..known, shown: known.own }) }
+
+// The two only differ in the styles that their characters are shown in.
+pub spec fn Grid.has_text_of(self, other: Grid) -> Bool {
+  every row: Int {
+    every column: Int {
+      unpainted(@at(row, column)) == unpainted(other.at(row, column))
+    }
   }
 }
 
@@ -42,6 +68,12 @@ pub fn Grid.cell(self, row: Int, column: Int) -> edit Cell? {
 
 // The row and column of every known character, in reading order.
 pub fn Grid.places(self) -> List<(Int, Int)> {
+  claim every row, line in @lines {
+    every column, cell in line.cells {
+      if cell is not none { result.has((row, column)) }
+    }
+  }
+
   var found = List<(Int, Int)>()
   for row, line in @lines {
     for column, cell in line.cells {
@@ -53,6 +85,14 @@ pub fn Grid.places(self) -> List<(Int, Int)> {
 }
 
 pub fn Grid.restyle(edit self, row: Int, column: Int, shown: Style) {
+  // Only that one cell changes, and only in its style.
+  claim @at(row, column) == (old self).at(row, column).map(cell => Cell { ..cell, shown })
+  claim every r: Int {
+    every c: Int {
+      if (r, c) != (row, column) { @at(r, c) == (old self).at(r, c) }
+    }
+  }
+
   if edit @cell(row, column) is some(cell) { cell.shown = shown }
 }
 
@@ -72,6 +112,8 @@ pub fn Grid.cover(edit self, row: Int, start: Int, end: Int) {
 }
 
 pub fn Grid.put(edit self, row: Int, column: Int, take cell: Cell) {
+  claim if (old self).is_restored() and cell.shown == cell.own { @is_restored() }
+
   @cover(row, column, column + cell.width)
   @lines[row].cells[column] = cell
 }

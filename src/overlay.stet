@@ -40,6 +40,10 @@ pub type Overlay {
   // No answer is remembered from before a change of theme.
   claim every (char, own), shown in @styles { shown == @painter.paint(char, own) }
 
+  // While the overlay is off, all that it knows of the screen is in the program's own styles,
+  // unless a redraw is owed.
+  claim @is_on or @needs_repaint or @model.known.is_restored()
+
   // The kept colors and the contrast never change.
   claim every method {
     @painter.letters == old @painter.letters and @painter.contrast == old @painter.contrast
@@ -138,6 +142,14 @@ fn Overlay.style_for(edit self, char: Char, charset: u8, own: Style) -> Style {
 
 // Brings these characters up to date, or with `to_own` gives them back the program's styles.
 fn Overlay.repaint(edit self, places: [Place], to_own: Bool) {
+  // No character is added, removed, changed or moved, and nor is the cursor.
+  claim @model.known.has_text_of((old @model).known) and @model.cursor == (old @model).cursor
+
+  claim if not @is_on and (old @model).known.is_restored() { @model.known.is_restored() }
+  claim if (to_own or not @is_on) and redraw.is_possible(old @model) {
+    every (row, column) in places { grid.has_own_style(@model.known.at(row, column)) }
+  }
+
   claim @out.passed() == (old @out).passed()
 
   if not redraw.is_possible(@model) { return }
@@ -152,6 +164,24 @@ fn Overlay.repaint(edit self, places: [Place], to_own: Bool) {
   }
 
   redraw.cells(edit @out, @model, changed)
+}
+
+fn Overlay.repaint_all(edit self, to_own: Bool) {
+  claim if (to_own or not @is_on) and redraw.is_possible(old @model) { @model.known.is_restored() }
+  claim @out.passed() == (old @out).passed()
+
+  spec before = @model.known
+  places = @model.known.places()
+  @repaint(places, to_own)
+  prove if (to_own or not @is_on) and redraw.is_possible(old @model) {
+    every row, line in @model.known.lines {
+      every column, cell in line.cells {
+        cell == @model.known.at(row, column)
+          and (cell is none or before.at(row, column) is not none and places.has((row, column)))
+          and grid.has_own_style(cell)
+      }
+    }
+  }
 }
 
 // The model keeps a screen that's covered, but can't be sure of finding it again.
@@ -169,7 +199,7 @@ fn Overlay.prepare_for(edit self, loss: screen.Loss) {
       places = List.filled_by(end - start, offset => (@model.cursor.row, start + offset))
       @repaint(places, to_own: true)
     }
-    :everything => @repaint(@model.known.places(), to_own: true)
+    :everything => @repaint_all(to_own: true)
   }
 }
 
@@ -225,6 +255,9 @@ fn Overlay.repeat(edit self, char: Char, count: Int) {
   }
 
   @out.pass(@scanner.last_bytes())
+
+  // The pen is still the one that drew the character, which may have been before a switch.
+  if not @is_on and @out.pen != @model.cursor.pen { @needs_repaint = true }
   for _ in 0..count { @model.print(char, @out.pen) }
 }
 
@@ -309,6 +342,11 @@ pub fn Overlay.advance(edit self, can_ask: Bool) -> Batch? {
     @held is none and tokens.may_be_unfinished(@scanner.unread())
   }
 
+  // By then a switch has taken effect, unless drawing might move the text.
+  claim if result is none and not @is_on and not @is_hands_off and redraw.is_possible(@model) {
+    @model.known.is_restored()
+  }
+
   var ours = List<Question>()
   while @out.size() < batch_bytes {
     token = @held.take() else @scanner.next()
@@ -320,7 +358,7 @@ pub fn Overlay.advance(edit self, can_ask: Bool) -> Batch? {
     }
 
     if @needs_repaint and @is_time_to_repaint(token) and redraw.is_possible(@model) {
-      @repaint(@model.known.places(), to_own: false)
+      @repaint_all(to_own: false)
       @needs_repaint = false
     }
 

@@ -409,6 +409,16 @@ test "a repeated character is the program's, even after a switch" {
   expect relayed("a␛[2bz") == "␛[91ma␛[2b␛[39mz"
 }
 
+test "with the overlay off, repeats of a painted letter that it has forgotten aren't left painted" {
+  var bench = Bench()
+  bench.write("a")
+  bench.overlay.resize(1, rows)
+  bench.overlay.resize(columns, rows)
+  bench.switch()
+  bench.write(ansi("␛[2b"))
+  expect cells(bench.painted)[1..3] == cells(bench.plain)[1..3]
+}
+
 test "in a hurry, the rest passes without questions, and is painted afterward" {
   var bench = Bench(:basic)
   bench.write("a")

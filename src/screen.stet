@@ -84,6 +84,10 @@ pub type Screen {
   last_saved: Cursor = Cursor {},  // in any of the ways
   covered: Covered? = none,
 }
+  // A style of the overlay's only appears by being drawn, or when the main screen is uncovered.
+  claim every method except [restyle, print, place, apply, switch_screen, uncover] {
+    if (old @known).is_restored() { @known.is_restored() }
+  }
 
 pub fn Screen.new(columns: Length, rows: Length) -> Screen {
   Screen { columns, rows, known: Grid.blank(rows), end: rows }

@@ -157,6 +157,8 @@ fn Screen.uncover(edit self, take main: Covered, keeps_cursor: Bool) {
 
 // Some terminals have a saved cursor for each screen, and others share one.
 fn Screen.switch_screen(edit self, to_alternate: Bool, keeps_cursor: Bool) {
+  claim if (old @known).is_restored() and to_alternate { @known.is_restored() }
+
   if to_alternate and keeps_cursor {
     @saved.cursor.may_have_pen_of(@cursor)
     @saved_by_switch = @cursor
@@ -223,6 +225,10 @@ fn Screen.ending_after(self, action: Action) -> Ending? {
 }
 
 pub fn Screen.apply(edit self, action: Action) {
+  claim if (old @known).is_restored() and action is not :switch_screen(false, _) {
+    @known.is_restored()
+  }
+
   @ending = @ending_after(action)
   if @loss_from(action) is :everything or not @can_skip_report(action) { @lose_track() }
   if @has(:origin) and action.saves_cursor() { @has_saved_origin = true }

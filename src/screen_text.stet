@@ -85,6 +85,9 @@ fn Screen.wrap_line(edit self) {
 }
 
 fn Screen.place(edit self, char: Char, width: Int, shown: Style) {
+  claim if (old @known).is_restored() and shown == old @cursor.pen { @known.is_restored() }
+  claim @cursor.pen == old @cursor.pen
+
   if @will_wrap(width) { @wrap_line() }
   if @has(:insert) {
     @known.shift_cells(@cursor.row, @cursor.column, width, @columns)
@@ -115,6 +118,9 @@ fn Screen.begin_cluster(edit self, char: Char) {
 }
 
 pub fn Screen.print(edit self, char: Char, shown: Style) {
+  claim if (old @known).is_restored() and shown == old @cursor.pen { @known.is_restored() }
+  claim @cursor.pen == old @cursor.pen
+
   @ending = none
   if @can_place(char) {
     if widths.of(char) is :columns(width) { return @place(char, width, shown) }
