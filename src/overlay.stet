@@ -44,6 +44,8 @@ pub type Overlay {
   // unless a redraw is owed.
   claim @is_on or @needs_repaint or @model.known.is_restored()
 
+  claim every method except [switch] { @is_on == old @is_on }
+
   // The kept colors and the contrast never change.
   claim every method {
     @painter.letters == old @painter.letters and @painter.contrast == old @painter.contrast
@@ -71,6 +73,8 @@ pub fn Overlay.push(edit self, bytes: [u8]) {
 }
 
 pub fn Overlay.switch(edit self) {
+  claim @is_on == not old @is_on and @received() == (old self).received()
+
   @is_on = not @is_on
   @has_asked = false
   @needs_repaint = true
@@ -93,11 +97,15 @@ pub fn Overlay.hurry(edit self) {
 fn Overlay.may_interrupt(self) -> Bool { not @is_hands_off and not @is_hurried }
 
 pub fn Overlay.resize(edit self, columns: Length, rows: Length) {
+  claim @received() == (old self).received()
+
   @model.resize(columns, rows)
   @has_asked = false
 }
 
 pub fn Overlay.answer(edit self, reply: Reply) {
+  claim @received() == (old self).received()
+
   match reply {
     :cursor(row, column) => @model.settle(row, column)
     :color(slot, shade) => @set_color(slot, shade)
@@ -142,6 +150,16 @@ fn Overlay.style_for(edit self, char: Char, charset: u8, own: Style) -> Style {
 
 // Brings these characters up to date, or with `to_own` gives them back the program's styles.
 fn Overlay.repaint(edit self, places: [Place], to_own: Bool) {
+  // Whatever changes in the model is drawn again.
+  claim every row: Int {
+    every column: Int {
+      @model.known.at(row, column) == (old @model).known.at(row, column)
+        or any redraw.cells(_, model, drawn) returned _ {
+          drawn.has((row, column)) and model.known == @model.known
+        }
+    }
+  }
+
   // No character is added, removed, changed or moved, and nor is the cursor.
   claim @model.known.has_text_of((old @model).known) and @model.cursor == (old @model).cursor
 
@@ -156,6 +174,12 @@ fn Overlay.repaint(edit self, places: [Place], to_own: Bool) {
 
   var changed = List<Place>()
   for (row, column) in places {
+    invariant every r: Int {
+      every c: Int {
+        @model.known.at(r, c) == (old @model).known.at(r, c) or changed.has((r, c))
+      }
+    }
+
     cell = copy (@model.known.cell(row, column) else continue)
     wanted = if to_own { cell.own } else { @style_for(cell.char, cell.charset, cell.own) }
     if wanted == cell.shown { continue }
@@ -204,6 +228,18 @@ fn Overlay.prepare_for(edit self, loss: screen.Loss) {
 }
 
 fn Overlay.print(edit self, char: Char, can_ask: Bool) {
+  // A character is sent in the program's own style, or in the painter's while the overlay is on.
+  claim before Output.pass(out, _) {
+    widths.joins_previous(char)
+      or out.pen == old @model.cursor.pen
+      or old @is_on and out.pen == (old @painter).paint(char, old @model.cursor.pen)
+  }
+
+  // The model notes the style that it was sent in.
+  claim any Screen.print(_, _, noted) returned _ {
+    widths.joins_previous(char) or noted == @out.pen
+  }
+
   claim @out.passed() == (old @out).passed() + @scanner.last_bytes()
 
   @prepare_for(@model.loss_from_printing(char))
@@ -231,6 +267,8 @@ fn Overlay.print(edit self, char: Char, can_ask: Bool) {
 
 // The program's sequences always meet its own pen, since they may erase with it or save it.
 fn Overlay.perform(edit self, steps: [Action]) {
+  claim before Output.pass(out, _) { out.pen == old @model.cursor.pen }
+  claim @out.pen == @model.cursor.pen
   claim @out.passed() == (old @out).passed() + @scanner.last_bytes()
 
   for action in steps { @prepare_for(@risk_of(action)) }

@@ -49,6 +49,10 @@ fn Brush.put(edit self, edit out: Output, model: Screen, place: Place, cell: Cel
 // Whether the cursor could be put back afterward. A pending wrap can only be made again by printing
 // the line's last character.
 pub fn is_possible(model: Screen) -> Bool {
+  claim if model.doubt is none and model.cursor.has_sure_look() and model.cursor.wrap is :clear {
+    result
+  }
+
   model.doubt is none
     and model.cursor.has_sure_look()
     and (model.cursor.wrap is :clear
