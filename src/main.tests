@@ -9,7 +9,7 @@ import server/scenarios {
 }
 
 import ./profile { Profile }
-import ./reference { ansi }
+import ./reference { ansi, meets_wcag }
 
 const sample_profile = `
   {"picks": {
@@ -166,6 +166,52 @@ test "a program is painted, switched, typed to, and gives its exit code" with sc
     process.type_text("!")
     expect process.wait_for_exit(5s) == 3
     expect Exec.calls == [["app", "--fast"]] and Exec.stdin_of(0) == "xy!"
+  })
+}
+
+test "the program gets the reply to its own question, though ours is waiting too" with scenarios {
+  with_letters(() => {
+    Exec.register("app", Script { steps: [:stdout(ansi("a␛[6n")), :read_until("!")] })
+    process = start_relay()
+    press(process, "", "a")
+
+    process.type_text("x\u{1d}")
+    expect becomes_true(1s, () => process.terminal_output().ends_with(ansi("␛\\␛[6n")))
+    process.type_text(ansi("␛[9;9Ry␛[1;2Rz"))
+    expect becomes_true(1s, () => first_color(process) is :usual)
+    process.type_text("!")
+    expect process.wait_for_exit(5s) == 0 and Exec.stdin_of(0) == ansi("x␛[9;9Ryz!")
+  })
+}
+
+test "a reply of ours that comes too late still isn't given to the program" with scenarios {
+  with_letters(() => {
+    Exec.register("app", Script { steps: [:stdout("abc"), :read_until("!")] })
+    process = start_command("--profile ann.json run --background black app", has_terminal: true)
+    press(process, "x", "abc")
+    process.type_text(ansi("␛]11;rgb:00/00/00␛\\y␛[1;1R!"))
+    expect process.wait_for_exit(5s) == 0 and Exec.stdin_of(0) == "xy!"
+  })
+}
+
+test "the chosen contrast, colors and key are the ones that are used" with scenarios {
+  with_letters(() => {
+    Exec.register("app", Script { steps: [:stdout(ansi("a␛[7ma")), :read_until("!")] })
+    options = "--contrast 7 --background white --foreground black --key g"
+    process = start_command("--profile ann.json run {options} app", has_terminal: true)
+    answer(process, "␛[1;1R")
+    press(process, "\u{1d}", "aa")
+
+    [plain, reversed, ..] = screen_of(process).row(0) else panic("the two have different styles")
+    expect plain.style.color is :rgb(red, 0, 0) and meets_wcag(Rgb(red, 0, 0), color.white, 7.00)
+    expect reversed.style.background is :rgb(255, green, blue)
+      and meets_wcag(Rgb(255, green, blue), color.black, 7.00)
+
+    if each(true, false) { process.type_text("\u{7}") } else { process.signal(:usr1) }
+    answer(process, "␛[1;3R")
+    expect becomes_true(1s, () => first_color(process) is :usual)
+    process.type_text("!")
+    expect process.wait_for_exit(5s) == 0 and Exec.stdin_of(0) == "\u{1d}!"
   })
 }
 
