@@ -28,7 +28,9 @@ pub type Action =
   | save_or_set_sides(left: Int, end: Int?)  // which of the two depends on a mode
   | save_cursor
   | restore_cursor
-  | restore_place  // on some terminals, this restores the pen too
+  | restore_place    // on some terminals, this restores the pen too
+  | may_save_cursor  // tmux ignores this one and the next
+  | may_restore_cursor
   | switch_screen(to_alternate: Bool, keeps_cursor: Bool)
   | set_mode(Mode, Bool)
   | load_charset(slot: Int, name: u8)
@@ -52,11 +54,11 @@ pub fn Action.may_end_wrap(self) -> Bool {
 }
 
 pub fn Action.saves_cursor(self) -> Bool {
-  self is :save_cursor | :save_or_set_sides(..) | :switch_screen(true, true)
+  self is :save_cursor | :may_save_cursor | :save_or_set_sides(..) | :switch_screen(true, true)
 }
 
 pub fn Action.restores_cursor(self) -> Bool {
-  self is :restore_cursor | :restore_place | :switch_screen(false, true)
+  self is :restore_cursor | :may_restore_cursor | :restore_place | :switch_screen(false, true)
 }
 
 fn of_control(byte: u8) -> List<Action> {
@@ -99,7 +101,7 @@ fn of_private_mode(number: u16, is_on: Bool) -> List<Action> {
     45 | 1045 => [:set_mode(:reverse_wrap, is_on)]
     69 => [:set_mode(:side_margins, is_on)]
     47 | 1047 | 1049 => [:switch_screen(is_on, number == 1049)]
-    1048 => if is_on { [:save_cursor] } else { [:restore_cursor, :may_move] }
+    1048 => if is_on { [:may_save_cursor] } else { [:may_restore_cursor] }
     else => []
   }
 }

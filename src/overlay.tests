@@ -104,6 +104,8 @@ const samples: List<Text> = ansi("""
   ␛[K ␛[1K ␛[2K ␛[J ␛[1J ␛[2J ␛[2X ␛[2@ ␛[P ␛[L ␛[M ␛[S ␛[T ␛[2;3r ␛[r
   ␛[4h ␛[4l ␛[?7l ␛[?7h ␛[?6h ␛[?6l ␛[?1049h ␛[?1049l ␛[6n ␛]0;ab\u{7}
   ␛[m ␛[1m ␛[2m ␛[3m ␛[4m ␛[7m ␛[31m ␛[93m ␛[44m ␛[47m ␛[38;5;208m ␛[48;2;90;90;90m
+  ␛[9m ␛[22m ␛[23m ␛[24m ␛[27m ␛[29m ␛[39m ␛[49m ␛[32m ␛[103m ␛[38;2;0;160;200m
+  ␛[3J ␛[g ␛[3g ␛[2I ␛[20h ␛[20l ␛[?45h ␛[?45l ␛[?1048h ␛[?1048l
   """)
   .words()
   .map(word => word.replace("␣", " ").replace("↵", "\r").replace("↓", "\n").replace("→", "\t"))
@@ -183,7 +185,7 @@ fn Bench.check_rules(self) {
       expect (paper, shown.underline) == (own_paper, own.underline)
     }
 
-    expect (shown.bold, shown.italic) == (own.bold, own.italic)
+    expect (shown.bold, shown.italic, shown.strike) == (own.bold, own.italic, own.strike)
   }
 }
 
@@ -314,6 +316,9 @@ test "output that once went wrong" {
         "q␛(0␛[s␛8␛(B",
         "␛[31m␛[!p👩\u{200d}🚀␛[m7",
         "␛[31m␛[?1049l␛[47m7",
+        "␛[31m␛[?1048laz",
+        "␛[31m␛7␛[m␛[?1048h␛8az",
+        "␛[20h␛cz\nab",
       )
     )
   )

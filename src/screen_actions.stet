@@ -115,6 +115,12 @@ fn Screen.save_aside(edit self) {
   @last_saved = @cursor
 }
 
+fn Screen.may_save_cursor(edit self) {
+  @saved.is_sure = false
+  @saved.cursor.may_have_pen_of(@cursor)
+  @last_saved.may_have_pen_of(@cursor)
+}
+
 fn Screen.restore(edit self, cursor: Cursor) {
   wrap: Wrap = if cursor.wrap is :clear { :clear } else { :unsure }
   @cursor = Cursor {
@@ -192,6 +198,13 @@ fn Screen.set_mode(edit self, mode: Mode, is_on: Bool) {
   if mode is :side_margins { @has_narrow_sides = false }
 }
 
+// Some terminals stay in newline mode, which only makes the model doubt where a line feed ends.
+fn Screen.reset(edit self) {
+  had_newline = @has(:newline)
+  self = Screen(@columns, @rows)
+  @set_mode(:newline, had_newline)
+}
+
 // tmux ignores this sequence, so whatever it would change is in doubt until the program sets it
 // again.
 fn Screen.soft_reset(edit self) {
@@ -262,6 +275,11 @@ pub fn Screen.apply(edit self, action: Action) {
       @cursor.may_have_pen_of(@last_saved)
       @suspect(:moved)
     }
+    :may_save_cursor => @may_save_cursor()
+    :may_restore_cursor => {
+      @cursor.may_have_pen_of(@saved.cursor)
+      @suspect(:moved)
+    }
     :switch_screen(to_alternate, keeps_cursor) => @switch_screen(to_alternate, keeps_cursor)
     :set_mode(mode, is_on) => @set_mode(mode, is_on)
     :load_charset(slot, name) => @cursor.charsets[slot] = name
@@ -271,7 +289,7 @@ pub fn Screen.apply(edit self, action: Action) {
       if parameters[0] == [0] { @cursor.is_pen_sure = true }
     }
     :set_link(link) => @link = link
-    :reset => self = Screen(@columns, @rows)
+    :reset => @reset()
     :soft_reset => @soft_reset()
     :may_move => @suspect(:moved)
     :should_not_move => @suspect(:unconfirmed)

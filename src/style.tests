@@ -21,6 +21,55 @@ test "a reset clears everything, and nonsense changes nothing" {
     == Style {}
 }
 
+// The codes that set each attribute and the one that clears it, from ECMA-48 and its extensions.
+// The round trip below can't check these, since it reads them with the table that writes them.
+const attribute_codes: List<(Text, Text)> = [
+  ("3", "23"),
+  ("4", "24"),
+  ("4:2", "24"),
+  ("4:3", "24"),
+  ("4:4", "24"),
+  ("4:5", "24"),
+  ("21", "24"),
+  ("5", "25"),
+  ("6", "25"),
+  ("7", "27"),
+  ("8", "28"),
+  ("9", "29"),
+  ("11", "10"),
+  ("19", "10"),
+  ("20", "23"),
+  ("51", "54"),
+  ("52", "54"),
+  ("53", "55"),
+  ("60", "65"),
+  ("64", "65"),
+  ("73", "75"),
+  ("74", "75"),
+  ("30", "39"),
+  ("37", "39"),
+  ("90", "39"),
+  ("97", "39"),
+  ("40", "49"),
+  ("47", "49"),
+  ("100", "49"),
+  ("107", "49"),
+  ("38;5;9", "39"),
+  ("48;5;9", "49"),
+  ("38;2;1;2;3", "39"),
+  ("48;2;1;2;3", "49"),
+  ("58:5:9", "59"),
+  ("58:2::1:2:3", "59"),
+]
+
+test "each attribute is set and cleared by its standard codes" {
+  (on, off) = each(attribute_codes)
+  styled = after(Style {}, "␛[{on}m")
+  expect transition(Style {}, styled) == ansi("␛[{on}m")
+  expect transition(styled, Style {}) == ansi("␛[{off}m")
+  expect after(styled, "␛[{off}m") == Style {}
+}
+
 const sample_codes: List<Text> = [
   "0", "1", "2", "3", "4", "4:3", "5", "6", "7", "8", "9", "12", "20", "21", "22", "23", "31", "44",
   "53", "73", "97", "101", "38;5;1", "48;2;1;2;3", "58;5;9", "58:2::4:5:6",
