@@ -67,12 +67,14 @@ pub fn Screen.loss_from_printing(self, char: Char) -> Loss {
   if @doubt is not none { return :nothing }
   if @has(:insert) { return :everything }
   if @first_disturbed() is some(first) { return :columns(first, @columns) }
-  if widths.joins_previous(char) and @previous_column() is some(column) {
-    return :columns(column, column + 1)
-  }
 
   // Near the edge, a report doesn't show whether the last columns were covered.
-  if @cursor.column + 3 >= @columns { :columns(@cursor.column, @columns) } else { :nothing }
+  is_near_edge = @cursor.column + 3 >= @columns
+  if widths.joins_previous(char) and @previous_column() is some(column) {
+    return :columns(column, if is_near_edge { @columns } else { column + 1 })
+  }
+
+  if is_near_edge { :columns(@cursor.column, @columns) } else { :nothing }
 }
 
 fn Screen.wrap_line(edit self) {
