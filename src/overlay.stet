@@ -34,6 +34,7 @@ pub type Overlay {
   is_on: Bool = true,
   needs_repaint: Bool = false,
   has_asked: Bool = false,     // about the cursor, since the latest token
+  has_switched: Bool = false,  // since the latest token
   is_hurried: Bool = false,    // until the output so far has passed
   is_hands_off: Bool = false,  // until the next push
 }
@@ -76,6 +77,7 @@ pub fn Overlay.switch(edit self) {
   claim @is_on == not old @is_on and @received() == (old self).received()
 
   @is_on = not @is_on
+  @has_switched = true
   @has_asked = false
   @needs_repaint = true
   @is_hands_off = @scanner.is_mid_sequence()
@@ -303,6 +305,7 @@ fn Overlay.relay(edit self, token: Token, can_ask: Bool) {
   claim @out.passed() == (old @out).passed() + @scanner.last_bytes()
 
   @has_asked = false
+  @has_switched = false
   previous = replace(
     edit @last_char,
     if token is :char(char) and widths.of(char) is :columns(_) { char } else { none },
@@ -354,6 +357,9 @@ fn Overlay.needs_cursor_for(self, next: Token?) -> Bool {
 fn Overlay.questions_before(edit self, token: Token?) -> List<Question> {
   // After a question, some terminals no longer know which character to repeat.
   if not @may_interrupt() or @last_char is not none and repeats_in(token) is not none { return [] }
+
+  // The output may have paused in the middle of a flag or an emoji. Only a new switch can't wait.
+  if token is none and @model.doubt is some(:printed(_)) and not @has_switched { return [] }
 
   // Something else may have written to the terminal or cleared it, which would have moved its
   // cursor.

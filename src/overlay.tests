@@ -258,6 +258,16 @@ test "it doesn't matter how the output is split" (seed: u32, count: u8) {
   expect whole.sent == split.sent
 }
 
+test "a redraw that's owed doesn't come between the halves of a flag" {
+  var bench = Bench()
+  bench.write(ansi("0123456789ab␛[?1049h␛[?1049l🇫"))
+  bench.write("🇷")
+  expect bench.sent.ends_with("🇫🇷")
+
+  bench.switch()
+  expect bench.is_restored()
+}
+
 fn Bench.switch(edit self) {
   @overlay.switch()
   @pump()
