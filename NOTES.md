@@ -6,6 +6,8 @@
   xterm's tints.
 - **Which color does bold text stand for?** Some terminals show colors 0 to 7 as 8 to 15 in bold, and
   on Solarized those have other hues. The tint follows the color that the program named.
+- **Is that a key or a reply?** Some terminals send Shift-F3 or Ctrl-F3 just as they report the
+  cursor. While the overlay waits for a report, such a key is taken for it, which breaks rule 6.
 
 ## Rules that must always hold
 1. The text that a program shows, and where it shows it, never change.
@@ -25,6 +27,7 @@
 - A capital shares its letter's color. An é is a letter of its own, though an e that's followed by a
   separate accent counts as an e.
 - A letter that had "no color" in any round isn't kept. A kept one gets its most central pick.
+- Backspace takes back this sitting's own latest pick, and leaves any that another has made since.
 - The chart turns at random for each question, and `show` hides an unfinished letter's picks, so that
   an answer can't be copied. Picking needs 256 colors and a window of 76 by 23.
 - `run` refuses to start until some letter is kept, or if its output isn't a terminal.
@@ -48,12 +51,15 @@
   - After a resize, the lines below the cursor. If the width changed, also the last long line at or
     above the cursor, and all that's above it, since terminals wrap those in different ways.
   - A screen that something else has written to, or any on a terminal that never reports its cursor.
+  - A line's last character, if a long emoji is printed up to it on a terminal that makes that wider
+    than two columns.
   - A screen that gets a sequence the overlay can't follow while a switch would have to wait (below).
 - Before a picture, or another sequence that the overlay can't follow, the letters on the screen go
   back to the program's colors. Nothing is recolored in origin mode, between side margins, or while
   the whole screen is in reverse video.
 - A switch waits for the program's next move or reset of style if terminals would disagree on how to
-  put the cursor back, as they do after a relative move from the end of a full line.
+  put the cursor back, as they do after a relative move from the end of a full line. If the output then
+  pauses on a flag or a joined emoji, which may be unfinished, it waits for what comes next.
 - Output that needs many questions to the terminal, such as a binary file, passes unpainted.
 - The terminal is taken to use UTF-8, and to give East Asian "ambiguous" characters one column.
 - SIGUSR1 switches the overlay too. Switching it on asks for the terminal's colors again, so do that
