@@ -20,6 +20,7 @@ type Bench {
   colors: Theme,
   contrast: Contrast,
   tells_colors: Bool,
+  has_one_screen: Bool = false,
 }
 
 // The overlay is told this terminal's colors in advance.
@@ -49,10 +50,16 @@ fn Bench.drawn(seed: u32, palette: Palette) -> Bench {
   Bench { overlay: Overlay(painter, columns, rows), colors, contrast, tells_colors: true }
 }
 
+// What's left of these bytes without the sequences that this terminal ignores.
+fn Bench.heeded(self, bytes: [u8]) -> List<u8> {
+  if not @has_one_screen { return copy bytes }
+  bytes.replace(ansi("␛[?1049h"), "").replace(ansi("␛[?1049l"), "")
+}
+
 fn Bench.pump(edit self) {
   while @overlay.advance(true) is some(batch) {
     @sent.extend(batch.bytes)
-    _ = @painted.push(batch.bytes)
+    _ = @painted.push(@heeded(batch.bytes))
     var replies = Scanner()
     for question in batch.ours {
       if @tells_colors and question is :color(slot) {
@@ -69,7 +76,7 @@ fn Bench.pump(edit self) {
 }
 
 fn Bench.write(edit self, bytes: [u8]) {
-  _ = @plain.push(bytes)
+  _ = @plain.push(@heeded(bytes))
   @overlay.push(bytes)
   @pump()
 }
@@ -299,6 +306,21 @@ test "a switch reaches the main screen once it's uncovered" {
   bench.switch()
   bench.write(ansi("␛[?1049l"))
   expect bench.is_restored()
+}
+
+test "a shell's old lines aren't drawn over a pager's, on a terminal with only one screen" {
+  var bench = Bench { ..Bench(), has_one_screen: true }
+  bench.write("abq\r\n".repeat(rows))
+  bench.write(ansi("␛[?1049h{"zzz\r\n".repeat(rows)}:\r␛[K␛[?1049l$ "))
+  bench.check_rules()
+}
+
+test "a shell's lines are painted again after a pager, on a terminal with two screens" {
+  var bench = Bench()
+  bench.write("abq\r\n".repeat(rows))
+  bench.write(ansi("␛[?1049h{"zzz\r\n".repeat(rows)}:\r␛[K␛[?1049l$ "))
+  bench.check_rules()
+  bench.check_all_is_painted()
 }
 
 test "nothing is drawn again on a screen that someone else has changed" {
