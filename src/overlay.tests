@@ -53,7 +53,9 @@ fn Bench.drawn(seed: u32, palette: Palette) -> Bench {
 // What's left of these bytes without the sequences that this terminal ignores.
 fn Bench.heeded(self, bytes: [u8]) -> List<u8> {
   if not @has_one_screen { return copy bytes }
-  bytes.replace(ansi("␛[?1049h"), "").replace(ansi("␛[?1049l"), "")
+  var left = copy bytes
+  for code in ["1049h", "1049l", "47h", "47l"] { left = left.replace(ansi("␛[?{code}"), "") }
+  left
 }
 
 fn Bench.pump(edit self) {
@@ -394,6 +396,23 @@ test "switching never moves the text" (seed: u32, count: u8) {
     if rng.below(4) == 0 { bench.switch() }
     bench.check_rules()
   }
+}
+
+// Half of the output comes from `favored`, and the switch is pressed now and then.
+fn Bench.check_text_stays(edit self, seed: u32, count: u8, favored: [Text]) {
+  var rng = random.new(seed ^ 1)
+  for piece in sample_output(seed, count) {
+    @write(if rng.below(2) == 0 { piece } else { ansi(favored[rng.below(favored.size)]) })
+    if rng.below(4) == 0 { @switch() }
+    expect @painted.frame(0).text() == @plain.frame(0).text()
+    expect @painted.frame(0).cursor == @plain.frame(0).cursor
+  }
+}
+
+test "the text stays in place, however many screens the terminal has" (seed: u32, count: u8) {
+  var bench = Bench { ..Bench(), has_one_screen: each(true, false) }
+  on_and_off: List<Text> = ["␛[?1049h", "␛[?1049l", "␛[?47h", "␛[?47l", "ab\r\n", "q7\r\n"]
+  bench.check_text_stays(seed, count, on_and_off)
 }
 
 test "whenever the overlay is off, the screen is exactly the program's" (
