@@ -20,6 +20,9 @@ const max_cached_styles = 20_000
 // going on. `theirs` are the program's own questions, which are among `bytes`.
 pub data Batch { bytes: List<u8>, ours: List<Question>, theirs: List<Question> }
 
+// The cursor was moved from `home` to the column `aside`, to see if the terminal would put it back.
+data Detour { home: Place, aside: Int }
+
 pub type Overlay {
   painter: Painter,
   usual_colors: Theme,  // what to assume of a color that's reset, if the terminal won't say
@@ -31,6 +34,7 @@ pub type Overlay {
   theirs: List<Question> = [],
   stale_colors: Set<Slot> = Set.of(questions.all_slots),
   last_char: Char? = none,  // if it was the latest token
+  detour: Detour? = none,   // until the next token
   is_on: Bool = true,
   needs_repaint: Bool = false,
   has_asked: Bool = false,     // about the cursor, since the latest token
@@ -301,6 +305,30 @@ fn Overlay.repeat(edit self, char: Char, count: Int) {
   for _ in 0..count { @model.print(char, @out.pen) }
 }
 
+fn Overlay.move_cursor(edit self, place: Place) {
+  claim @out.passed() == (old @out).passed()
+
+  redraw.move_cursor(edit @out, place)
+  @model.apply(:move_to(place.0, place.1))
+}
+
+// Without this, the main screen would have to be forgotten after most pagers and editors.
+fn Overlay.begin_detour(edit self) {
+  claim @out.passed() == (old @out).passed()
+
+  home = (@model.cursor.row, @model.cursor.column)
+  aside = if home.1 == 0 { 1 } else { 0 }
+  @move_cursor((home.0, aside))
+  @detour = Detour { home, aside }
+}
+
+fn Overlay.end_detour(edit self) {
+  claim @out.passed() == (old @out).passed()
+
+  detour = @detour.take() else return
+  if @model.doubt is not none or @model.cursor.column == detour.aside { @move_cursor(detour.home) }
+}
+
 fn Overlay.relay(edit self, token: Token, can_ask: Bool) {
   claim @out.passed() == (old @out).passed() + @scanner.last_bytes()
 
@@ -313,7 +341,13 @@ fn Overlay.relay(edit self, token: Token, can_ask: Bool) {
   if printed_by(token) is some(char) { return @print(char, can_ask) }
   if repeats_in(token) is some(count) and previous is some(char) { return @repeat(char, count) }
 
-  @perform(actions.of(token))
+  steps = actions.of(token)
+  leaves_alternate = steps is [:switch_screen(false, true)]
+  if leaves_alternate and @model.is_at_main_cursor() and can_ask and @may_interrupt() {
+    @begin_detour()
+  }
+
+  @perform(steps)
   @theirs.append(questions.asked_by(token))
   @note_color_changes(token)
 
@@ -346,6 +380,7 @@ fn Overlay.redraws_all_for(self, next: Token?) -> Bool {
 
 fn Overlay.needs_cursor_for(self, next: Token?) -> Bool {
   if not @model.needs_report() { return false }
+  if @detour is not none { return true }
   token = next else return @needs_repaint
   if printed_by(token) is some(char) { return not @model.continues_cluster(char) }
   @needs_repaint and @is_time_to_repaint(next)
@@ -379,7 +414,7 @@ pub fn Overlay.advance(edit self, can_ask: Bool) -> Batch? {
   claim @received() == (old self).received()
   claim @out.taken == old @out.taken + (if result is some(batch) { batch.bytes } else { [] })
   claim @out.size() == 0
-  claim never uses Output.insert except [redraw.cells, redraw.wrap_with]
+  claim never uses Output.insert except [redraw.cells, redraw.wrap_with, redraw.move_cursor]
 
   // In the end, nothing is kept back but the start of a sequence or of a character.
   claim if result is none {
@@ -401,6 +436,7 @@ pub fn Overlay.advance(edit self, can_ask: Bool) -> Batch? {
       break
     }
 
+    @end_detour()
     if @needs_repaint and @is_time_to_repaint(token) and redraw.is_possible(@model) {
       @repaint_all(to_own: false)
       @needs_repaint = false

@@ -12,7 +12,7 @@ pub type Place = (Int, Int)
 type Brush { place: Place? = none, link: Link?, charset: u8 }
 
 fn Brush.move(edit self, edit out: Output, place: Place) {
-  if @place != place { out.insert("\u{1b}[{place.0 + 1};{place.1 + 1}H") }
+  if @place != place { move_cursor(edit out, place) }
   @place = place
 }
 
@@ -102,6 +102,12 @@ pub fn cells(edit out: Output, model: Screen, places: [Place]) {
 
   brush.load(edit out, model, model.link, cursor.charset())
   if model.has(:insert) { out.insert("\u{1b}[4h") }
+}
+
+pub fn move_cursor(edit out: Output, place: Place) {
+  claim out.passed() == (old out).passed() and out.pen == (old out).pen
+
+  out.insert("\u{1b}[{place.0 + 1};{place.1 + 1}H")
 }
 
 // Makes a character wrap the line in the program's own pen, and goes back to draw over it.

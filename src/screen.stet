@@ -83,6 +83,7 @@ pub type Screen {
   saved_by_switch: Cursor = Cursor {},
   last_saved: Cursor = Cursor {},  // in any of the ways
   covered: Covered? = none,
+  left_behind: Cursor? = none,  // the alternate screen's, until a report shows that it has gone
 }
   // A style of the overlay's only appears by being drawn, or when the main screen is uncovered.
   claim every method except [restyle, print, place, apply, switch_screen, uncover] {
@@ -101,6 +102,7 @@ pub fn Screen.restyle(edit self, row: Int, column: Int, shown: Style) {
 
 pub fn Screen.lose_track(edit self) {
   @ending = none
+  @left_behind = none
   if @doubt != :lost { @known = Grid.unknown(@rows) }
   @doubt = :lost
 }
@@ -120,7 +122,13 @@ pub fn Screen.settle(edit self, row: Int, reported_column: Int) {
 
   // While a wrap is pending, tmux reports the column after the last.
   column = min(reported_column, @columns - 1)
+  left_behind = @left_behind.take()
   match doubt {
+    // A terminal with only one screen still shows what was drawn, and hasn't moved its cursor.
+    _ if left_behind is some(last) and (row, column) == (last.row, last.column) => {
+      @cursor.may_have_pen_of(last)
+      @lose_track()
+    }
     :moved if @ending is not none and (row, column) != (@cursor.row, @cursor.column) =>
       @lose_track()
     :moved | :lost => {}

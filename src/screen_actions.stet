@@ -2,7 +2,13 @@
 part of screen
 
 // The main screen, while the alternate one is shown in its place.
-type Covered { known: Grid, cursor: Cursor, saved: Cursor, is_resized: Bool = false }
+type Covered {
+  known: Grid,
+  cursor: Cursor,
+  is_place_sure: Bool,
+  saved: Cursor,
+  is_resized: Bool = false,
+}
 
 type Saved { cursor: Cursor = Cursor {}, is_sure: Bool = false }
 
@@ -147,18 +153,28 @@ fn Screen.save_or_set_sides(edit self, left: Int, end: Int?) {
 
 fn Screen.uncover(edit self, take main: Covered, keeps_cursor: Bool) {
   @saved.cursor.may_have_pen_of(main.saved)
-  if keeps_cursor {
-    main.cursor.may_have_charsets_of(@cursor)
-    @restore(main.cursor)
-  }
 
-  if @doubt is not none or main.is_resized and not keeps_cursor { return @lose_track() }
+  // Only the cursor's going back can show that this terminal has two screens.
+  if not keeps_cursor { return @lose_track() }
+
+  @left_behind = @cursor
+  main.cursor.may_have_charsets_of(@cursor)
+  @restore(main.cursor)
+  if @doubt is not none { return @lose_track() }
 
   @known = main.known
-  if main.is_resized { @suspect(:resized(main.cursor.row)) }
+  @suspect(if main.is_resized { :resized(main.cursor.row) } else { :unconfirmed })
+}
 
-  // If the cursor hasn't gone back, this terminal has only one screen.
-  if keeps_cursor { @suspect(:unconfirmed) }
+// Whether the cursor is just where leaving the alternate screen should put it, as a pager's often
+// is. Its going back then couldn't be seen.
+pub fn Screen.is_at_main_cursor(self) -> Bool {
+  @covered is some(main)
+    and main.is_place_sure
+    and not main.is_resized
+    and @doubt is none
+    and @cursor.wrap is :clear
+    and (@cursor.row, @cursor.column) == (main.cursor.row, main.cursor.column)
 }
 
 // Some terminals have a saved cursor for each screen, and others share one.
@@ -174,6 +190,7 @@ fn Screen.switch_screen(edit self, to_alternate: Bool, keeps_cursor: Bool) {
     @covered = Covered {
       known: replace(edit @known, Grid.blank(@rows)),
       cursor: @cursor,
+      is_place_sure: keeps_cursor and @doubt is none and @cursor.wrap is :clear,
       saved: @saved.cursor,
     }
 
