@@ -325,6 +325,28 @@ test "a shell's lines are painted again after a pager, on a terminal with two sc
   bench.check_all_is_painted()
 }
 
+// Sends the terminal something from before the overlay started.
+fn Bench.inherit(edit self, setup: Str) {
+  _ = @plain.push(ansi(setup))
+  _ = @painted.push(ansi(setup))
+}
+
+const tabs_of_four = "␛[3g␛[5G␛H␛[9G␛H\r"
+const no_wrapping = "␛[?7l\n\n\n"
+
+test "tab stops and wrapping that were set before the overlay started don't move the text" {
+  (setup, text) = each(
+    (tabs_of_four, "ab\tq7\r\n"),
+    (no_wrapping, "ab\r\n0123456789abq7\r\n"),
+    (no_wrapping, "␛[31m0123456789abq7"),
+  )
+  var bench = Bench()
+  bench.inherit(setup)
+  bench.write(ansi(text))
+  bench.switch()
+  bench.check_rules()
+}
+
 test "nothing is drawn again on a screen that someone else has changed" {
   var bench = Bench()
   bench.write(ansi(each("\r\nab", "0123456789ab␛[K")))
