@@ -437,6 +437,21 @@ test "the text stays in place, however many screens the terminal has" (seed: u32
   bench.check_text_stays(seed, count, on_and_off)
 }
 
+test "the text stays in place, whatever tab stops and wrapping the terminal starts with" (
+  seed: u32,
+  count: u8,
+  stops: u16,
+) {
+  var bench = Bench()
+  bench.inherit("␛[3g")
+  for column in 1..columns {
+    if ((stops >> column) & 1) == 1 { bench.inherit("␛[{column + 1}G␛H\r") }
+  }
+
+  bench.inherit(each("", no_wrapping))
+  bench.check_text_stays(seed, count, ["\t", "␛[Z", "␛[2Z", "ab", "abqz7abq", "\r\n", "␛[31m"])
+}
+
 test "whenever the overlay is off, the screen is exactly the program's" (
   seed: u32,
   count: u8,
