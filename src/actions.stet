@@ -13,7 +13,8 @@ pub type Action =
   | move_down(Int)
   | move_right(Int)
   | backspace
-  | tab(Int)
+  | tab
+  | tab_back(Int)
   | change_tabs
   | line_feed
   | index
@@ -46,7 +47,7 @@ pub type Action =
 // Terminals differ in where these leave a cursor that's waiting to wrap.
 pub fn Action.may_end_wrap(self) -> Bool {
   match self {
-    :move_to(_, none) | :move_down(_) | :move_right(_) | :backspace | :tab(_) => true
+    :move_to(_, none) | :move_down(_) | :move_right(_) | :backspace | :tab | :tab_back(_) => true
     :line_feed | :index | :reverse_index | :shift_lines(_) | :shift_region(_) => true
     :erase_screen(_) | :erase_line(_) | :erase_chars(_) | :shift_chars(_) => true
     else => false
@@ -64,7 +65,7 @@ pub fn Action.restores_cursor(self) -> Bool {
 fn of_control(byte: u8) -> List<Action> {
   match byte {
     0x08 => [:backspace]
-    0x09 => [:tab(1)]
+    0x09 => [:tab]
     0x0a | 0x0b | 0x0c => [:line_feed]
     0x0d => [:move_to(none, 0)]
     0x0e => [:use_charset(1)]
@@ -134,7 +135,7 @@ fn of_csi(csi: Csi) -> List<Action> {
     "G" | "`" => [:move_to(none, count - 1)]
     "d" => [:move_to(count - 1, none)]
     "I" | "a" | "e" | "j" | "k" => [:may_move]
-    "Z" => [:tab(-count)]
+    "Z" => [:tab_back(count)]
     "b" => [:should_not_move]  // a repeat, which the overlay handles if it follows a character
     "g" => [:change_tabs]
     "J" if csi.number(0) == 3 => []

@@ -261,7 +261,12 @@ fn Overlay.print(edit self, char: Char, can_ask: Bool) {
 
     // A wrap can scroll in a new line, which would be filled with the pen's background.
     if is_placed and @model.will_wrap(width) and shown.background != own.background {
-      redraw.wrap_with(edit @out, @scanner.last_bytes(), own)
+      if @model.is_wrap_sure {
+        redraw.wrap_with(edit @out, @scanner.last_bytes(), own)
+      } else {
+        shown = own
+        @needs_repaint = true
+      }
     }
   }
 

@@ -52,6 +52,8 @@ fn Cursor.may_have_pen_of(edit self, other: Cursor) {
 pub type Doubt =
   | moved
   | unconfirmed    // the grid is only good if the cursor is where it seems to be
+  | wrapped        // the same, after a wrap on a terminal that hasn't been seen to make one
+  | tabbed         // a tab began at the cursor
   | printed(Text)  // these characters of disputed width began at the cursor
   | resized(Int)   // the grid hasn't been moved yet, and this was the cursor's row in it
   | lost
@@ -71,12 +73,13 @@ pub type Screen {
   pub readonly doubt: Doubt? = :moved,
   pub readonly link: Link? = none,
   pub readonly ending: Ending? = none,
+  pub readonly is_wrap_sure: Bool = false,  // the terminal has been seen to wrap at `columns`
   top: Int = 0,
   end: Int,
   modes: List<Mode> = [:autowrap],
   doubted_modes: List<Mode> = [],
   is_region_sure: Bool = true,
-  has_custom_tabs: Bool = false,
+  tab_ends: Map<Int, Int> = Map(),  // where a tab from each column has been seen to end
   has_saved_origin: Bool = false,
   has_narrow_sides: Bool = false,
   saved: Saved = Saved {},
@@ -132,11 +135,13 @@ pub fn Screen.settle(edit self, row: Int, reported_column: Int) {
     :moved if @ending is not none and (row, column) != (@cursor.row, @cursor.column) =>
       @lose_track()
     :moved | :lost => {}
-    :unconfirmed if (row, column) == (@cursor.row, @cursor.column) => {
+    :unconfirmed | :wrapped if (row, column) == (@cursor.row, @cursor.column) => {
+      if doubt is :wrapped { @is_wrap_sure = true }
       @doubt = none
       return
     }
-    :unconfirmed => @lose_track()
+    :tabbed if row == @cursor.row and column > @cursor.column => return @settle_tab(column)
+    :unconfirmed | :wrapped | :tabbed => @lose_track()
     :printed(cluster) => @settle_printed(cluster, row, column)
     :resized(old_row) => @known.realign(row - old_row, @rows)
   }
@@ -162,6 +167,7 @@ pub fn Screen.resize(edit self, columns: Length, rows: Length) {
   }
 
   @ending = none
+  @tab_ends.clear()
   @columns = columns
   @rows = rows
   @top = 0

@@ -10,11 +10,14 @@ fn Screen.feed(edit self, text: Str) {
   }
 }
 
-// A screen of 10 columns and 3 rows, after this output.
+// A screen of 10 columns and 3 rows, with the usual tab stops and wrapping, after this output.
 fn showing(text: Str) -> Screen {
   var model = Screen(10, 3)
+  model.is_wrap_sure = true
   model.settle(0, 0)
-  model.feed(text)
+  model.feed("\t")
+  model.settle(0, 8)
+  model.feed("\r{text}")
   model
 }
 
@@ -52,6 +55,13 @@ test "the cursor moves, and text is erased and shifted" {
   expect sketch(showing("a\r\nb\r\nc␛[1;2r␛M").known) == "|a|c"
 }
 
+test "a tab stop is only asked about once" {
+  var model = showing("␛[3ga\t")
+  model.settle(0, 4)
+  model.feed("b\r\nab\tc")
+  expect model.doubt is none and sketch(model.known) == "a...b|ab..c|"
+}
+
 test "the main screen comes back, if the terminal really has two" {
   var model = showing("main␛[?1049h␛[H␛[31mother␛[?1049l")
   expect model.cursor.pen == Style {}
@@ -62,7 +72,8 @@ test "the main screen comes back, if the terminal really has two" {
 }
 
 test "where terminals differ, the cursor is in doubt" {
-  expect showing(each("0123456789\u{8}", "0123456789\n", "ab␛[L", "␛H\t", "␛[s␛[u")).doubt == :moved
+  expect showing(each("0123456789\u{8}", "0123456789\n", "ab␛[L", "␛[s␛[u")).doubt == :moved
+  expect showing("␛H\t").doubt == :tabbed
   expect showing("0123456789\r\n").doubt is none
   expect showing("0123456789").loss_from(:erase_line(:to_end)) == :columns(9, 10)
 }

@@ -65,10 +65,31 @@ fn Screen.move_right(edit self, count: Int, may_wrap_back: Bool) {
   @cursor.column = (@cursor.column + count).clamp(0, @columns - 1)
 }
 
-fn Screen.tab(edit self, count: Int) {
-  stop = if count > 0 { @cursor.column / 8 } else { @cursor.column.ceil_div(8) }
-  @cursor.column = (8 * (stop + count)).clamp(0, @columns - 1)
-  if @has_custom_tabs { @suspect(:moved) }
+// The user may have moved the tab stops, so each is learned from the terminal's report.
+fn Screen.tab(edit self) {
+  if @cursor.column == @columns - 1 { return }
+  @cursor.column = @tab_ends.get(@cursor.column) else return @suspect(:tabbed)
+}
+
+fn Screen.settle_tab(edit self, end: Int) {
+  for column in @cursor.column..end { @tab_ends[column] = end }
+  @cursor.column = end
+  @doubt = none
+}
+
+fn Screen.previous_stop(self) -> Int? {
+  for column in reverse 0..@cursor.column {
+    end = try @tab_ends.get(column)
+    if end < @cursor.column { return end }
+  }
+
+  0
+}
+
+fn Screen.tab_back(edit self, count: Int) {
+  for _ in 0..min(count, @columns) {
+    @cursor.column = @previous_stop() else return @suspect(:moved)
+  }
 }
 
 fn Screen.erase_columns(edit self, start: Int, end: Int) {
@@ -270,8 +291,9 @@ pub fn Screen.apply(edit self, action: Action) {
     :move_down(count) => @move_down(count)
     :move_right(count) => @move_right(count, @has(:reverse_wrap))
     :backspace => @move_right(-1, true)
-    :tab(count) => @tab(count)
-    :change_tabs => @has_custom_tabs = true
+    :tab => @tab()
+    :tab_back(count) => @tab_back(count)
+    :change_tabs | :unknown => @tab_ends.clear()
     :line_feed => {
       @index()
       if @has(:newline) { @suspect(:moved) }
@@ -310,6 +332,5 @@ pub fn Screen.apply(edit self, action: Action) {
     :soft_reset => @soft_reset()
     :may_move => @suspect(:moved)
     :should_not_move => @suspect(:unconfirmed)
-    :unknown => {}
   }
 }

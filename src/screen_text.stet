@@ -90,7 +90,11 @@ fn Screen.place(edit self, char: Char, width: Int, shown: Style) {
   claim if (old @known).is_restored() and shown == old @cursor.pen { @known.is_restored() }
   claim @cursor.pen == old @cursor.pen
 
-  if @will_wrap(width) { @wrap_line() }
+  if @will_wrap(width) {
+    @wrap_line()
+    if not @is_wrap_sure { @suspect(:wrapped) }
+  }
+
   if @has(:insert) {
     @known.shift_cells(@cursor.row, @cursor.column, width, @columns)
   }
