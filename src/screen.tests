@@ -37,6 +37,11 @@ test "the terminal says how wide a disputed character was" {
   expect sketch(model.known) == "a{".".repeat(width)}b||"
 }
 
+test "the terminal is asked about characters that it may not know, or may make wider" {
+  // An emoji and an accent from Unicode 15, and a number that glibc gives two columns.
+  expect showing(each("a\u{1f6dc}", "a\u{ece}", "a\u{3248}")).needs_report()
+}
+
 test "a disputed character can wrap and scroll" {
   var model = showing("{"a".repeat(20)}bbbbbbbbb🇫🇷")
   model.settle(2, 2)
