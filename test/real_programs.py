@@ -1,7 +1,9 @@
 #!/usr/bin/env python3
 """Runs real programs in two tmux windows, one under the overlay, and compares their screens."""
 import colorsys
+import ctypes
 import json
+import locale
 import os
 import re
 import shlex
@@ -10,6 +12,7 @@ import string
 import subprocess
 import sys
 import time
+import unicodedata
 
 missing = [name for name in ("tmux", "vim", "less", "bash") if not shutil.which(name)]
 if missing:
@@ -64,9 +67,10 @@ def resize(columns, rows):
         wait_until(lambda: subprocess.check_output(["stty", "-F", terminal, "size"]) == size)
 
 
-def compare(command, steps):
+def compare(command, steps, rows=16):
     for window, prefix in zip(WINDOWS, ([], OVERLAY)):
-        tmux("new-session", "-d", "-s", window, "-x", "60", "-y", "16", shlex.join(prefix + command))
+        size = ["-x", "60", "-y", str(rows)]
+        tmux("new-session", "-d", "-s", window, *size, shlex.join(prefix + command))
     steps()
     for window in WINDOWS:
         tmux("kill-session", "-t", window)
@@ -95,6 +99,31 @@ def use_vim():
     check(["gg"], "count_0 ")
 
 
+def odd_characters():
+    """Those whose width the C library, which tmux asks, and Unicode disagree on. Of those that the
+    library doesn't know, this has every sixteenth, and each that follows one that it does."""
+    locale.setlocale(locale.LC_CTYPE, "C.UTF-8")
+    width_of = ctypes.CDLL(None).wcwidth
+    for code in [*range(0xa0, 0xd800), *range(0xe000, 0x20000)]:
+        is_wide = unicodedata.east_asian_width(chr(code)) in "WF"
+        if width_of(code) < 0:
+            if code % 16 == 0 or width_of(code - 1) >= 0:
+                yield chr(code)
+        elif width_of(code) not in (0, 2 if is_wide else 1):
+            yield chr(code)
+
+
+def show_odd_characters():
+    odd = list(odd_characters())
+    lines = ["a".join(odd[at:at + 12]) + "b\n" for at in range(0, len(odd), 12)]
+    with open("odd.txt", "w", encoding="utf-8") as file:
+        file.writelines(lines)
+
+    # The pauses keep the overlay from giving up on its questions.
+    script = 'while read -r line; do echo "$line"; sleep 0.005; done < odd.txt; echo done; cat'
+    compare(["bash", "-c", script], lambda: check([""], "done"), rows=len(lines) + 2)
+
+
 hues = [colorsys.hsv_to_rgb(at * 0.38 % 1, 0.9, 1) for at in range(26)]
 picks = {letter: ["#%02x%02x%02x" % tuple(int(255 * part) for part in hue)] * 3
          for letter, hue in zip(string.ascii_lowercase, hues)}
@@ -113,5 +142,6 @@ tmux("new-session", "-d", "-s", "keep-alive", "sleep 300")
 try:
     compare(SHELL, use_shell)
     compare(["vim", "--clean", "-n", "sample.c"], use_vim)
+    show_odd_characters()
 finally:
     tmux("kill-server")
