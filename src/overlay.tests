@@ -503,6 +503,17 @@ test "a repeated character is the program's, even after a switch" {
   expect relayed("a␛[2bz") == "␛[91ma␛[2b␛[39mz"
 }
 
+test "no change of style parts a character from its repeats, which tmux would then drop" {
+  expect relayed("␛[4h␛[11Ga␛[3b").contains("a␛[3b")
+}
+
+test "an accent in the last column is drawn again with wrapping on, or tmux would move it" {
+  var bench = Bench()
+  bench.write(ansi("zzzzzzzzzzzb\u{301}␛[?7l\r"))
+  bench.switch()
+  expect bench.sent.contains(ansi("␛[?7hb\u{301}␛[?7l"))
+}
+
 test "with the overlay off, repeats of a painted letter that it has forgotten aren't left painted" {
   var bench = Bench()
   bench.write("a")
