@@ -5,6 +5,7 @@ import ctypes
 import json
 import locale
 import os
+import random
 import re
 import shlex
 import shutil
@@ -41,7 +42,7 @@ def wait_until(is_done):
     deadline = time.monotonic() + 30
     while not is_done():
         assert time.monotonic() < deadline, "\n".join(repr(capture(name, "-e")) for name in WINDOWS)
-        time.sleep(0.05)
+        time.sleep(0.01)
 
 
 def is_painted():
@@ -124,6 +125,28 @@ def show_odd_characters():
     compare(["bash", "-c", script], lambda: check([""], "done"), rows=len(lines) + 2)
 
 
+PIECES = """
+  ab a7z é 日 b\u0301 ⚠\ufe0f a␛[3b ␛[59Gab\u0301 ␛[59Ga␛[3b ␛[57Gabcdef \r \r\n \t \b ␛M ␛7 ␛8
+  ␛[H ␛[2;59H ␛[A ␛[3C ␛[Z ␛[K ␛[1J ␛[2X ␛[P ␛[L ␛[M ␛[S ␛[2;3r ␛[r ␛[4h ␛[4l ␛[?7l ␛[?7h
+  ␛[?1049h ␛[?1049l ␛[m ␛[7m ␛[31m ␛[44m
+""".replace("␛", "\x1b").replace("\n  ", " ").strip("\n ").split(" ")
+
+
+def play_drawn_output():
+    """Both windows get the same pieces, with a switch after each few. Their text has to match."""
+    pipes = [open(window, "wb", buffering=0) for window in WINDOWS]
+    rng = random.Random(1)
+    for step in range(200):
+        # The title shows when a window has had all of its output.
+        text = "".join(rng.choices(PIECES, k=4)) + f"\x1b]2;{step}\a"
+        for pipe in pipes:
+            pipe.write(text.encode())
+        wait_until(lambda: all(tmux("display", "-p", "-t", window, "#T") == f"{step}\n"
+                               for window in WINDOWS))
+        tmux("send-keys", "-t", "painted", "C-]")
+        wait_until(lambda: capture("plain") == capture("painted"))
+
+
 hues = [colorsys.hsv_to_rgb(at * 0.38 % 1, 0.9, 1) for at in range(26)]
 picks = {letter: ["#%02x%02x%02x" % tuple(int(255 * part) for part in hue)] * 3
          for letter, hue in zip(string.ascii_lowercase, hues)}
@@ -143,5 +166,9 @@ try:
     compare(SHELL, use_shell)
     compare(["vim", "--clean", "-n", "sample.c"], use_vim)
     show_odd_characters()
+    for window in WINDOWS:
+        os.mkfifo(window)
+    script = 'stty raw -echo; cat "$(tmux display -p -t "$TMUX_PANE" "#S")"; cat'
+    compare(["sh", "-c", script], play_drawn_output, rows=4)
 finally:
     tmux("kill-server")
