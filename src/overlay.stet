@@ -298,9 +298,11 @@ fn Overlay.repeat(edit self, char: Char, count: Int) {
   claim @out.passed() == (old @out).passed() + @scanner.last_bytes()
 
   if char is not ' '..='~' or not @model.has_room_for(count) {
-    // A redraw may only come first if it would end with the character that's to be repeated.
-    if @model.has(:insert) { @model.lose_track() }
-    return @perform([:unknown])
+    // Only a redraw that ends with the character may come first. Even a change of style would make
+    // some terminals forget it.
+    if not @model.has(:insert) { @prepare_for(:everything) }
+    @out.pass(@scanner.last_bytes())
+    return @model.apply(:unknown)
   }
 
   @out.pass(@scanner.last_bytes())

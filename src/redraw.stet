@@ -42,7 +42,13 @@ fn Brush.put(edit self, edit out: Output, model: Screen, place: Place, cell: Cel
   @move(edit out, place)
   @load(edit out, model, cell.link, cell.charset)
   out.use_pen(cell.shown)
+
+  // Without wrapping, tmux gives the last column's accents to the character before it.
+  is_last = place.1 + cell.width == model.columns
+  needs_wrap = is_last and not cell.marks.is_empty() and not model.has(:autowrap)
+  if needs_wrap { out.insert("\u{1b}[?7h") }
   out.insert("{cell.char}{cell.marks}")
+  if needs_wrap { out.insert("\u{1b}[?7l") }
   @place = (place.0, place.1 + cell.width)
 }
 
