@@ -384,6 +384,15 @@ test "output that once went wrong" {
   expect bench.is_restored()
 }
 
+test "a vowel sign or a soft hyphen doesn't take the style of the letter before it" {
+  var bench = Bench()
+  bench.write(ansi("␛[31mक␛[m"))
+  bench.sent.clear()
+  joiner = each("ि", "\u{ad}")
+  bench.write(joiner)
+  expect bench.sent.ends_with(ansi("क␛[39m{joiner}"))
+}
+
 test "links and rare styles are restored too" {
   var bench = Bench()
   bench.write(ansi("␛]8;;file:x␛\\␛[4:3;5;53ma␛[m␛]8;;␛\\"))
