@@ -236,14 +236,14 @@ fn Overlay.prepare_for(edit self, loss: screen.Loss) {
 fn Overlay.print(edit self, char: Char, can_ask: Bool) {
   // A character is sent in the program's own style, or in the painter's while the overlay is on.
   claim before Output.pass(out, _) {
-    widths.joins_previous(char)
+    widths.of(char) is :mark
       or out.pen == old @model.cursor.pen
       or old @is_on and out.pen == (old @painter).paint(char, old @model.cursor.pen)
   }
 
   // The model notes the style that it was sent in.
   claim any Screen.print(_, _, noted) returned _ {
-    widths.joins_previous(char) or noted == @out.pen
+    widths.of(char) is :mark or noted == @out.pen
   }
 
   claim @out.passed() == (old @out).passed() + @scanner.last_bytes()
