@@ -242,9 +242,7 @@ fn Overlay.print(edit self, char: Char, can_ask: Bool) {
   }
 
   // The model notes the style that it was sent in.
-  claim any Screen.print(_, _, noted) returned _ {
-    widths.of(char) is :mark or noted == @out.pen
-  }
+  claim any Screen.print(_, _, noted) returned _ { widths.of(char) is :mark or noted == @out.pen }
 
   claim @out.passed() == (old @out).passed() + @scanner.last_bytes()
 
@@ -271,7 +269,7 @@ fn Overlay.print(edit self, char: Char, can_ask: Bool) {
   }
 
   // A change of style could part an accent from its letter.
-  if not widths.joins_previous(char) { @out.use_pen(shown) }
+  if widths.of(char) is not :mark { @out.use_pen(shown) }
   @out.pass(@scanner.last_bytes())
   @model.print(char, shown)
 }
