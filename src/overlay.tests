@@ -393,6 +393,13 @@ test "a vowel sign or a soft hyphen doesn't take the style of the letter before 
   expect bench.sent.ends_with(ansi("क␛[39m{joiner}"))
 }
 
+test "a line's last letter is restored after a long cluster is printed up to it" {
+  var bench = Bench()
+  bench.write(ansi("0123456789ab␛[1;8Hकािी\r"))
+  bench.switch()
+  expect bench.is_restored()
+}
+
 test "links and rare styles are restored too" {
   var bench = Bench()
   bench.write(ansi("␛]8;;file:x␛\\␛[4:3;5;53ma␛[m␛]8;;␛\\"))
