@@ -400,6 +400,15 @@ test "a line's last letter is restored after a long cluster is printed up to it"
   expect bench.is_restored()
 }
 
+test "a line is restored, wherever a cluster of any width is printed over it" {
+  (column, signs) = (each(1..=columns), each(0..=3))
+  var bench = Bench()
+  bench.write(ansi("abqabqabqabq␛[1;{column}H{each("क", "a", "🇫")}{"ा".repeat(signs)}\r"))
+  bench.check_rules()
+  bench.switch()
+  expect bench.is_restored()
+}
+
 test "links and rare styles are restored too" {
   var bench = Bench()
   bench.write(ansi("␛]8;;file:x␛\\␛[4:3;5;53ma␛[m␛]8;;␛\\"))
