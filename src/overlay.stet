@@ -247,6 +247,11 @@ fn Overlay.print(edit self, char: Char, can_ask: Bool) {
   claim @out.passed() == (old @out).passed() + @scanner.last_bytes()
 
   @prepare_for(@model.loss_from_printing(char))
+  if @model.edge_at_risk(char) is some(column) {
+    @prepare_for(:columns(column, @model.columns))
+    @needs_repaint = true
+  }
+
   own = @model.cursor.pen
   is_placed = @model.can_place(char)
 

@@ -25,7 +25,10 @@ fn Screen.first_disturbed(self) -> Int? {
 pub fn Screen.previous_column(self) -> Int? {
   if @doubt is not none or @cursor.wrap is :unsure { return none }
 
-  after = if @cursor.wrap is :pending { @columns } else { @cursor.column }
+  @column_before(if @cursor.wrap is :pending { @columns } else { @cursor.column })
+}
+
+fn Screen.column_before(self, after: Int) -> Int? {
   for width in 1..=2 {
     if @known.cell(@cursor.row, after - width)?.width == width { return after - width }
   }
@@ -75,6 +78,17 @@ pub fn Screen.loss_from_printing(self, char: Char) -> Loss {
   }
 
   if is_near_edge { :columns(@cursor.column, @columns) } else { :nothing }
+}
+
+// A report from the last column doesn't say whether a cluster has covered it. This is the column of
+// the painted character there, if a cluster that began with `char` might reach it.
+pub fn Screen.edge_at_risk(self, char: Char) -> Int? {
+  if @doubt is not none or @cursor.column + max_cluster_bytes < @columns { return none }
+  if @can_place(char) { return none }
+
+  column = try @column_before(@columns)
+  cell = try @known.cell(@cursor.row, column)
+  if cell.shown == cell.own { none } else { column }
 }
 
 fn Screen.wrap_line(edit self) {
