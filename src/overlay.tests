@@ -409,6 +409,22 @@ test "a line is restored, wherever a cluster of any width is printed over it" {
   expect bench.is_restored()
 }
 
+// Whether the top line is restored, after this output, a taller window and a switch.
+fn is_restored_after_resize(last_output: Str) -> Bool {
+  var bench = Bench()
+  bench.write(ansi("abq\r\n\r\n␛7␛[s{last_output}"))
+  bench.plain.resize(columns, rows + 1)
+  bench.painted.resize(columns, rows + 1)
+  bench.overlay.resize(columns, rows + 1)
+  bench.switch()
+  bench.write(ansi("\r␛[m"))
+  cells(bench.painted)[..3] == cells(bench.plain)[..3]
+}
+
+test "a resize after a restored cursor or an emoji doesn't leave the screen painted" {
+  expect is_restored_after_resize(each("␛[u", "⚠\u{fe0f}"))
+}
+
 test "links and rare styles are restored too" {
   var bench = Bench()
   bench.write(ansi("␛]8;;file:x␛\\␛[4:3;5;53ma␛[m␛]8;;␛\\"))
