@@ -425,6 +425,10 @@ test "a resize after a restored cursor or an emoji doesn't leave the screen pain
   expect is_restored_after_resize(each("␛[u", "⚠\u{fe0f}"))
 }
 
+test "the lines above the cursor are restored after a resize, whatever the output paused on" {
+  expect is_restored_after_resize(each("", "z", "zzzzzzzzzzzzz") + each(samples))
+}
+
 test "links and rare styles are restored too" {
   var bench = Bench()
   bench.write(ansi("␛]8;;file:x␛\\␛[4:3;5;53ma␛[m␛]8;;␛\\"))
