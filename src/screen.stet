@@ -158,6 +158,7 @@ pub fn Screen.resize(edit self, columns: Length, rows: Length) {
     main.is_resized = true
   }
 
+  @settle_row()
   if @doubt is none | some(:unconfirmed) { @doubt = :resized(@cursor.row) }
   if @doubt is some(:resized(row)) {
     @known.keep_stable_lines(row, @columns, columns)

@@ -167,3 +167,13 @@ fn Screen.settle_printed(edit self, cluster: Str, row: Int, column: Int) {
   @known.cover(@cursor.row, @cursor.column, end)
   if row != @cursor.row { @lose_track() }
 }
+
+// Before a resize, it's enough to know that a cluster can't have left its row.
+fn Screen.settle_row(edit self) {
+  some(:printed(cluster)) = @doubt else return
+  end = @cursor.column + 2 * cluster.char_count()
+  if end >= @columns { return }
+
+  @known.cover(@cursor.row, @cursor.column, end)
+  @doubt = none
+}
