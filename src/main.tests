@@ -184,6 +184,32 @@ test "the program gets the reply to its own question, though ours is waiting too
   })
 }
 
+// Replies as a terminal would to a status or cursor question that the output ends with.
+fn replies_to(output: Str, place: Str) -> Text {
+  ansi("{if output.ends_with(ansi("␛[5n␛[6n")) { "␛[0n" } else { "" }}␛[{place}R")
+}
+
+// Presses the switch in a program that has printed "abc", and returns the terminal's replies.
+fn switch_and_hold_replies(process: HostProcess) -> Text {
+  expect becomes_true(1s, () => process.terminal_output().ends_with(ansi("␛[6n")))
+  process.type_text(ansi("␛]11;rgb:00/00/00␛\\") + replies_to(process.terminal_output(), "1;1"))
+  press(process, "", "abc")
+  process.type_text("\u{1d}")
+  expect becomes_true(1s, () => process.terminal_output().ends_with(ansi("␛[6n")))
+  replies_to(process.terminal_output(), "1;4")
+}
+
+test "Shift-F3 isn't taken for the cursor's report" with scenarios {
+  with_letters(() => {
+    Exec.register("app", Script { steps: [:stdout("abc"), :read_until("!")] })
+    process = start_command("--profile ann.json run app", has_terminal: true)
+    replies = switch_and_hold_replies(process)
+    process.type_text(ansi("␛[1;2R{replies}!"))
+    expect process.wait_for_exit(5s) == 0 and Exec.stdin_of(0) == ansi("␛[1;2R!")
+    expect first_color(process) is :usual
+  })
+}
+
 test "a reply of ours that comes too late still isn't given to the program" with scenarios {
   with_letters(() => {
     Exec.register("app", Script { steps: [:stdout("abc"), :read_until("!")] })
