@@ -210,6 +210,23 @@ test "Shift-F3 isn't taken for the cursor's report" with scenarios {
   })
 }
 
+test "the program gets its keys and its own replies, however like ours and however late"
+    with scenarios {
+  keys = ansi(each("", "␛[1;2R", "␛[1;5R␛[1;5R", "␛[1;4R"))
+  (question, reply) = each(("", ""), ("␛[6n", "␛[2;9R"), ("␛[5n␛[6n", "␛[0n␛[1;3R"))
+  with_letters(() => {
+    // The program asks after we do, so its reply comes second.
+    steps: List<exec.ScriptStep> = [:stdout("abc"), :read_until("?"), :stdout(ansi(question))]
+    Exec.register("app", Script { steps: steps + [exec.ScriptStep.read_until("!")] })
+    process = start_command("--profile ann.json run app", has_terminal: true)
+    replies = switch_and_hold_replies(process)
+    process.type_text("?{keys}")
+    _ = tasks.sleep(5s)
+    process.type_text(ansi("{replies}{reply}{keys}!"))
+    expect process.wait_for_exit(5s) == 0 and Exec.stdin_of(0) == ansi("?{keys}{reply}{keys}!")
+  })
+}
+
 test "a reply of ours that comes too late still isn't given to the program" with scenarios {
   with_letters(() => {
     Exec.register("app", Script { steps: [:stdout("abc"), :read_until("!")] })
