@@ -18,6 +18,8 @@ pub type Inbox {
   scanner: Scanner = Scanner(),
   ours: Set<Question> = Set(),
   theirs: Map<Question, Int> = Map(),
+  later_statuses: Int = 0,  // the program's questions of status that came after ours
+  tells_status: Bool = false,
   is_pasting: Bool = false,
   pieces: ProofOnly<List<Piece>> = proof_only([]),  // what the latest `sort` found
 }
@@ -26,7 +28,10 @@ pub fn Inbox.new(switch_key: SwitchKey) -> Inbox { Inbox { switch_key } }
 
 pub fn Inbox.await_ours(edit self, question: Question) { @ours.add(question) }
 
-pub fn Inbox.await_theirs(edit self, question: Question) { @theirs.increment(question) }
+pub fn Inbox.await_theirs(edit self, question: Question) {
+  is_later = question is :status and @tells_status and @ours.has(:status)
+  if is_later { @later_statuses += 1 } else { @theirs.increment(question) }
+}
 
 pub fn Inbox.awaits_cursor(self) -> Bool { @ours.has(:cursor) }
 
@@ -63,14 +68,25 @@ fn is_switch(token: Token, key: SwitchKey) -> Bool {
 }
 
 // A terminal answers in order, and the program's output waits while we ask, so its questions are
-// older.
+// older unless we gave up waiting.
 fn Inbox.claim_reply(edit self, question: Question) -> Bool {
+  // Our report is the one that follows our status, whatever looks like it before that.
+  if question is :cursor and @tells_status {
+    return not @ours.has(:status) and @ours.swap_remove(:cursor)
+  }
+
   if edit @theirs.get(question) is some(count) and count > 0 {
     count -= 1
     return false
   }
 
-  @ours.swap_remove(question)
+  is_ours = @ours.swap_remove(question)
+  if is_ours and question is :status {
+    @tells_status = true
+    @theirs[:status] = replace(edit @later_statuses, 0)
+  }
+
+  is_ours
 }
 
 // All that these events give the program.

@@ -176,7 +176,7 @@ test "the program gets the reply to its own question, though ours is waiting too
     press(process, "", "a")
 
     process.type_text("x\u{1d}")
-    expect becomes_true(1s, () => process.terminal_output().ends_with(ansi("␛\\␛[6n")))
+    expect becomes_true(1s, () => process.terminal_output().ends_with(ansi("␛\\␛[5n␛[6n")))
     process.type_text(ansi("␛[9;9Ry␛[1;2Rz"))
     expect becomes_true(1s, () => first_color(process) is :usual)
     process.type_text("!")

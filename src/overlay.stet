@@ -113,6 +113,7 @@ pub fn Overlay.answer(edit self, reply: Reply) {
   claim @received() == (old self).received()
 
   match reply {
+    :status => {}
     :cursor(row, column) => @model.settle(row, column)
     :color(slot, shade) => @set_color(slot, shade)
   }

@@ -3,14 +3,15 @@ import ./color { Rgb }
 import ./theme { Slot }
 import ./tokens { Token }
 
-pub type Question = cursor | color(Slot)
-pub type Reply = cursor(row: Int, column: Int) | color(Slot, Rgb)
+pub type Question = status | cursor | color(Slot)
+pub type Reply = status | cursor(row: Int, column: Int) | color(Slot, Rgb)
 
 pub const all_slots: List<Slot> =
   List.filled_by(256, index => Slot.numbered(u8(index))) + [Slot.foreground, :background]
 
 pub fn Question.sequence(self) -> Text {
   match self {
+    :status => "\u{1b}[5n"
     :cursor => "\u{1b}[6n"
     :color(:foreground) => "\u{1b}]10;?\u{1b}\\"
     :color(:background) => "\u{1b}]11;?\u{1b}\\"
@@ -20,6 +21,7 @@ pub fn Question.sequence(self) -> Text {
 
 pub fn Reply.question(self) -> Question {
   match self {
+    :status => :status
     :cursor(..) => :cursor
     :color(slot, _) => :color(slot)
   }
@@ -66,11 +68,13 @@ fn parse_color(value: Str) -> Rgb? {
 // Reads something that the terminal sent.
 pub fn reply_in(token: Token) -> Reply? {
   claim match result {
+    some(:status) => token is :csi(csi) and csi.command == "n"
     some(:cursor(..)) => token is :csi(csi) and csi.command == "R"
     some(:color(..)) => token is :string(']', _)
     none => true
   }
 
+  if token is :csi(csi) and csi.command == "n" and csi.number(0) == 0 { return :status }
   if token is :csi(csi) and csi.command == "R" and csi.parameters.size == 2 {
     return :cursor(csi.count(0) - 1, csi.count(1) - 1)
   }
@@ -81,6 +85,7 @@ pub fn reply_in(token: Token) -> Reply? {
 
 // Lists the questions in something that a program sent.
 pub fn asked_by(token: Token) -> List<Question> {
+  if token is :csi(csi) and csi.command == "n" and csi.number(0) == 5 { return [:status] }
   if token is :csi(csi) and csi.command == "n" and csi.number(0) == 6 { return [:cursor] }
   color_values(token).filter(((_, value)) => value == "?").map(((slot, _)) => Question.color(slot))
 }

@@ -76,7 +76,14 @@ fn Relay.receive(edit self, bytes: [u8]) -> Reply? {
   report
 }
 
-fn Relay.ask(edit self, asked: [Question]) {
+fn Relay.ask(edit self, wanted: [Question]) {
+  // Some keys look just like the cursor's report, so a question of status marks where that comes.
+  var asked = List<Question>()
+  for question in wanted {
+    if question is :cursor { asked.push(:status) }
+    asked.push(question)
+  }
+
   // This first ends any string that garbled output has left open, which would swallow the
   // questions.
   io.write_stdout("\u{1b}\\" + asked.map(question => question.sequence()).join(""))
