@@ -298,6 +298,19 @@ test "a paste reaches a busy program whole, wherever its markers are split" with
   })
 }
 
+test "the switch key works after a paste whose end was held up" with scenarios {
+  paste = ansi("␛[200~x␛[201~")
+  split = paste.size - 3
+  with_letters(() => {
+    Exec.register("app", Script { steps: [:stdout("abc"), :read_until("!")] })
+    process = start_relay()
+    press(process, paste[..split], "abc")
+    _ = tasks.sleep(300ms)
+    process.type_text("{paste[split..]}\u{1d}!")
+    expect process.wait_for_exit(5s) == 0 and Exec.stdin_of(0) == "{paste}!"
+  })
+}
+
 test "the background is never guessed" with scenarios {
   with_letters(() => {
     process = start_command("--profile ann.json run app", has_terminal: true)
