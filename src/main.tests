@@ -298,9 +298,9 @@ test "a paste reaches a busy program whole, wherever its markers are split" with
   })
 }
 
-test "the switch key works after a paste whose end was held up" with scenarios {
+test "the switch key works after a paste, wherever that was held up" with scenarios {
   paste = ansi("␛[200~x␛[201~")
-  split = paste.size - 3
+  split = each(0..=paste.size)
   with_letters(() => {
     Exec.register("app", Script { steps: [:stdout("abc"), :read_until("!")] })
     process = start_relay()
