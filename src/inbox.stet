@@ -38,6 +38,8 @@ pub fn Inbox.awaits_cursor(self) -> Bool { @ours.has(:cursor) }
 // Whether bytes are held that could be a key, as Esc is, or the start of a longer sequence.
 pub fn Inbox.is_holding(self) -> Bool { not @scanner.unread().is_empty() }
 
+pub fn Inbox.is_in_paste(self) -> Bool { @is_pasting }
+
 // Gives up on the rest of a sequence, and returns what there is as the program's input.
 pub fn Inbox.flush(edit self) -> List<u8> {
   claim result == (old @scanner).unread() and not @is_holding()

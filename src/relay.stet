@@ -120,9 +120,14 @@ fn Relay.show(edit self) {
   }
 }
 
+// No key is pressed in a paste, so what's held there is likely to be the start of its end marker.
+fn Relay.hold_time(self) -> Duration {
+  if @keys.is_in_paste() { reply_timeout } else { key_timeout }
+}
+
 // Only call this after a read that found nothing, or the rest of the sequence may be waiting there.
 fn Relay.release_held_keys(edit self) {
-  if @keys.is_holding() and Clock.monotonic() - @last_input_at >= key_timeout {
+  if @keys.is_holding() and Clock.monotonic() - @last_input_at >= @hold_time() {
     @typed.append(@keys.flush())
   }
 }
@@ -143,7 +148,7 @@ fn Relay.serve(edit self, signals: sockets.SignalQueue) -> exec.ExitStatus? {
     if not @typed.is_empty() and @program.send(only, @typed) is not :full { @typed.clear() }
 
     is_backed_up = not @typed.is_empty()
-    patience = if @keys.is_holding() { key_timeout } else { forever }
+    patience = if @keys.is_holding() { @hold_time() } else { forever }
     (_, input, signal) = tasks.race(
       () => @program.wait(),
       () => next_input(is_backed_up, patience),
