@@ -106,6 +106,11 @@ def test_the_program_is_hung_up_on():
     assert os.path.exists("closed")
 
 
+def test_a_program_that_stops_itself_carries_on():
+    session = Session("sh", "-c", "kill -STOP $$; echo back")
+    assert session.finish() == 0 and b"back" in session.text()
+
+
 def test_piped_input_leaves_the_keyboard_free():
     script = "cat; read key < /dev/tty; echo got $key"
     session = Session("sh", "-c", script, stdin=subprocess.PIPE)
