@@ -107,8 +107,12 @@ def test_the_program_is_hung_up_on():
 
 
 def test_a_program_that_stops_itself_carries_on():
-    session = Session("sh", "-c", "kill -STOP $$; echo back")
-    assert session.finish() == 0 and b"back" in session.text()
+    for name in ("STOP", "TSTP", "TTIN", "TTOU"):
+        # 0 stands for all of the program's processes.
+        for target in ("$$", "0"):
+            stop = f"kill -{name} {target}"
+            session = Session("sh", "-c", f"({stop}); {stop}; echo back")
+            assert session.finish() == 0 and b"back" in session.text()
 
 
 def test_piped_input_leaves_the_keyboard_free():
