@@ -132,6 +132,12 @@ fn Relay.release_held_keys(edit self) {
   }
 }
 
+// No shell could continue a program that has stopped, as top does at Ctrl-Z. One that's running or
+// has ended takes no harm from this.
+fn Relay.continue_program(self) {
+  if @program.child(only) is some(child) { _ = Exec.signal(child, :cont, true) }
+}
+
 // Waits for keys, unless the program has yet to take the last ones.
 fn next_input(is_backed_up: Bool, patience: Duration) -> Stdin.read {
   if is_backed_up {
@@ -161,6 +167,7 @@ fn Relay.serve(edit self, signals: sockets.SignalQueue) -> exec.ExitStatus? {
     }
 
     if signal is some(:usr1) { @painting.switch() }
+    if signal is some(:chld) { @continue_program() }
     if signal is some(:cont) { _ = Terminal.set_input_mode(:raw) }
     _ = @follow_resize()
     @show()
@@ -201,11 +208,11 @@ fn run_raw(plan: Plan, painter: Painter, key: SwitchKey) -> exec.ExitStatus? {
 
   // Stopping the program looks to it like the closing of its terminal.
   hang_up = exec.StopOptions { signal: :hup, grace: 3s }
-  _ = session.program.add(only, plan.start(session.size.0, session.size.1), stop: hang_up)
-  status = sockets.receive_signals(
-    [:winch, :usr1, :cont],
-    signals => session.serve(signals),
-  ) catch e {
+  status = sockets.receive_signals([:winch, :usr1, :cont, :chld], signals => {
+    // The program starts in here, or it could stop unnoticed.
+    _ = session.program.add(only, plan.start(session.size.0, session.size.1), stop: hang_up)
+    session.serve(signals)
+  }) catch e {
     session.program.stop_all()
     if e.reason is not :canceled { fail e }
     none
