@@ -6,8 +6,18 @@
   xterm's tints.
 - **Which color does bold text stand for?** Some terminals show colors 0 to 7 as 8 to 15 in bold, and
   on Solarized those have other hues. The tint follows the color that the program named.
-- **Is that a key or a reply?** Some terminals send Shift-F3 or Ctrl-F3 just as they report the
-  cursor. While the overlay waits for a report, such a key is taken for it, which breaks rule 6.
+- **What if something else writes to the terminal?** That's only noticed if it leaves the cursor
+  somewhere new. Whole lines on a full screen don't, and the next redraw then puts old letters over
+  them, which breaks rule 1. The only sure cure is never to redraw, which would give up rule 5.
+- **May `run` reset the terminal as it starts?** It doesn't, and takes it to have no scrolling region
+  and no style set. A region that's already there breaks rule 1 at a switch, and a style breaks rules
+  2 and 5. A reset would undo what the user had set up.
+- **Is text in its background's color meant to be hidden?** Its kept letters are made legible, as in
+  a spoiler that's black on black. Only text that's marked as hidden is left alone.
+- **Should Ctrl-Z suspend `letters` too?** It doesn't, except for a job in a shell that runs inside
+  it. A program that stops is continued at once, even after `kill -STOP`.
+- **Who gets keys that the program never reads?** They're lost when it ends, as with ssh, so a
+  command that's typed ahead doesn't reach the shell. Not reading them would disable the switch key.
 
 ## Rules that must always hold
 1. The text that a program shows, and where it shows it, never change.
@@ -51,9 +61,18 @@
   - After a resize, the lines below the cursor. If the width changed, also the last long line at or
     above the cursor, and all that's above it, since terminals wrap those in different ways.
   - A screen that something else has written to, or any on a terminal that never reports its cursor.
-  - A line's last character, if a long emoji is printed up to it on a terminal that makes that wider
-    than two columns.
-  - A screen that gets a sequence the overlay can't follow while a switch would have to wait (below).
+  - A screen that's resized just after an emoji near the end of a line, or that gets an emoji or a
+    cluster of letters which could be about as wide as it is.
+  - What a full-screen program leaves behind, on a terminal with only one screen.
+  - A screen on which a line doesn't wrap as expected, as after `tput rmam` before `run`.
+  - Repeats of a letter that reach the end of a line in insert mode.
+  - A screen that gets a sequence or a character that the overlay can't follow while a switch would
+    have to wait (below).
+- After a full-screen program, the earlier lines get their colors back only if the terminal is seen
+  to put its cursor back. Otherwise they stay in the program's colors.
+- A character that's newer than Unicode 11 is never recolored, since a terminal may not know its width.
+- A key that looks like the cursor's report, as Shift-F3 can, may still be taken for it as `run`
+  starts, or on a terminal that doesn't report its status.
 - Before a picture, or another sequence that the overlay can't follow, the letters on the screen go
   back to the program's colors. Nothing is recolored in origin mode, between side margins, or while
   the whole screen is in reverse video.
