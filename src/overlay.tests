@@ -339,6 +339,7 @@ test "tab stops and wrapping that were set before the overlay started don't move
     (tabs_of_four, "ab\tq7\r\n"),
     (no_wrapping, "ab\r\n0123456789abq7\r\n"),
     (no_wrapping, "␛[31m0123456789abq7"),
+    (no_wrapping, "0123456789aq🇫🇷\r"),
   )
   var bench = Bench()
   bench.inherit(setup)
@@ -554,7 +555,7 @@ test "no change of style parts a character from its repeats, which tmux would th
 
 test "an accent in the last column is drawn again with wrapping on, or tmux would move it" {
   var bench = Bench()
-  bench.write(ansi("zzzzzzzzzzzb\u{301}␛[?7l\r"))
+  bench.write(ansi("{"z".repeat(2 * columns - 1)}b\u{301}␛[?7l\r"))
   bench.switch()
   expect bench.sent.contains(ansi("␛[?7hb\u{301}␛[?7l"))
 }

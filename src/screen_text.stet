@@ -17,7 +17,8 @@ pub fn Screen.will_wrap(self, width: Int) -> Bool { @overflows(width) and @has(:
 // A character that can't be placed may change more of its line than the cursor passes over. If so,
 // this is the first column that it could.
 fn Screen.first_disturbed(self) -> Int? {
-  is_cramped = not @has(:autowrap) and @cursor.column + 2 >= @columns
+  wraps = @has(:autowrap) and @is_wrap_sure
+  is_cramped = not wraps and @cursor.column + 2 >= @columns
   if @has(:insert) or is_cramped { max(@cursor.column - 2, 0) } else { none }
 }
 
@@ -148,7 +149,10 @@ pub fn Screen.print(edit self, char: Char, shown: Style) {
   } else if @doubt is some(:printed(cluster)) and @continues_cluster(char) {
     @doubt = :printed("{cluster}{char}")
   } else if @doubt is none {
-    if @first_disturbed() is some(first) { @known.cover(@cursor.row, first, @columns) }
+    if (@has(:insert) or not @has(:autowrap)) and @first_disturbed() is some(first) {
+      @known.cover(@cursor.row, first, @columns)
+    }
+
     if @has(:insert) { @known = Grid.unknown(@rows) }
     @begin_cluster(char)
   } else {
@@ -161,7 +165,12 @@ fn Screen.settle_printed(edit self, cluster: Str, row: Int, column: Int) {
   // On a very narrow screen, it could have wrapped and come back past its start.
   if 2 * cluster.char_count() + 2 >= @columns { return @lose_track() }
 
-  if row != @cursor.row or column < @cursor.column { @wrap_line() }
+  if row != @cursor.row or column < @cursor.column {
+    @wrap_line()
+  } else if column == @columns - 1 and not @is_wrap_sure {
+    // Wrapping may have been off from the start, and the cluster squeezed in.
+    @known.erase(row, min(@cursor.column, @columns - 2), @columns)
+  }
 
   end = if column == @columns - 1 { @columns } else { column }
   @known.cover(@cursor.row, @cursor.column, end)
