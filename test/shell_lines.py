@@ -1,0 +1,121 @@
+#!/usr/bin/env python3
+"""Runs whole command lines in tmux, where `letters` isn't alone in using the terminal."""
+import itertools
+import json
+import os
+import re
+import shutil
+import string
+import subprocess
+import sys
+import time
+
+missing = [name for name in ("tmux", "less", "bash") if not shutil.which(name)]
+if missing:
+    with open(os.environ["SKIP_FILE"], "w") as reason:
+        reason.write(f"it needs {', '.join(missing)}")
+    sys.exit(0)
+
+RUN = ('"$PROGRAM" --profile profile.json --palette truecolor run'
+       " --background black --foreground '#e5e5e5' --xterm-colors")
+window_numbers = itertools.count()
+
+
+def tmux(*words):
+    settings = {"PATH": f"{os.getcwd()}:{os.environ['PATH']}", "HOME": os.getcwd(),
+                "LC_ALL": "C.UTF-8", "PROGRAM": os.environ["PROGRAM"]}
+    command = ["tmux", "-S", "socket", "-f", "/dev/null", *words]
+    return subprocess.run(command, env=settings, check=True, capture_output=True, text=True).stdout
+
+
+class Window:
+    """Runs a line in bash, in 60 columns and 10 rows. Each `pause` in it waits for a `resume`."""
+
+    def __init__(self, line):
+        self.name = f"window-{next(window_numbers)}"
+        tmux("new-session", "-d", "-s", self.name, "-x", "60", "-y", "10", "-e", f"NAME={self.name}",
+             "bash", "-c", f"{line.replace('letters run', RUN)}; sleep 300")
+
+    def lines(self, *options):
+        return tmux("capture-pane", "-p", "-t", self.name, *options).rstrip("\n").split("\n")
+
+    def styled(self, text):
+        """The line that reads `text`, with the sequences that give it its styles."""
+        row = str(self.lines().index(text))
+        return self.lines("-e", "-S", row, "-E", row)[0]
+
+    def is_painted(self, text):
+        return "38;2;" in self.styled(text)
+
+    def is_plain(self):
+        return self.lines("-e") == self.lines()
+
+    def wait_until(self, is_done):
+        deadline = time.monotonic() + 20
+        while not is_done():
+            assert time.monotonic() < deadline, self.lines()
+            time.sleep(0.01)
+
+    def expect(self, *last_lines):
+        self.wait_until(lambda: tuple(self.lines()[-len(last_lines):]) == last_lines)
+
+    def press(self, *keys):
+        tmux("send-keys", "-t", self.name, *keys)
+
+    def resume(self):
+        open(f"{self.name}.go", "w").close()
+        self.wait_until(lambda: not os.path.exists(f"{self.name}.go"))
+
+
+def test_a_switch_leaves_a_pipelines_errors_alone():
+    script = r"echo alpha; pause; printf 'error: disk full\r\n' >&2; pause; echo beta; pause; echo gamma"
+    for line in (f"({script}) | letters run cat", f'letters run sh -c "{script}" 2> >(tee log >&2)'):
+        window = Window(f"seq 20; {line}")
+        window.expect("alpha")
+        window.resume()
+        window.expect("error: disk full")
+        window.resume()
+        window.expect("beta")
+        window.press("C-]")
+        window.resume()
+        window.expect("20", "alpha", "error: disk full", "beta", "gamma")
+        assert window.is_painted("alpha") and window.is_painted("beta")
+        assert all(window.styled(text) == text for text in ("error: disk full", "gamma"))
+
+
+def test_a_pager_in_a_pipeline_switches():
+    window = Window("seq -f 'line %g' 99 | letters run less")
+    window.expect("line 9", ":")
+    painted = window.lines("-e")
+    assert window.is_painted("line 1")
+    window.press("C-]")
+    window.wait_until(window.is_plain)
+    window.press("C-]")
+    window.wait_until(lambda: window.lines("-e") == painted)
+
+
+def test_a_file_is_not_a_pipe():
+    for redirection in ("< profile.json", "< /dev/null", "2> log", "2> /dev/null"):
+        window = Window(f"letters run sh -c 'echo alpha; pause' {redirection}")
+        window.expect("alpha")
+        assert window.is_painted("alpha")
+        window.press("C-]")
+        window.wait_until(window.is_plain)
+
+
+picks = {letter: ["#e02020" if letter == "a" else "#40b040"] * 3 for letter in string.ascii_lowercase}
+with open("profile.json", "w") as file:
+    json.dump({"picks": picks}, file)
+with open("pause", "w") as file:
+    file.write('#!/bin/sh\nuntil [ -e "$NAME.go" ]; do sleep 0.02; done; rm "$NAME.go"\n')
+os.chmod("pause", 0o700)
+
+tmux("new-session", "-d", "-s", "keep-alive", "sleep 300")
+try:
+    for name, test in list(globals().items()):
+        if name.startswith("test_") and re.search("|".join(sys.argv[1:]), name):
+            test()
+            tmux("kill-session", "-a", "-t", "keep-alive")
+            print(f"{name}: passed", flush=True)
+finally:
+    tmux("kill-server")
