@@ -3,6 +3,7 @@
 import itertools
 import json
 import os
+import random
 import re
 import shutil
 import string
@@ -101,6 +102,33 @@ def test_a_file_is_not_a_pipe():
         assert window.is_painted("alpha")
         window.press("C-]")
         window.wait_until(window.is_plain)
+
+
+OUTPUT = ["alpha\n", "beta", "\x1b[31m" + "warning" * 7 + "\x1b[m", "\x1b[?1049hpager\x1b[?1049l",
+          "\x1b_picture\x1b\\", "\x1b]4;1;blue\a", "e\u0301\t"]
+ERRORS = ["error: disk full\r\n", "error: ", "one\r\ntwo\r\n"]
+
+
+def test_a_pipeline_reads_the_same_whatever_its_two_writers_send():
+    line = 'seq 20; mkfifo $NAME.out $NAME.err; (cat $NAME.err >&2 & cat $NAME.out) | {} cat'
+    plain, painted = windows = [Window(line.format(prefix)) for prefix in ("", "letters run")]
+    pipes = {}
+    for window, stream in itertools.product(windows, ("out", "err")):
+        window.wait_until(lambda: os.path.exists(f"{window.name}.{stream}"))
+        pipes[window, stream] = open(f"{window.name}.{stream}", "wb", buffering=0)
+
+    rng = random.Random(1)
+    for step in range(200):
+        stream, pieces = ("err", ERRORS) if step > 0 and rng.random() < 0.4 else ("out", OUTPUT)
+
+        # The title shows when a window has had all of its output.
+        text = rng.choice(pieces) + f"\x1b]2;{step}\a"
+        for window in windows:
+            pipes[window, stream].write(text.encode())
+            window.wait_until(lambda: tmux("display", "-p", "-t", window.name, "#T") == f"{step}\n")
+        if rng.random() < 0.3:
+            painted.press("C-]")
+        painted.wait_until(lambda: painted.lines() == plain.lines())
 
 
 picks = {letter: ["#e02020" if letter == "a" else "#40b040"] * 3 for letter in string.ascii_lowercase}
