@@ -10,19 +10,39 @@ fn terminal_modes() -> exec.TerminalModes? {
   modes
 }
 
+// Whether standard input or standard error is a pipe, which in ksh is a socket. A shell looks, so
+// that the limits needn't list any more files.
+fn has_pipe() -> Bool {
+  if Terminal.is_terminal(:input) and Terminal.is_terminal(:error) { return false }
+
+  script = "[ -p /dev/stdin ] || [ -p /dev/stderr ] || [ -S /dev/stdin ] || [ -S /dev/stderr ]"
+  options = exec.Start { input: :inherit, error: :inherit }
+
+  // If it can't say, a pipe is the safer guess.
+  :started(shell) =
+    exec.start(exec.any_program("/bin/sh", ["-c", script]), options) else return true
+  exec.wait_for_end(shell) != :exited(1)
+}
+
 // `words` are the program's name and its arguments.
-pub type Plan { words: List<Text>, piped_input: net.ConnId?, modes: exec.TerminalModes? }
+pub type Plan {
+  words: List<Text>,
+  piped_input: net.ConnId?,
+  modes: exec.TerminalModes?,
+  pub readonly is_in_pipeline: Bool,  // so other processes may write to the real terminal
+}
 
 // Call this before the terminal is made raw, so that the program gets the user's own settings. If
 // data is piped in, the program reads that directly, and standard input becomes the keyboard.
 pub fn Plan.new(take words: List<Text>) -> Plan {
+  is_in_pipeline = has_pipe()
   piped_input: net.ConnId? = if Terminal.is_terminal(:input) {
     none
   } else {
     terminal.take_over_input().stream
   }
 
-  Plan { words, piped_input, modes: terminal_modes() }
+  Plan { words, piped_input, modes: terminal_modes(), is_in_pipeline }
 }
 
 pub fn Plan.start(self, columns: Length, rows: Length) -> exec.StartResult {

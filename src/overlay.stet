@@ -56,8 +56,13 @@ pub type Overlay {
     @painter.letters == old @painter.letters and @painter.contrast == old @painter.contrast
   }
 
-pub fn Overlay.new(painter: Painter, columns: Length, rows: Length) -> Overlay {
-  Overlay { painter, usual_colors: painter.terminal, model: Screen(columns, rows) }
+pub fn Overlay.new(
+  painter: Painter,
+  columns: Length,
+  rows: Length,
+  is_in_pipeline: Bool = false,
+) -> Overlay {
+  Overlay { painter, usual_colors: painter.terminal, model: Screen(columns, rows, is_in_pipeline) }
 }
 
 pub fn Overlay.terminal(self) -> read Theme { @painter.terminal }
@@ -177,6 +182,9 @@ fn Overlay.repaint(edit self, places: [Place], to_own: Bool) {
 
   claim @out.passed() == (old @out).passed()
 
+  // Nothing is drawn over what the rest of a pipeline may have written.
+  claim before redraw.cells(_, model, _) { not model.is_shared() }
+
   if not redraw.is_possible(@model) { return }
 
   var changed = List<Place>()
@@ -242,6 +250,8 @@ fn Overlay.print(edit self, char: Char, can_ask: Bool) {
       or old @is_on and out.pen == (old @painter).paint(char, old @model.cursor.pen)
   }
 
+  claim before redraw.wrap_with(_, _, _) { not (old @model).is_shared() }
+
   // The model notes the style that it was sent in.
   claim any Screen.print(_, _, noted) returned _ { widths.of(char) is :mark or noted == @out.pen }
 
@@ -265,7 +275,7 @@ fn Overlay.print(edit self, char: Char, can_ask: Bool) {
 
     // A wrap can scroll in a new line, which would be filled with the pen's background.
     if is_placed and @model.will_wrap(width) and shown.background != own.background {
-      if @model.is_wrap_sure {
+      if @model.is_wrap_sure and not @model.is_shared() {
         redraw.wrap_with(edit @out, @scanner.last_bytes(), own)
       } else {
         shown = own
@@ -297,9 +307,20 @@ fn Overlay.perform(edit self, steps: [Action]) {
   }
 }
 
+// The place of the character before the cursor, if the pen has been changed since it was printed.
+fn Overlay.parted_from_pen(self) -> Place? {
+  place = (@model.cursor.row, try @model.previous_column())
+  if @model.known.cell(place.0, place.1)?.shown == @out.pen { none } else { place }
+}
+
 // Terminals only agree on repeats of ASCII that stay within the line.
 fn Overlay.repeat(edit self, char: Char, count: Int) {
   claim @out.passed() == (old @out).passed() + @scanner.last_bytes()
+
+  // After a pause in a pipeline, some terminals have to be reminded of the character.
+  if @parted_from_pen() is some(place) and redraw.can_put_cursor_back(@model) {
+    redraw.cells(edit @out, @model, [place])
+  }
 
   if char is not ' '..='~' or not @model.has_room_for(count) {
     // Only a redraw that ends with the character may come first. Even a change of style would make
@@ -404,14 +425,15 @@ fn Overlay.needs_cursor_for(self, next: Token?) -> Bool {
 // last, since every terminal reports that, and its report shows that no more replies are coming.
 fn Overlay.questions_before(edit self, token: Token?) -> List<Question> {
   // After a question, some terminals no longer know which character to repeat.
-  if not @may_interrupt() or @last_char is not none and repeats_in(token) is not none { return [] }
+  is_repeat = @last_char is not none and repeats_in(token) is not none
+  if not @may_interrupt() or is_repeat and @parted_from_pen() is none { return [] }
 
   // The output may have paused in the middle of a flag or an emoji. Only a new switch can't wait.
   if token is none and @model.doubt is some(:printed(_)) and not @has_switched { return [] }
 
   // Something else may have written to the terminal or cleared it, which would have moved its
   // cursor.
-  if not @has_asked and @redraws_all_for(token) { @model.suspect(:unconfirmed) }
+  if not @has_asked and (is_repeat or @redraws_all_for(token)) { @model.suspect(:unconfirmed) }
 
   needs_colors = not @stale_colors.is_empty() and @is_time_to_repaint(token)
   needs_cursor = not @has_asked and @needs_cursor_for(token)
@@ -428,6 +450,7 @@ pub fn Overlay.advance(edit self, can_ask: Bool) -> Batch? {
   claim @out.taken == old @out.taken + (if result is some(batch) { batch.bytes } else { [] })
   claim @out.size() == 0
   claim never uses Output.insert except [redraw.cells, redraw.wrap_with, redraw.move_cursor]
+  claim never uses redraw.cells except [Overlay.repaint, Overlay.repeat]
 
   // In the end, nothing is kept back but the start of a sequence or of a character.
   claim if result is none {
@@ -458,6 +481,8 @@ pub fn Overlay.advance(edit self, can_ask: Bool) -> Batch? {
     @relay(token else break, can_ask)
   }
 
+  // Another process's text would otherwise take the last letter's color.
+  if @model.is_shared() { @out.use_pen(@model.cursor.pen) }
   if @out.size() == 0 and ours.is_empty() { return none }
   Batch { bytes: @out.take_bytes(), ours, theirs: replace(edit @theirs, []) }
 }

@@ -325,7 +325,7 @@ test "a shell's lines are painted again after a pager, on a terminal with two sc
   bench.check_all_is_painted()
 }
 
-// Sends the terminal something from before the overlay started.
+// Sends the terminal something that the overlay doesn't see.
 fn Bench.inherit(edit self, setup: Str) {
   _ = @plain.push(ansi(setup))
   _ = @painted.push(ansi(setup))
@@ -355,6 +355,42 @@ test "nothing is drawn again on a screen that someone else has changed" {
   _ = bench.painted.push(ansi("␛[2J␛[H"))
   bench.switch()
   expect bench.is_restored()
+}
+
+fn Bench.in_pipeline() -> Bench {
+  Bench { ..Bench(), overlay: Overlay(sample_painter(), columns, rows, is_in_pipeline: true) }
+}
+
+test "whatever the rest of a pipeline writes, the main screen's text stays in place" (
+  seed: u32,
+  count: u8,
+) {
+  errors: List<Text> = ["ERROR\r\n", "ERR", "ERROR: FULL!", "\r\n\r\n"]
+  var bench = Bench.in_pipeline(), rng = random.new(seed ^ 1)
+  for piece in sample_output(seed, count).filter(piece => piece != ansi("␛[?1049h")) {
+    bench.write(piece)
+    if rng.below(3) == 0 { bench.inherit(errors[rng.below(errors.size)]) }
+    if rng.below(4) == 0 { bench.switch() }
+    expect bench.painted.frame(0).text() == bench.plain.frame(0).text()
+    expect bench.painted.frame(0).cursor == bench.plain.frame(0).cursor
+  }
+}
+
+test "a pipeline's error doesn't take the style of the letter before it" {
+  var bench = Bench.in_pipeline()
+  bench.write(ansi(each("a", "␛[32ma")))
+  bench.inherit("E")
+  expect bench.writing() is [(_, letter, own), (_, error, _)] and letter != own and error == own
+}
+
+test "in a pipeline, a letter is only sent again for its repeats, if nothing else has come since" {
+  var bench = Bench.in_pipeline()
+  bench.write("a")
+  error = each("", "E")
+  bench.inherit(error)
+  bench.write(ansi("␛[3b"))
+  expect bench.sent.contains(ansi("a␛[3b")) == error.is_empty()
+  expect bench.painted.frame(0).text() == bench.plain.frame(0).text()
 }
 
 test "output that once went wrong" {

@@ -54,7 +54,7 @@ fn Brush.put(edit self, edit out: Output, model: Screen, place: Place, cell: Cel
 
 // Whether the cursor could be put back afterward. A pending wrap can only be made again by printing
 // the line's last character.
-pub fn is_possible(model: Screen) -> Bool {
+pub fn can_put_cursor_back(model: Screen) -> Bool {
   claim if model.doubt is none and model.cursor.has_sure_look() and model.cursor.wrap is :clear {
     result
   }
@@ -66,9 +66,11 @@ pub fn is_possible(model: Screen) -> Bool {
       or model.ending is not none)
 }
 
+pub fn is_possible(model: Screen) -> Bool { not model.is_shared() and can_put_cursor_back(model) }
+
 // The terminal's own way to save the cursor isn't used, since the program may be using it.
 pub fn cells(edit out: Output, model: Screen, places: [Place]) {
-  require is_possible(model)
+  require can_put_cursor_back(model)
 
   // Nothing is drawn but what the model has in that place, and only while it's sure of the cursor.
   claim before Brush.put(place: place, cell: cell) {

@@ -188,7 +188,7 @@ fn Relay.serve(edit self, signals: sockets.SignalQueue) -> exec.ExitStatus? {
 fn run_raw(plan: Plan, painter: Painter, key: SwitchKey) -> exec.ExitStatus? {
   size = terminal_size()
   var session = Relay {
-    painting: Overlay(painter, size.0, size.1),
+    painting: Overlay(painter, size.0, size.1, plan.is_in_pipeline),
     keys: Inbox(key),
     size,
     last_input_at: Clock.monotonic(),

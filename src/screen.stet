@@ -74,6 +74,7 @@ pub type Screen {
   pub readonly link: Link? = none,
   pub readonly ending: Ending? = none,
   pub readonly is_wrap_sure: Bool = false,  // the terminal has been seen to wrap at `columns`
+  is_in_pipeline: Bool,
   top: Int = 0,
   end: Int,
   modes: List<Mode> = [:autowrap],
@@ -93,9 +94,14 @@ pub type Screen {
     if (old @known).is_restored() { @known.is_restored() }
   }
 
-pub fn Screen.new(columns: Length, rows: Length) -> Screen {
-  Screen { columns, rows, known: Grid.blank(rows), end: rows }
+  claim every method { @is_in_pipeline == old @is_in_pipeline }
+
+pub fn Screen.new(columns: Length, rows: Length, is_in_pipeline: Bool = false) -> Screen {
+  Screen { columns, rows, known: Grid.blank(rows), is_in_pipeline, end: rows }
 }
+
+// Whether this is a pipeline's main screen, which its other processes may have changed unseen.
+pub fn Screen.is_shared(self) -> Bool { @is_in_pipeline and @covered is none }
 
 pub fn Screen.has(self, mode: Mode) -> Bool { @modes.has(mode) }
 

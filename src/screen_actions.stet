@@ -239,7 +239,7 @@ fn Screen.set_mode(edit self, mode: Mode, is_on: Bool) {
 // Some terminals stay in newline mode, which only makes the model doubt where a line feed ends.
 fn Screen.reset(edit self) {
   had_newline = @has(:newline)
-  self = Screen(@columns, @rows)
+  self = Screen(@columns, @rows, @is_in_pipeline)
   @set_mode(:newline, had_newline)
 }
 
