@@ -23,6 +23,23 @@ test "the program gets the reply to its own question, and we get ours" {
   expect inbox.sort("3Ry") == [:reply(:cursor(1, 2)), typed("y")] and not inbox.awaits_cursor()
 }
 
+test "a color that's reported without its number, as tmux 3.3 does, goes to whoever asked" (
+  number: u8,
+  did_we_ask: Bool,
+  did_program_ask: Bool,
+) {
+  var inbox = Inbox(']')
+  if did_program_ask { inbox.await_theirs(:color(:numbered(number))) }
+  if did_we_ask {
+    inbox.await_ours(:color(:numbered(number)))
+    inbox.await_ours(:cursor)
+  }
+
+  reply = "␛]4;rgb:0000/0000/ffff{each("␛\\", "\u{7}")}"
+  if did_program_ask { expect inbox.sort(ansi(reply)) == [typed(reply)] }
+  expect inbox.sort(ansi("{reply}x")) == [typed(if did_we_ask { "x" } else { "{reply}x" })]
+}
+
 test "any input reaches the program whole, apart from the switch key" (chunks: List<List<u8>>) {
   var inbox = Inbox(']'), passed = List<u8>()
   for chunk in chunks {
