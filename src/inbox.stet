@@ -91,6 +91,18 @@ fn Inbox.claim_reply(edit self, question: Question) -> Bool {
   is_ours
 }
 
+// Such a reply is no use to us, but the program mustn't get one that it didn't ask for.
+fn Inbox.claim_unnumbered_reply(edit self) -> Bool {
+  for question, edit count in @theirs {
+    if question is :color(:numbered(_)) and count > 0 {
+      count -= 1
+      return false
+    }
+  }
+
+  @awaits_cursor()
+}
+
 // All that these events give the program.
 pub spec fn input_in(events: [Event]) -> [u8] {
   events.flat_map(event => if event is :input(bytes) { bytes } else { [] })
@@ -115,6 +127,7 @@ spec fn passed_bytes(pieces: [Piece]) -> [u8] {
 spec fn is_for_us(piece: Piece, key: SwitchKey, asked: Set<Question>) -> Bool {
   tokens.is_spelled(piece.token, piece.bytes)
     and (is_key(piece.token, key)
+      or questions.is_unnumbered_reply(piece.token) and asked.has(:cursor)
       or piece.token is :csi(_) | :string(..)
         and questions.reply_in(piece.token) is some(reply)
         and asked.has(reply.question()))
@@ -148,7 +161,7 @@ pub fn Inbox.sort(edit self, bytes: [u8]) -> List<Event> {
       events.push(:reply(reply))
     } else if is_switch(token, @switch_key) and not @is_pasting {
       events.push(:switch)
-    } else {
+    } else if not (questions.is_unnumbered_reply(token) and @claim_unnumbered_reply()) {
       add_input(edit events, @scanner.last_bytes())
       spec is_passed = true
     }

@@ -83,6 +83,11 @@ pub fn reply_in(token: Token) -> Reply? {
   :color(slot, try parse_color(value))
 }
 
+// tmux 3.3 reports a numbered color without saying which.
+pub fn is_unnumbered_reply(token: Token) -> Bool {
+  token is :string(']', body) and body.starts_with("4;rgb:")
+}
+
 // Lists the questions in something that a program sent.
 pub fn asked_by(token: Token) -> List<Question> {
   if token is :csi(csi) and csi.command == "n" and csi.number(0) == 5 { return [:status] }
