@@ -69,7 +69,7 @@ class Window:
 
 
 def test_a_switch_leaves_a_pipelines_errors_alone():
-    script = r"echo alpha; pause; printf 'error: disk full\r\n' >&2; pause; echo beta; pause; echo gamma"
+    script = "echo alpha; pause; echo 'error: disk full' >&2; pause; echo beta; pause; echo gamma"
     for line in (f"({script}) | letters run cat", f'letters run sh -c "{script}" 2> >(tee log >&2)'):
         window = Window(f"seq 20; {line}")
         window.expect("alpha")
@@ -93,6 +93,11 @@ def test_a_pager_in_a_pipeline_switches():
     window.wait_until(window.is_plain)
     window.press("C-]")
     window.wait_until(lambda: window.lines("-e") == painted)
+
+
+def test_a_programs_bare_line_feed_keeps_its_column():
+    window = Window(r"""echo | letters run sh -c 'stty -onlcr </dev/tty; printf "ab\ncd"'""")
+    window.expect("ab", "  cd")
 
 
 def test_a_file_is_not_a_pipe():
