@@ -6,6 +6,7 @@ import os
 import random
 import re
 import shutil
+import signal
 import string
 import subprocess
 import sys
@@ -109,31 +110,47 @@ def test_a_file_is_not_a_pipe():
         window.wait_until(window.is_plain)
 
 
-OUTPUT = ["alpha\n", "beta", "\x1b[31m" + "warning" * 7 + "\x1b[m", "\x1b[?1049hpager\x1b[?1049l",
-          "\x1b_picture\x1b\\", "\x1b]4;1;blue\a", "e\u0301\t"]
-ERRORS = ["error: disk full\r\n", "error: ", "one\r\ntwo\r\n"]
+OUTPUT = ["alpha\r\n", "beta", "\n", "\r", "\x1b[31m" + "warning" * 7 + "\x1b[m", "e\u0301\t",
+          "\x1b[?1049hpager\x1b[?1049l", "\x1b_picture\x1b\\", "\x1b]4;1;blue\a"]
+ERRORS = ["error: disk full\n", "error: ", "one\ntwo\r\n"]
 
 
-def test_a_pipeline_reads_the_same_whatever_its_two_writers_send():
-    line = 'seq 20; mkfifo $NAME.out $NAME.err; (cat $NAME.err >&2 & cat $NAME.out) | {} cat'
-    plain, painted = windows = [Window(line.format(prefix)) for prefix in ("", "letters run")]
+def compare_pipelines(modes, steps):
+    """The program's own terminal adds no carriage returns, and the real one has these modes."""
+    line = (f"stty {modes}; seq 20; mkfifo $NAME.out $NAME.err;"
+            " (cat $NAME.err >&2 & cat $NAME.out) | ")
+    program = "letters run sh -c 'echo $PPID > pid; stty -opost < /dev/tty; cat'"
+    plain, painted = windows = Window(line + "cat"), Window(line + program)
     pipes = {}
     for window, stream in itertools.product(windows, ("out", "err")):
         window.wait_until(lambda: os.path.exists(f"{window.name}.{stream}"))
         pipes[window, stream] = open(f"{window.name}.{stream}", "wb", buffering=0)
 
-    rng = random.Random(1)
-    for step in range(200):
-        stream, pieces = ("err", ERRORS) if step > 0 and rng.random() < 0.4 else ("out", OUTPUT)
+    def send(stream, piece, title):
+        # The title shows when a window has had all of its output. ESC D is a bare line feed's move.
+        bare = piece.replace("\n", "\x1bD") if stream == "out" else piece
+        for window, text in ((plain, bare), (painted, piece)):
+            pipes[window, stream].write(f"{text}\x1b]2;{title}\a".encode())
+            window.wait_until(lambda: tmux("display", "-p", "-t", window.name, "#T") == f"{title}\n")
 
-        # The title shows when a window has had all of its output.
-        text = rng.choice(pieces) + f"\x1b]2;{step}\a"
-        for window in windows:
-            pipes[window, stream].write(text.encode())
-            window.wait_until(lambda: tmux("display", "-p", "-t", window.name, "#T") == f"{step}\n")
+    send("out", "", "started")
+    rng = random.Random(1)
+    for step in range(steps):
+        stream, pieces = ("err", ERRORS) if rng.random() < 0.4 else ("out", OUTPUT)
+        send(stream, rng.choice(pieces), step)
         if rng.random() < 0.3:
             painted.press("C-]")
+        if step == steps // 2:
+            # This makes `letters` set the terminal's modes again, as after `fg`.
+            os.kill(int(open("pid").read()), signal.SIGCONT)
+            send("out", "", "continued")
         painted.wait_until(lambda: painted.lines() == plain.lines())
+
+
+def test_a_pipeline_reads_the_same_whatever_its_two_writers_send():
+    compare_pipelines("onlcr", 200)
+    compare_pipelines("-onlcr", 30)
+    compare_pipelines("-opost", 30)
 
 
 picks = {letter: ["#e02020" if letter == "a" else "#40b040"] * 3 for letter in string.ascii_lowercase}
