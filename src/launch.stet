@@ -3,12 +3,7 @@ import exec
 import net
 import terminal
 import ./screen { Length }
-
-fn terminal_modes() -> exec.TerminalModes? {
-  :ok(output) = Exec.standard_stream(:output) else return none
-  :ok(modes) = Exec.modes(output) else return none
-  modes
-}
+import ./tty { Tty }
 
 // Whether standard input or standard error is a pipe, which in ksh is a socket. A shell looks, so
 // that the limits needn't list any more files.
@@ -28,7 +23,7 @@ fn has_pipe() -> Bool {
 pub type Plan {
   words: List<Text>,
   piped_input: net.ConnId?,
-  modes: exec.TerminalModes?,
+  pub readonly real_terminal: Tty,
   pub readonly is_in_pipeline: Bool,  // so other processes may write to the real terminal
 }
 
@@ -42,7 +37,7 @@ pub fn Plan.new(take words: List<Text>) -> Plan {
     terminal.take_over_input().stream
   }
 
-  Plan { words, piped_input, modes: terminal_modes(), is_in_pipeline }
+  Plan { words, piped_input, real_terminal: Tty(is_in_pipeline), is_in_pipeline }
 }
 
 pub fn Plan.start(self, columns: Length, rows: Length) -> exec.StartResult {
@@ -52,7 +47,7 @@ pub fn Plan.start(self, columns: Length, rows: Length) -> exec.StartResult {
     error: if Terminal.is_terminal(:error) { :terminal } else { :inherit },
     rows,
     columns,
-    terminal_modes: @modes,
+    terminal_modes: @real_terminal.usual_modes,
     passes_inherited_fds: true,
     parent_death_signal: :hup,  // An editor can then save its work.
   }

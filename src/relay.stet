@@ -11,6 +11,7 @@ import ./overlay { Overlay }
 import ./paint { Painter }
 import ./questions { Question, Reply }
 import ./screen { Length }
+import ./tty { Tty }
 
 const reply_timeout = 2s
 
@@ -27,6 +28,7 @@ const only = 0
 
 // `typed` is input that the program hasn't had room for yet.
 type Relay {
+  real_terminal: Tty,
   painting: Overlay,
   keys: Inbox,
   size: (Length, Length),
@@ -101,7 +103,7 @@ fn Relay.ask(edit self, wanted: [Question]) {
 fn Relay.show(edit self) {
   claim if succeeds {
     after Overlay.advance returned some(batch) {
-      any io.write_stdout(sent) returned _ { sent == batch.bytes }
+      any io.write_stdout(sent) returned _ { sent == (old @real_terminal).encoded(batch.bytes) }
     }
   }
 
@@ -109,7 +111,7 @@ fn Relay.show(edit self) {
 
   var waited = 0s
   while @painting.advance(can_ask: not @keys.awaits_cursor()) is some(batch) {
-    io.write_stdout(batch.bytes)
+    io.write_stdout(@real_terminal.encoded(batch.bytes))
     for question in batch.theirs { @keys.await_theirs(question) }
     if batch.ours.is_empty() { continue }
 
@@ -168,7 +170,7 @@ fn Relay.serve(edit self, signals: sockets.SignalQueue) -> exec.ExitStatus? {
 
     if signal is some(:usr1) { @painting.switch() }
     if signal is some(:chld) { @continue_program() }
-    if signal is some(:cont) { _ = Terminal.set_input_mode(:raw) }
+    if signal is some(:cont) { _ = @real_terminal.make_raw() }
     _ = @follow_resize()
     @show()
     while @program.next() is some(event) {
@@ -188,6 +190,7 @@ fn Relay.serve(edit self, signals: sockets.SignalQueue) -> exec.ExitStatus? {
 fn run_raw(plan: Plan, painter: Painter, key: SwitchKey) -> exec.ExitStatus? {
   size = terminal_size()
   var session = Relay {
+    real_terminal: plan.real_terminal,
     painting: Overlay(painter, size.0, size.1, plan.is_in_pipeline),
     keys: Inbox(key),
     size,
@@ -219,7 +222,7 @@ fn run_raw(plan: Plan, painter: Painter, key: SwitchKey) -> exec.ExitStatus? {
   }
 
   session.program.stop_all()
-  as_cleanup(() => io.write_stdout(session.painting.finish()))
+  as_cleanup(() => io.write_stdout(plan.real_terminal.encoded(session.painting.finish())))
   status
 }
 
@@ -228,8 +231,8 @@ pub fn run(take words: List<Text>, painter: Painter, key: SwitchKey) -> exec.Exi
   if not Terminal.is_terminal(:output) { fail error.other("the output has to be a terminal") }
 
   plan = Plan(words)
-  :done(usual_mode) =
-    Terminal.set_input_mode(:raw) else fail error.other("can't read keys from the terminal")
+  usual_mode =
+    plan.real_terminal.make_raw() else fail error.other("can't read keys from the terminal")
   (status, received) = sockets.until_signal(
     [:term, :int, :hup, :quit],
     5s,
