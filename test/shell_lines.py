@@ -153,6 +153,14 @@ def test_a_pipeline_reads_the_same_whatever_its_two_writers_send():
     compare_pipelines("-opost", 30)
 
 
+def test_errors_dont_land_inside_the_overlays_sequences():
+    flood = "yes alphabeta | head -40000 & for n in {1..100}; do printf E >&2; sleep 0.001; done"
+    window = Window(f"({flood}) | letters run cat; echo; echo done")
+    window.expect("done")
+    text = "".join(window.lines("-S", "-")).replace("E", "")
+    assert text == "alphabeta" * 40000 + "done", text.replace("alphabeta", "")
+
+
 picks = {letter: ["#e02020" if letter == "a" else "#40b040"] * 3 for letter in string.ascii_lowercase}
 with open("profile.json", "w") as file:
     json.dump({"picks": picks}, file)
@@ -162,6 +170,7 @@ os.chmod("pause", 0o700)
 
 tmux("new-session", "-d", "-s", "keep-alive", "sleep 300")
 try:
+    tmux("set", "-g", "history-limit", "100000")
     for name, test in list(globals().items()):
         if name.startswith("test_") and re.search("|".join(sys.argv[1:]), name):
             test()
