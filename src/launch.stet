@@ -20,12 +20,7 @@ fn has_pipe() -> Bool {
 }
 
 // `words` are the program's name and its arguments.
-pub type Plan {
-  words: List<Text>,
-  piped_input: net.ConnId?,
-  pub readonly real_terminal: Tty,
-  pub readonly is_in_pipeline: Bool,  // so other processes may write to the real terminal
-}
+pub type Plan { words: List<Text>, piped_input: net.ConnId?, pub readonly real_terminal: Tty }
 
 // Call this before the terminal is made raw, so that the program gets the user's own settings. If
 // data is piped in, the program reads that directly, and standard input becomes the keyboard.
@@ -37,7 +32,7 @@ pub fn Plan.new(take words: List<Text>) -> Plan {
     terminal.take_over_input().stream
   }
 
-  Plan { words, piped_input, real_terminal: Tty(is_in_pipeline), is_in_pipeline }
+  Plan { words, piped_input, real_terminal: Tty(is_in_pipeline) }
 }
 
 pub fn Plan.start(self, columns: Length, rows: Length) -> exec.StartResult {

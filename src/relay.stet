@@ -2,7 +2,6 @@
 import children { Children }
 import error
 import exec
-import io
 import sockets
 import tasks
 import ./inbox { Inbox, SwitchKey }
@@ -88,7 +87,7 @@ fn Relay.ask(edit self, wanted: [Question]) {
 
   // This first ends any string that garbled output has left open, which would swallow the
   // questions.
-  io.write_stdout("\u{1b}\\" + asked.map(question => question.sequence()).join(""))
+  @real_terminal.write("\u{1b}\\" + asked.map(question => question.sequence()).join(""))
   for question in asked { @keys.await_ours(question) }
 
   tasks.limit_waits(reply_timeout, () => {
@@ -103,7 +102,7 @@ fn Relay.ask(edit self, wanted: [Question]) {
 fn Relay.show(edit self) {
   claim if succeeds {
     after Overlay.advance returned some(batch) {
-      any io.write_stdout(sent) returned _ { sent == (old @real_terminal).encoded(batch.bytes) }
+      any Tty.write(_, sent) returned _ { sent == batch.bytes }
     }
   }
 
@@ -111,7 +110,7 @@ fn Relay.show(edit self) {
 
   var waited = 0s
   while @painting.advance(can_ask: not @keys.awaits_cursor()) is some(batch) {
-    io.write_stdout(@real_terminal.encoded(batch.bytes))
+    @real_terminal.write(batch.bytes)
     for question in batch.theirs { @keys.await_theirs(question) }
     if batch.ours.is_empty() { continue }
 
@@ -191,7 +190,7 @@ fn run_raw(plan: Plan, painter: Painter, key: SwitchKey) -> exec.ExitStatus? {
   size = terminal_size()
   var session = Relay {
     real_terminal: plan.real_terminal,
-    painting: Overlay(painter, size.0, size.1, plan.is_in_pipeline),
+    painting: Overlay(painter, size.0, size.1, plan.real_terminal.is_in_pipeline),
     keys: Inbox(key),
     size,
     last_input_at: Clock.monotonic(),
@@ -222,7 +221,7 @@ fn run_raw(plan: Plan, painter: Painter, key: SwitchKey) -> exec.ExitStatus? {
   }
 
   session.program.stop_all()
-  as_cleanup(() => io.write_stdout(plan.real_terminal.encoded(session.painting.finish())))
+  as_cleanup(() => plan.real_terminal.write(session.painting.finish()))
   status
 }
 

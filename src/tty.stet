@@ -1,23 +1,25 @@
-// The real terminal's modes. They're the same for every process that writes to it, and raw mode
-// stops the system from putting a carriage return before each line feed.
+// The real terminal, which the rest of a pipeline may be writing to as well.
 import exec
+import io
 import net
 import unix
 
 const vertical_tab: u8 = 0x0b
 
-// With `adds_returns`, the system goes on doing that, for the rest of a pipeline.
+// Raw mode stops the system from putting a carriage return before each line feed, whoever writes
+// it. With `adds_returns`, it goes on doing that.
 pub type Tty {
-  stream: net.ConnId?,
+  pub readonly is_in_pipeline: Bool,
+  stream: net.ConnId? = none,
   pub readonly usual_modes: exec.TerminalModes? = none,
   adds_returns: Bool = false,
 }
 
 pub fn Tty.new(is_in_pipeline: Bool) -> Tty {
-  :ok(stream) = Exec.standard_stream(:output) else return Tty { stream: none }
-  :ok(usual_modes) = Exec.modes(stream) else return Tty { stream }
+  :ok(stream) = Exec.standard_stream(:output) else return Tty { is_in_pipeline }
+  :ok(usual_modes) = Exec.modes(stream) else return Tty { is_in_pipeline, stream }
   adds_returns = is_in_pipeline and usual_modes.has(:opost) and usual_modes.has(:onlcr)
-  Tty { stream, usual_modes, adds_returns }
+  Tty { is_in_pipeline, stream, usual_modes, adds_returns }
 }
 
 // Returns the mode to go back to, or none if the terminal refuses.
@@ -49,4 +51,17 @@ pub fn Tty.encoded(self, bytes: [u8]) -> List<u8> {
   }
 
   sent
+}
+
+pub fn Tty.write(self, bytes: [u8]) {
+  claim if succeeds {
+    any io.write_stdout(sent) returned _ { sent == @encoded(bytes) }
+      or any Stdout.write(sent) returned _ { sent == @encoded(bytes) }
+  }
+
+  if not @is_in_pipeline { return io.write_stdout(@encoded(bytes)) }
+
+  // Only a write that blocks keeps other processes' text from landing inside one of its sequences.
+  Stdout.write(@encoded(bytes))
+  if Stdout.flush() is :failed(reason) { fail io.Error { path: "standard output", reason } }
 }
