@@ -161,6 +161,16 @@ def test_errors_dont_land_inside_the_overlays_sequences():
     assert text == "alphabeta" * 40000 + "done", text.replace("alphabeta", "")
 
 
+def test_a_prompt_appears_after_all_the_streams_have_gone_elsewhere():
+    script = ("exec </dev/null >log 2>&1; sleep 0.3; echo Name: >/dev/tty; read x </dev/tty;"
+              " echo got $x >/dev/tty; exit 3")
+    window = Window(f"letters run sh -c '{script}'; echo code $?")
+    window.expect("Name:")
+    assert window.is_painted("Name:")
+    window.press("abc", "Enter")
+    window.expect("Name:", "abc", "got abc", "code 3")
+
+
 picks = {letter: ["#e02020" if letter == "a" else "#40b040"] * 3 for letter in string.ascii_lowercase}
 with open("profile.json", "w") as file:
     json.dump({"picks": picks}, file)
