@@ -125,6 +125,31 @@ def test_piped_input_leaves_the_keyboard_free():
     assert session.finish() == 0 and b"got q" in session.text()
 
 
+def test_output_and_keys_arrive_however_often_the_program_closes_its_terminal():
+    rng = random.Random(1)
+    for _ in range(12):
+        script, expected = "exec < /dev/null > log 2>&1", b""
+        for _ in range(rng.randint(1, 4)):
+            count = rng.choice([1, 3, 20000])
+            script += f"; sleep {rng.choice([0, 0.01, 0.1])}; seq {count} > /dev/tty"
+            expected += b"".join(b"%d\r\n" % number for number in range(1, count + 1))
+        session = Session("sh", "-c", f"{script}; exit 3", stdin=rng.choice([None, subprocess.PIPE]))
+        assert session.finish() == 3 and session.text() == expected, script
+
+    # These keys are typed while the terminal is closed.
+    session = Session("sh", "-c", "stty raw -echo; exec <&- >&- 2>&-; echo up > /dev/tty; sleep 0.5;"
+                                  " head -c 200000 < /dev/tty > typed")
+    session.expect(b"up")
+    session.to_send += b"key " * 50000
+    assert session.finish() == 0 and open("typed", "rb").read() == b"key " * 50000
+
+
+def test_a_process_that_is_left_behind_isnt_waited_for():
+    for work in ("cat <&2", "yes"):
+        session = Session("sh", "-c", f"trap '' HUP; {work} & echo last")
+        assert session.finish() == 0 and b"last" in session.text()
+
+
 def test_a_terminal_that_never_answers():
     session = Session("--background", "black", "printf", "a", is_mute=True)
     assert session.finish() == 0 and session.output.endswith(b"\x1b[38;2;255;0;0ma\x1b[39m")
