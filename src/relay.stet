@@ -1,5 +1,4 @@
 // Stands between the real terminal and a program on a pseudo-terminal. One loop owns all the state.
-import children { Children }
 import error
 import exec
 import sockets
@@ -8,6 +7,7 @@ import ./inbox { Inbox, SwitchKey }
 import ./launch { Plan }
 import ./overlay { Overlay }
 import ./paint { Painter }
+import ./program { Program }
 import ./questions { Question, Reply }
 import ./screen { Length }
 import ./tty { Tty }
@@ -22,16 +22,13 @@ const question_budget = 250ms
 
 const max_queued_input = 1 << 16
 
-// Children is made for many programs, and this is the key of the only one.
-const only = 0
-
 // `typed` is input that the program hasn't had room for yet.
 type Relay {
   real_terminal: Tty,
   painting: Overlay,
   keys: Inbox,
   size: (Length, Length),
-  program: Children<Int> = Children<Int>.new(max_queued_input),
+  running: Program? = none,
   typed: List<u8> = [],
   last_input_at: MonotonicTime,
 }
@@ -52,7 +49,7 @@ fn Relay.follow_resize(edit self) -> Bool {
   if (columns, rows) == @size { return false }
   @size = (columns, rows)
   @painting.resize(columns, rows)
-  _ = @program.resize(only, rows, columns)
+  if @running is some(running) { running.resize(columns, rows) }
   true
 }
 
@@ -121,6 +118,12 @@ fn Relay.show(edit self) {
   }
 }
 
+fn Relay.pass_on(edit self, output: [u8]) {
+  if output.is_empty() { return }
+  @painting.push(output)
+  @show()
+}
+
 // No key is pressed in a paste, so what's held there is likely to be the start of its end marker.
 fn Relay.hold_time(self) -> Duration {
   if @keys.is_in_paste() { reply_timeout } else { key_timeout }
@@ -133,13 +136,13 @@ fn Relay.release_held_keys(edit self) {
   }
 }
 
-// No shell could continue a program that has stopped, as top does at Ctrl-Z. One that's running or
-// has ended takes no harm from this.
-fn Relay.continue_program(self) {
-  if @program.child(only) is some(child) { _ = Exec.signal(child, :cont, true) }
+fn Relay.program(self) -> edit Program { @running else panic("the program has started") }
+
+fn Relay.hang_up(edit self) {
+  if @running.take() is some(running) { running.hang_up() }
 }
 
-// Waits for keys, unless the program has yet to take the last ones.
+// Waits for keys, unless the program has too many still to take.
 fn next_input(is_backed_up: Bool, patience: Duration) -> Stdin.read {
   if is_backed_up {
     _ = tasks.sleep(forever)
@@ -150,37 +153,41 @@ fn next_input(is_backed_up: Bool, patience: Duration) -> Stdin.read {
 }
 
 // Returns how the program ended, or none if a signal came or the terminal was closed first.
-fn Relay.serve(edit self, signals: sockets.SignalQueue) -> exec.ExitStatus? {
-  while not tasks.is_canceled() {
-    if not @typed.is_empty() and @program.send(only, @typed) is not :full { @typed.clear() }
+fn Relay.serve(edit self, plan: Plan, signals: sockets.SignalQueue) -> exec.ExitStatus? {
+  @running = match plan.start(@size.0, @size.1) {
+    :started(child) => Program(child)
+    :not_runnable => return :not_runnable
+    :failed(cause) => return :failed(cause)
+  }
 
-    is_backed_up = not @typed.is_empty()
+  while not tasks.is_canceled() {
+    @program().send(edit @typed)
+
+    is_backed_up = @typed.size >= max_queued_input
     patience = if @keys.is_holding() { @hold_time() } else { forever }
     (_, input, signal) = tasks.race(
-      () => @program.wait(),
+      () => @program().wait(has_input: not @typed.is_empty()),
       () => next_input(is_backed_up, patience),
       () => signals.next(),
     )
     match input {
       :ok(bytes) => _ = @receive(bytes)  // A report that comes this late is out of date.
-      :timed_out | :canceled => if not is_backed_up { @release_held_keys() }
+      // The rest of a held sequence can't be late while nothing is being read.
+      :canceled if is_backed_up => @last_input_at = Clock.monotonic()
+      :timed_out | :canceled => @release_held_keys()
       :closed | :failed(_) | :malformed => break
     }
 
     if signal is some(:usr1) { @painting.switch() }
-    if signal is some(:chld) { @continue_program() }
+    if signal is some(:chld) { @program().resume() }
     if signal is some(:cont) { _ = @real_terminal.make_raw() }
     _ = @follow_resize()
     @show()
-    while @program.next() is some(event) {
-      match event {
-        :output(_, bytes) | :error(_, bytes) => @painting.push(bytes)
-        :writable(_) => {}
-        :exited(_, outcome) => return outcome.status
-      }
-
-      @show()
+    if @program().has_ended() and @running.take() is some(ended) {
+      return ended.finish(output => @pass_on(output))
     }
+
+    @pass_on(@program().read())
   }
 
   none
@@ -208,19 +215,16 @@ fn run_raw(plan: Plan, painter: Painter, key: SwitchKey) -> exec.ExitStatus? {
     )
   }
 
-  // Stopping the program looks to it like the closing of its terminal.
-  hang_up = exec.StopOptions { signal: :hup, grace: 3s }
   status = sockets.receive_signals([:winch, :usr1, :cont, :chld], signals => {
     // The program starts in here, or it could stop unnoticed.
-    _ = session.program.add(only, plan.start(session.size.0, session.size.1), stop: hang_up)
-    session.serve(signals)
+    session.serve(plan, signals)
   }) catch e {
-    session.program.stop_all()
+    session.hang_up()
     if e.reason is not :canceled { fail e }
     none
   }
 
-  session.program.stop_all()
+  session.hang_up()
   as_cleanup(() => plan.real_terminal.write(session.painting.finish()))
   status
 }

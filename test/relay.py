@@ -132,9 +132,12 @@ def test_output_and_keys_arrive_however_often_the_program_closes_its_terminal():
         for _ in range(rng.randint(1, 4)):
             count = rng.choice([1, 3, 20000])
             script += f"; sleep {rng.choice([0, 0.01, 0.1])}; seq {count} > /dev/tty"
-            expected += b"".join(b"%d\r\n" % number for number in range(1, count + 1))
-        session = Session("sh", "-c", f"{script}; exit 3", stdin=rng.choice([None, subprocess.PIPE]))
-        assert session.finish() == 3 and session.text() == expected, script
+            expected += b"".join(b"%d\n" % number for number in range(1, count + 1))
+
+        # In a pipeline, the real terminal adds a carriage return too.
+        stdin, ending = rng.choice([(None, b"\r\n"), (subprocess.PIPE, b"\r\r\n")])
+        session = Session("sh", "-c", f"{script}; exit 3", stdin=stdin)
+        assert session.finish() == 3 and session.text() == expected.replace(b"\n", ending), script
 
     # These keys are typed while the terminal is closed.
     session = Session("sh", "-c", "stty raw -echo; exec <&- >&- 2>&-; echo up > /dev/tty; sleep 0.5;"
