@@ -393,6 +393,12 @@ test "in a pipeline, a letter is only sent again for its repeats, if nothing els
   expect bench.painted.frame(0).text() == bench.plain.frame(0).text()
 }
 
+test "a long output is never cut between a carriage return and its line feed" {
+  var long = Overlay(sample_painter(), columns, rows, is_in_pipeline: true)
+  long.push(each("", "z") + "\r\n".repeat(batch_bytes))
+  while long.advance(false) is some(batch) { expect batch.bytes.ends_with("\r\n") }
+}
+
 test "output that once went wrong" {
   var bench = Bench()
   bench.write(
