@@ -463,7 +463,9 @@ pub fn Overlay.advance(edit self, can_ask: Bool) -> Batch? {
   }
 
   var ours = List<Question>()
-  while @out.size() < batch_bytes {
+
+  // Another process's text mustn't come between a carriage return and its line feed.
+  while @out.size() < batch_bytes or @scanner.unread().starts_with("\n") {
     token = @held.take() else @scanner.next()
     if token is none { @is_hurried = false }
     if can_ask { ours = @questions_before(token) }

@@ -11,6 +11,8 @@ import ./screen { Length }
 // Nothing announces that a terminal has been opened again, so a closed one is tried this often.
 const reopening_check = 20ms
 
+const usual_read = 1 << 16
+
 // Children is made for many programs, and this is the key of the only one.
 const only = 0
 
@@ -53,7 +55,14 @@ pub fn Program.send(self, edit typed: List<u8>) {
 // Returns some of the output that's waiting, if there is any.
 pub fn Program.read(edit self) -> List<u8> {
   var output = List<u8>()
-  @is_open = Net.read_some(@terminal, edit output, 1 << 16) is :ok(_)
+
+  // Another process's text mustn't come between a carriage return and its line feed.
+  while output.size < usual_read or output.ends_with("\r") and output.size < 2 * usual_read {
+    outcome = Net.read_some(@terminal, edit output, max(usual_read - output.size, 1))
+    @is_open = outcome is :ok(_)
+    if not @is_open or outcome is :ok(0) { break }
+  }
+
   output
 }
 
@@ -68,13 +77,17 @@ pub fn Program.finish<E>(take self, show: fn([u8]) fails E) -> exec.ExitStatus? 
   var ending = @into_children()
   while not tasks.is_canceled() {
     ending.wait()
+    var output = List<u8>(), status: exec.ExitStatus? = none
     while ending.next() is some(event) {
       match event {
-        :output(_, bytes) | :error(_, bytes) => show(bytes)
+        :output(_, bytes) | :error(_, bytes) => output.extend(bytes)
         :writable(_) => {}
-        :exited(_, outcome) => return outcome.status
+        :exited(_, outcome) => status = outcome.status
       }
     }
+
+    show(output)
+    if status is not none { return status }
   }
 
   none
