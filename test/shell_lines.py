@@ -171,7 +171,20 @@ def test_a_prompt_appears_after_all_the_streams_have_gone_elsewhere():
     window.expect("Name:", "abc", "got abc", "code 3")
 
 
-picks = {letter: ["#e02020" if letter == "a" else "#40b040"] * 3 for letter in string.ascii_lowercase}
+def test_a_scrolling_region_that_was_set_before():
+    window = Window(r"""printf '\033[3;10r'; letters run sh -c 'seq -f "line %g" 14; pause'; echo after""")
+    expected = [f"line {number}" for number in (1, 2, *range(8, 15))]
+    window.expect(*expected)
+    window.press("C-]")
+    window.wait_until(lambda: window.lines() == expected and window.is_plain())
+    window.press("C-]")
+    window.wait_until(lambda: window.lines() == expected and all(map(window.is_painted, expected)))
+    window.resume()
+    window.expect(*expected[:2], *expected[3:], "after")
+
+
+picks = {letter: ["#e02020" if letter == "a" else "#40b040"] * 3
+         for letter in string.ascii_lowercase + string.digits}
 with open("profile.json", "w") as file:
     json.dump({"picks": picks}, file)
 with open("pause", "w") as file:
