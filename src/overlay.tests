@@ -540,6 +540,18 @@ test "the text stays in place, whatever tab stops and wrapping the terminal star
   bench.check_text_stays(seed, count, ["\t", "␛[Z", "␛[2Z", "ab", "abqz7abq", "\r\n", "␛[31m"])
 }
 
+test "the text stays in place, whatever scrolling region the terminal starts with" (
+  seed: u32,
+  count: u8,
+) {
+  var bench = each(Bench(), Bench.in_pipeline()), rng = random.new(seed ^ 3)
+  top = rng.between(1, rows - 1)
+  bench.inherit("␛[{top};{rng.between(top + 1, rows)}r␛[{rng.between(1, rows)}H")
+  bench.inherit("z".repeat(rng.between(0, columns)))
+  moves: List<Text> = ["ab\r\n", "q7\r\n", "abqz7abq", "␛M", "␛[3A", "␛[3B", "␛[H", "␛[?1049h"]
+  bench.check_text_stays(seed, count, moves)
+}
+
 test "whenever the overlay is off, the screen is exactly the program's" (
   seed: u32,
   count: u8,
