@@ -143,10 +143,19 @@ fn answer(process: HostProcess, replies: Str) {
   process.type_text(ansi(replies))
 }
 
+// Answers the questions about the margins, as a terminal would with its cursor at the top left.
+fn answer_margins(process: HostProcess, status: Str = "") {
+  for (move, row) in [("B", 24), ("A", 1)] {
+    expect becomes_true(1s, () => process.terminal_output().ends_with(ansi("{move}␛[6n␛[1;1H")))
+    process.type_text(ansi("{status}␛[{row};1R"))
+  }
+}
+
 // Starts the overlay around "app", and answers its questions as a black terminal would.
 fn start_relay(typed_ahead: Str = "") -> HostProcess {
   process = start_command("--profile ann.json run app --fast", has_terminal: true)
   answer(process, "{typed_ahead}␛]11;rgb:00/00/00␛\\␛[1;1R")
+  answer_margins(process)
   process
 }
 
@@ -193,6 +202,7 @@ fn replies_to(output: Str, place: Str) -> Text {
 fn switch_and_hold_replies(process: HostProcess) -> Text {
   expect becomes_true(1s, () => process.terminal_output().ends_with(ansi("␛[6n")))
   process.type_text(ansi("␛]11;rgb:00/00/00␛\\") + replies_to(process.terminal_output(), "1;1"))
+  answer_margins(process, "␛[0n")
   press(process, "", "abc")
   process.type_text("\u{1d}")
   expect becomes_true(1s, () => process.terminal_output().ends_with(ansi("␛[6n")))
@@ -243,6 +253,7 @@ test "the chosen contrast, colors and key are the ones that are used" with scena
     options = "--contrast 7 --background white --foreground black --key g"
     process = start_command("--profile ann.json run {options} app", has_terminal: true)
     answer(process, "␛[1;1R")
+    answer_margins(process)
     press(process, "\u{1d}", "aa")
 
     [plain, reversed, ..] = screen_of(process).row(0) else panic("the two have different styles")

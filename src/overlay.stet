@@ -5,7 +5,7 @@ import ./color { Rgb }
 import ./grid { ascii_charset }
 import ./output { Output }
 import ./paint { Painter }
-import ./questions { Question, Reply }
+import ./questions { Margin, Question, Reply }
 import ./redraw { Place }
 import ./screen { Length, Screen }
 import ./style { Style }
@@ -33,8 +33,9 @@ pub type Overlay {
   held: Token? = none,  // the token that's waiting for a reply
   theirs: List<Question> = [],
   stale_colors: Set<Slot> = Set.of(questions.all_slots),
-  last_char: Char? = none,  // if it was the latest token
-  detour: Detour? = none,   // until the next token
+  last_char: Char? = none,       // if it was the latest token
+  detour: Detour? = none,        // until the next token
+  asked_margin: Margin? = none,  // if that was the latest question
   is_on: Bool = true,
   needs_repaint: Bool = false,
   has_asked: Bool = false,     // about the cursor, since the latest token
@@ -119,6 +120,7 @@ pub fn Overlay.answer(edit self, reply: Reply) {
 
   match reply {
     :status => {}
+    :cursor(row, _) if @asked_margin is some(margin) => @model.settle_margin(margin, row)
     :cursor(row, column) => @model.settle(row, column)
     :color(slot, shade) => @set_color(slot, shade)
   }
@@ -412,7 +414,7 @@ fn Overlay.redraws_all_for(self, next: Token?) -> Bool {
 
 fn Overlay.needs_cursor_for(self, next: Token?) -> Bool {
   if not @model.needs_report() { return false }
-  if @detour is not none { return true }
+  if @detour is not none or @model.needed_margin() is not none { return true }
 
   // A resize during a pause would lose the screen, if the cursor's row weren't known.
   token = next else return @needs_repaint or @model.doubt is some(:moved | :wrapped | :tabbed)
@@ -430,6 +432,12 @@ fn Overlay.questions_before(edit self, token: Token?) -> List<Question> {
 
   // The output may have paused in the middle of a flag or an emoji. Only a new switch can't wait.
   if token is none and @model.doubt is some(:printed(_)) and not @has_switched { return [] }
+
+  can_move = @model.doubt is none and @model.cursor.wrap is :clear
+  @asked_margin = if can_move { @model.needed_margin() } else { none }
+  if @asked_margin is some(margin) {
+    return [:margin(margin, u16(@model.cursor.row), u16(@model.cursor.column))]
+  }
 
   // Something else may have written to the terminal or cleared it, which would have moved its
   // cursor.

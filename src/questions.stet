@@ -1,22 +1,39 @@
-// Asking a terminal where its cursor is, and what its colors look like.
+// Asking a terminal where its cursor is, which rows scroll, and what its colors look like.
 import ./color { Rgb }
 import ./theme { Slot }
 import ./tokens { Token }
 
-pub type Question = status | cursor | color(Slot)
+// The first or the last of the rows that scroll.
+pub type Margin = top | bottom
+
+// Few terminals report a margin, so the cursor is run up against it, and then put back in its
+// place.
+pub type Question = status | cursor | margin(which: Margin, row: u16, column: u16) | color(Slot)
 pub type Reply = status | cursor(row: Int, column: Int) | color(Slot, Rgb)
 
 pub const all_slots: List<Slot> =
   List.filled_by(256, index => Slot.numbered(u8(index))) + [Slot.foreground, :background]
 
+const far_up = "\u{1b}[9999A"
+const far_down = "\u{1b}[9999B"
+
 pub fn Question.sequence(self) -> Text {
   match self {
     :status => "\u{1b}[5n"
     :cursor => "\u{1b}[6n"
+    :margin(which, row, column) => {
+      moves = if which is :top { far_down + far_up } else { far_up + far_down }
+      "{moves}\u{1b}[6n\u{1b}[{Int(row) + 1};{Int(column) + 1}H"
+    }
     :color(:foreground) => "\u{1b}]10;?\u{1b}\\"
     :color(:background) => "\u{1b}]11;?\u{1b}\\"
     :color(:numbered(index)) => "\u{1b}]4;{index};?\u{1b}\\"
   }
+}
+
+// The question as the terminal sees it.
+pub fn Question.as_heard(self) -> Question {
+  if self is :margin(..) { :cursor } else { self }
 }
 
 pub fn Reply.question(self) -> Question {

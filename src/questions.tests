@@ -14,7 +14,10 @@ test "replies are read" {
 }
 
 test "a program's own questions are noticed" (question: Question) {
-  expect asked_by(token_of(question.sequence())) == [question]
+  var scanner = tokens.Scanner(), noticed = List<Question>()
+  scanner.push(question.sequence())
+  while scanner.next() is some(token) { noticed.append(asked_by(token)) }
+  expect noticed == [if question is :margin(..) { :cursor } else { question }]
 }
 
 test "a program's changes to the colors are noticed" {

@@ -78,14 +78,14 @@ fn Relay.ask(edit self, wanted: [Question]) {
   // Some keys look just like the cursor's report, so a question of status marks where that comes.
   var asked = List<Question>()
   for question in wanted {
-    if question is :cursor { asked.push(:status) }
+    if question.as_heard() is :cursor { asked.push(:status) }
     asked.push(question)
   }
 
   // This first ends any string that garbled output has left open, which would swallow the
   // questions.
   @real_terminal.write("\u{1b}\\" + asked.map(question => question.sequence()).join(""))
-  for question in asked { @keys.await_ours(question) }
+  for question in asked { @keys.await_ours(question.as_heard()) }
 
   tasks.limit_waits(reply_timeout, () => {
     while @keys.awaits_cursor() and Stdin.read(4096) is :ok(bytes) {

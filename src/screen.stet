@@ -7,6 +7,7 @@ part screen_actions, screen_text
 import unicode
 import ./actions { Action, Extent, Link, Mode }
 import ./grid { Cell, Grid, ascii_charset }
+import ./questions { Margin }
 import ./style { Style }
 import ./widths
 
@@ -64,6 +65,8 @@ pub data Ending { column: Int, cell: Cell, erasures: List<(Erasure, Style)> }
 
 pub type Erasure = rest_of_line | rest_of_screen
 
+const both_margins: List<Margin> = [:bottom, :top]
+
 // The rows `top..end` are the ones that scroll.
 pub type Screen {
   pub readonly columns: Length,
@@ -79,7 +82,7 @@ pub type Screen {
   end: Int,
   modes: List<Mode> = [:autowrap],
   doubted_modes: List<Mode> = [],
-  is_region_sure: Bool = true,
+  doubted_margins: List<Margin> = both_margins,
   tab_ends: Map<Int, Int> = Map(),  // where a tab from each column has been seen to end
   has_saved_origin: Bool = false,
   has_narrow_sides: Bool = false,
@@ -118,7 +121,7 @@ pub fn Screen.lose_track(edit self) {
 
 // Here even the terminal's report wouldn't say where the next character goes.
 fn Screen.is_untrackable(self) -> Bool {
-  @has_narrow_sides or @has(:origin) or not @doubted_modes.is_empty() or not @is_region_sure
+  @has_narrow_sides or @has(:origin) or not @doubted_modes.is_empty()
 }
 
 pub fn Screen.needs_report(self) -> Bool { @doubt is not none and not @is_untrackable() }
@@ -158,6 +161,27 @@ pub fn Screen.settle(edit self, row: Int, reported_column: Int) {
   @doubt = none
 }
 
+// The grid doesn't survive any output until this has been found.
+pub fn Screen.needed_margin(self) -> Margin? {
+  if @is_shared() { none } else { @doubted_margins.first() }
+}
+
+// Takes the row where the cursor stopped. A region has at least two rows, all on the screen.
+pub fn Screen.settle_margin(edit self, margin: Margin, row: Int) {
+  @doubted_margins.retain(other => other != margin)
+  match margin {
+    :bottom => if @top < row < @rows { @end = row + 1 }
+    :top => if 0 <= row < @end - 1 { @top = row }
+  }
+}
+
+// For a change after which only some terminals keep their scrolling region.
+fn Screen.doubt_region(edit self) {
+  if (@top, @end) != (0, @rows) { @doubted_margins = both_margins }
+  @top = 0
+  @end = @rows
+}
+
 pub fn Screen.resize(edit self, columns: Length, rows: Length) {
   if edit @covered is some(main) {
     main.known.keep_stable_lines(main.cursor.row, @columns, columns)
@@ -175,9 +199,9 @@ pub fn Screen.resize(edit self, columns: Length, rows: Length) {
 
   @ending = none
   @tab_ends.clear()
+  @doubt_region()
   @columns = columns
   @rows = rows
-  @top = 0
   @end = rows
   @restore(@cursor)
   @saved.is_sure = false

@@ -125,7 +125,7 @@ fn Screen.set_region(edit self, top: Int, wanted_end: Int?) {
   if top + 1 >= end { return @suspect(:moved) }
   @top = top
   @end = end
-  @is_region_sure = true
+  @doubted_margins.clear()
   @move_to(0, 0)
 }
 
@@ -225,6 +225,7 @@ fn Screen.switch_screen(edit self, to_alternate: Bool, keeps_cursor: Bool) {
 
   @last_saved.may_have_pen_of(@saved.cursor)
   @saved.is_sure = false
+  @doubt_region()
   @suspect(:moved)
 }
 
@@ -240,6 +241,7 @@ fn Screen.set_mode(edit self, mode: Mode, is_on: Bool) {
 fn Screen.reset(edit self) {
   had_newline = @has(:newline)
   self = Screen(@columns, @rows, @is_in_pipeline)
+  @doubted_margins.clear()
   @set_mode(:newline, had_newline)
 }
 
@@ -248,7 +250,7 @@ fn Screen.reset(edit self) {
 fn Screen.soft_reset(edit self) {
   if @has(:insert) { @doubted_modes.push_unique(:insert) }
   if not @has(:autowrap) { @doubted_modes.push_unique(:autowrap) }
-  if (@top, @end) != (0, @rows) { @is_region_sure = false }
+  @doubt_region()
   @cursor.may_have_pen_of(Cursor {})
   @saved.cursor.may_have_pen_of(Cursor {})
   @last_saved.may_have_pen_of(Cursor {})
@@ -281,6 +283,7 @@ pub fn Screen.apply(edit self, action: Action) {
   }
 
   @ending = @ending_after(action)
+  if @needed_margin() is not none { @lose_track() }
   if @loss_from(action) is :everything or not @can_skip_report(action) { @lose_track() }
   if @has(:origin) and action.saves_cursor() { @has_saved_origin = true }
   if @has_saved_origin and action.restores_cursor() { @set_mode(:origin, true) }

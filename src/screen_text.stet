@@ -143,6 +143,7 @@ pub fn Screen.print(edit self, char: Char, shown: Style) {
   claim @cursor.pen == old @cursor.pen
 
   @ending = none
+  if @needed_margin() is not none { @lose_track() }
   if @can_place(char) {
     if widths.of(char) is :columns(width) { return @place(char, width, shown) }
     if @previous_column() is some(column) { @known.add_mark(@cursor.row, column, char) }

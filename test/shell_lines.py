@@ -183,6 +183,19 @@ def test_a_scrolling_region_that_was_set_before():
     window.expect(*expected[:2], *expected[3:], "after")
 
 
+def test_a_scrolling_region_after_a_resize():
+    # tmux only keeps its region if the height stays the same.
+    for rows, numbers in (("10", (1, 2, *range(8, 15))), ("11", range(5, 15))):
+        window = Window(r"""printf '\033[3;10r'; letters run sh -c 'echo line 1;
+            while [ "$(stty size)" = "10 60" ]; do sleep 0.02; done; seq -f "line %g" 2 14; pause'""")
+        window.expect("line 1")
+        tmux("resize-window", "-t", window.name, "-x", "50", "-y", rows)
+        expected = [f"line {number}" for number in numbers]
+        window.expect(*expected)
+        window.press("C-]")
+        window.wait_until(lambda: window.lines() == expected and window.is_plain())
+
+
 picks = {letter: ["#e02020" if letter == "a" else "#40b040"] * 3
          for letter in string.ascii_lowercase + string.digits}
 with open("profile.json", "w") as file:
