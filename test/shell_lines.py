@@ -196,6 +196,15 @@ def test_a_scrolling_region_after_a_resize():
         window.wait_until(lambda: window.lines() == expected and window.is_plain())
 
 
+def test_a_style_that_was_left_on():
+    window = Window(r"printf '\033[41m'; letters run sh -c 'echo alpha; pause'")
+    window.expect("alpha")
+    red, green = "\x1b[38;2;228;32;32m", "\x1b[38;2;64;176;64m"
+    assert window.styled("alpha") == f"{red}a{green}lph{red}a", window.lines("-e")
+    window.press("C-]")
+    window.wait_until(window.is_plain)
+
+
 picks = {letter: ["#e02020" if letter == "a" else "#40b040"] * 3
          for letter in string.ascii_lowercase + string.digits}
 with open("profile.json", "w") as file:
