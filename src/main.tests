@@ -10,6 +10,7 @@ import server/scenarios {
 
 import ./profile { Profile }
 import ./reference { ansi, meets_wcag }
+import ./style { Style }
 
 const sample_profile = `
   {"picks": {
@@ -175,6 +176,19 @@ test "a program is painted, switched, typed to, and gives its exit code" with sc
     process.type_text("!")
     expect process.wait_for_exit(5s) == 3
     expect Exec.calls == [["app", "--fast"]] and Exec.stdin_of(0) == "xy!"
+  })
+}
+
+test "a program looks the same, whatever style was left on before it" (left_on: Style)
+    with scenarios {
+  with_letters(() => {
+    Exec.register("app", Script { steps: [:stdout(ansi("ab␛[31mab"))] })
+    process = start_relay()
+    expect process.wait_for_exit(5s) == 0
+
+    var pane = tui.Pane.new(80, 24, 0)
+    _ = pane.push(style.transition(Style {}, left_on) + process.terminal_output())
+    expect pane.row(0) == screen_of(process).row(0)
   })
 }
 
