@@ -100,6 +100,16 @@ test "letters that aren't text are left alone" {
   expect relayed(text) == text
 }
 
+test "text in its background's color is left as it is" {
+  text = "␛[30;40mhunter2ab␛[31;41mab␛[0;38;2;0;0;0mab␛[m"
+  expect relayed(text, :direct) == text
+}
+
+test "text that's bold black on black, or only nearly black, is recolored" {
+  expect relayed(each("␛[1;30;40mab", "␛[0;38;2;1;1;1mab"), :direct)
+    .contains("␛[38;2;255;0;0ma␛[38;2;94;94;255mb")
+}
+
 test "a terminal that never answers still gets colors" {
   var mute = Overlay(sample_painter(:basic), columns, rows)
   mute.push("a")
