@@ -283,8 +283,8 @@ pub fn Painter.paint(self, char: Char, own: Style) -> Style {
     == (own.is_hidden, own.is_bold, own.effects)
   claim if own.underline is not :off { result.underline == own.underline }
 
-  // A hidden password stays hidden.
-  claim if own.is_hidden { result == own }
+  // A hidden password or a spoiler is left as it is.
+  claim if terms.is_hidden(@terminal, own) { result == own }
 
   if own.is_hidden or not @is_writing(char) { return own }
   base = highlights.marked(@terminal, own, @contrast)

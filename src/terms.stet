@@ -73,6 +73,24 @@ pub spec fn fill(terminal: Theme, shown: Style) -> Rgb? {
 // The cell has a background of its own, as a selection's does.
 pub spec fn is_filled(shown: Style) -> Bool { shown.is_reversed or shown.background != :usual }
 
+spec fn number_of(ink: Color) -> u8? {
+  match ink {
+    :basic(number) => number
+    :indexed(number) => number
+    :usual | :direct(_) => none
+  }
+}
+
+// The text is marked as hidden, or is in exactly its background's color, by number or as the
+// terminal shows them. Bold text in the first eight colors may be brightened, and so be seen.
+pub spec fn is_hidden(terminal: Theme, own: Style) -> Bool {
+  if own.is_hidden { return true }
+  if own.is_bold and number_of(own.foreground) is some(0..=7) { return false }
+  number_of(own.foreground) is some(number) and number_of(own.background) == number
+    or displayed(terminal, own.foreground, :foreground, false) is some(shade)
+      and displayed(terminal, own.background, :background, false) == shade
+}
+
 // Red, green, yellow, blue, magenta or cyan, or a bright form of one.
 spec fn is_named_hue(ink: Color) -> Bool {
   ink is :basic(1..=6 | 9..=14) or ink is :indexed(1..=6 | 9..=14)
