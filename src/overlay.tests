@@ -167,6 +167,11 @@ fn Bench.is_warning(self, own: tui.Style) -> Bool {
   number_of(ink) is some(1..=6 | 9..=14) or ink is not :usual and chroma(@seen(own).0) >= 0.07
 }
 
+fn Bench.is_hidden(self, own: tui.Style) -> Bool {
+  (ink, paper) = @seen(own)
+  ink == paper and not (own.bold and number_of(own.color) is some(0..=7))
+}
+
 fn Bench.is_marked(self, shown: tui.Style, own: tui.Style) -> Bool {
   shown.underline or color.distance(@seen(shown).1, @seen(own).1) >= 50
 }
@@ -192,6 +197,7 @@ fn Bench.check_rules(self) {
   for (char, shown, own) in @writing() {
     (ink, paper) = @seen(shown)
     (own_ink, own_paper) = @seen(own)
+    if @is_hidden(own) { expect shown == own }
     if ink != own_ink { expect @may_show(char, ink, paper) and not shown.dim }
     if paper != own_paper {
       expect not own.reverse and own.background is :usual
@@ -239,6 +245,8 @@ fn Bench.can_show(self, char: Char, is_bold: Bool, paper: Rgb) -> Bool {
 // Text that's left as the program drew it meets `check_rules`, but not this.
 fn Bench.check_all_is_painted(self) {
   for (char, shown, own) in @writing() {
+    if @is_hidden(own) { continue }
+
     (ink, paper) = @seen(shown)
     if @is_warning(own) { expect @is_marked(shown, own) }
     if sample_letters.get("{char}") is some(pick) and @can_show(char, own.bold, paper) {

@@ -213,6 +213,17 @@ fn Painter.is_writing(self, char: Char) -> Bool {
     or profile.is_letter_or_digit(char) and unicode.char_width(char) == 1
 }
 
+fn Painter.is_hidden(self, own: Style) -> Bool {
+  claim result == terms.is_hidden(@terminal, own)
+
+  number = own.foreground.index()
+  shade = @terminal.shade(own.foreground, :foreground)
+  may_brighten = own.is_bold and number is some(0..=7)
+  blends_in = number is not none and number == own.background.index()
+    or shade is not none and shade == @terminal.shade(own.background, :background)
+  own.is_hidden or blends_in and not may_brighten
+}
+
 spec fn keeps_color(own: Style, shown: Style) -> Bool {
   shown.foreground == own.foreground
     and (shown.background == own.background or not own.is_reversed)
@@ -231,7 +242,7 @@ pub fn Painter.paint(self, char: Char, own: Style) -> Style {
 
   // A kept letter is recolored whenever the terminal has a color that would do.
   claim if pick_for(@letters, char) is some(pick)
-      and not own.is_hidden
+      and not terms.is_hidden(@terminal, own)
       and fill(@terminal, result) is some(paper)
       and @can_show(own.is_bold, pick, paper) {
     is_legible(@terminal, result, @contrast) and is_true_to(@terminal, result, pick)
@@ -239,14 +250,14 @@ pub fn Painter.paint(self, char: Char, own: Style) -> Style {
 
   // With true color, a pick that can be read as it is gets exactly its own color.
   claim if pick_for(@letters, char) is some(pick)
-      and not own.is_hidden
+      and not terms.is_hidden(@terminal, own)
       and needs_no_fitting(@terminal, own, result, pick, @contrast) {
     strokes(result) == :direct(pick)
   }
 
   // With fewer colors, such a pick gets the closest that would do.
   claim if pick_for(@letters, char) is some(pick)
-      and not own.is_hidden
+      and not terms.is_hidden(@terminal, own)
       and not terms.may_be_faint(@terminal, own)
       and fill(@terminal, result) is some(paper)
       and has_contrast(pick, paper, @contrast) {
@@ -256,7 +267,7 @@ pub fn Painter.paint(self, char: Char, own: Style) -> Style {
   // A selection keeps its background, and a warning gains one or is underlined.
   claim if is_filled(own) { fill(@terminal, result) == fill(@terminal, own) }
   claim if terms.is_writing(@letters, char)
-      and not own.is_hidden
+      and not terms.is_hidden(@terminal, own)
       and terms.is_colored(@terminal, own) {
     terms.is_marked(@terminal, own, result)
   }
@@ -286,7 +297,7 @@ pub fn Painter.paint(self, char: Char, own: Style) -> Style {
   // A hidden password or a spoiler is left as it is.
   claim if terms.is_hidden(@terminal, own) { result == own }
 
-  if own.is_hidden or not @is_writing(char) { return own }
+  if @is_hidden(own) or not @is_writing(char) { return own }
   base = highlights.marked(@terminal, own, @contrast)
   @recolored(base, @color_of(char) else return base) else base
 }

@@ -36,6 +36,21 @@ test "a selection in reverse video keeps its bar" {
     == Style { foreground: navy, background: :basic(3) }
 }
 
+test "text is hidden by its numbers or by how they're shown, whatever else its style has" {
+  (foreground, background) = each(
+    (Color.basic(9), Color.indexed(9)),
+    (Color.indexed(196), Color.direct(hex(0xff0000))),
+    (Color.indexed(16), Color.usual),
+    (Color.usual, Color.basic(7)),
+  )
+
+  var custom = sample_painter()
+  _ = custom.terminal.shades.swap_remove(:numbered(9))
+  (is_bold, is_dim, is_reversed) = (each(true, false), each(true, false), each(true, false))
+  own = Style { foreground, background, is_bold, is_dim, is_reversed }
+  expect custom.paint('a', own) == own
+}
+
 test "faint text stays fainter" {
   expect painter.paint('7', Style { is_dim: true }) == Style { foreground: :direct(hex(0xa6a600)) }
 }
