@@ -414,12 +414,13 @@ fn Overlay.redraws_all_for(self, next: Token?) -> Bool {
 
 fn Overlay.needs_cursor_for(self, next: Token?) -> Bool {
   if not @model.needs_report() { return false }
-  if @detour is not none or @model.needed_margin() is not none { return true }
+  if @detour is not none { return true }
 
   // A resize during a pause would lose the screen, if the cursor's row weren't known.
   token = next else return @needs_repaint or @model.doubt is some(:moved | :wrapped | :tabbed)
   if printed_by(token) is some(char) { return not @model.continues_cluster(char) }
   @needs_repaint and @is_time_to_repaint(next)
+    or @model.needed_margin() is not none
     or actions.of(token).any(action => not @model.can_skip_report(action))
 }
 

@@ -436,6 +436,7 @@ test "output that once went wrong" {
         "␛[31m␛[?1048laz",
         "␛[31m␛7␛[m␛[?1048h␛8az",
         "␛[20h␛cz\nab",
+        "␛[2;3r0123456789a␛[?1049l👩\u{200d}🚀",
         "0123456789ab␛[1;10H7\u{fe0f}\r",
       )
     )

@@ -39,7 +39,7 @@ fn Screen.column_before(self, after: Int) -> Int? {
 
 // Whether it's certain where this character would go.
 pub fn Screen.can_place(self, char: Char) -> Bool {
-  if @doubt is not none or @cursor.wrap is :unsure { return false }
+  if @doubt is not none or @cursor.wrap is :unsure or @needed_margin() is not none { return false }
   match widths.of(char) {
     :columns(width) => not @overflows(width)
       or not @has(:insert) and width <= if @has(:autowrap) { @columns } else { 1 }
@@ -143,7 +143,6 @@ pub fn Screen.print(edit self, char: Char, shown: Style) {
   claim @cursor.pen == old @cursor.pen
 
   @ending = none
-  if @needed_margin() is not none { @lose_track() }
   if @can_place(char) {
     if widths.of(char) is :columns(width) { return @place(char, width, shown) }
     if @previous_column() is some(column) { @known.add_mark(@cursor.row, column, char) }
@@ -154,7 +153,7 @@ pub fn Screen.print(edit self, char: Char, shown: Style) {
       @known.cover(@cursor.row, first, @columns)
     }
 
-    if @has(:insert) { @known = Grid.unknown(@rows) }
+    if @has(:insert) or @needed_margin() is not none { @known = Grid.unknown(@rows) }
     @begin_cluster(char)
   } else {
     @lose_track()
