@@ -110,6 +110,15 @@ test "text that's bold black on black, or only nearly black, is recolored" {
     .contains("␛[38;2;255;0;0ma␛[38;2;94;94;255mb")
 }
 
+test "a warning in a color that the terminal doesn't report is underlined, and not tinted" {
+  // xterm's 196 is a red, and its 244 is a gray.
+  number = each(196, 244)
+  var bench = Bench()
+  bench.write(ansi("␛]4;{number};rgb:ff/20/20\u{7}␛[38;5;{number}mabort␛[m"))
+  expect bench.writing().count(((_, shown, _)) => shown.underline and shown.background is :usual)
+    == 5
+}
+
 test "a terminal that never answers still gets colors" {
   var mute = Overlay(sample_painter(:basic), columns, rows)
   mute.push("a")
