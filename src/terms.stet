@@ -96,10 +96,12 @@ spec fn is_named_hue(ink: Color) -> Bool {
   ink is :basic(1..=6 | 9..=14) or ink is :indexed(1..=6 | 9..=14)
 }
 
-// The program's text is in a color that could be a warning. A color that the terminal doesn't
-// report may be neither this nor `is_plain`.
+// The program's text is in a color that could be a warning. Any from 16 up could, if it isn't
+// known. An unknown black, white or gray below those is neither this nor `is_plain`.
 pub spec fn is_colored(terminal: Theme, own: Style) -> Bool {
   is_named_hue(strokes(own))
+    or strokes(own) is :indexed(16..=255)
+      and displayed(terminal, strokes(own), :foreground, false) is none
     or strokes(own) != :usual
       and displayed(terminal, strokes(own), :foreground, false) is some(shade)
       and chroma(shade) >= 0.07
