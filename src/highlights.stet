@@ -27,7 +27,11 @@ pub fn signal(terminal: Theme, own: Style) -> Rgb? {
 
   shade = try likely_shade(terminal, own.ink())
   is_named_hue = own.ink().index() is some(1..=6 | 9..=14)
-  if is_named_hue or shade.lab().chroma() >= min_signal_chroma { shade } else { none }
+
+  // One from 16 up is only unknown once a program has changed it, and then it may be anything.
+  is_unknown = own.ink() is :indexed(16..=255) and terminal.shade(own.ink(), :foreground) is none
+  is_colorful = shade.lab().chroma() >= min_signal_chroma
+  if is_named_hue or is_unknown or is_colorful { shade } else { none }
 }
 
 // Whether the program plays this text down, as it might a hint or a comment.
