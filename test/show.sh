@@ -19,3 +19,12 @@ mv .config/letters/profile.json dotfiles
 ln -s "$PWD/dotfiles/profile.json" .config/letters/profile.json
 is_refused show
 "$PROGRAM" --profile dotfiles/profile.json show | diff - out
+
+for target in "$PWD/dotfiles/profile.json" ../../dotfiles/profile.json ../../dotfiles/missing.json; do
+  ln -sf "$target" .config/letters/profile.json
+  is_refused show
+  is_refused forget a
+  is_refused run true
+  is_refused --profile .config/letters/profile.json show
+done
+"$PROGRAM" --profile dotfiles/profile.json show | diff - out
