@@ -17,9 +17,19 @@ fn decode(saved: [u8]) -> Profile {
   json.decode_strict<Profile>(saved) catch e { fail error.other("the profile is damaged: {e}") }
 }
 
+// The limits deny a link that leaves its folder, with advice that's only of use to a programmer.
+fn with_advice(denial: io.Error) -> error.Error {
+  error.other("{denial} (if it's a link, name the file that it leads to with --profile)")
+}
+
 // Someone who hasn't picked yet has an empty profile.
 pub fn load(path: Path) -> Profile {
-  saved = io.read(path) catch io.Error { reason: :missing, .. } { return Profile() }
+  saved = io.read(path) catch e {
+    if e.reason is :missing { return Profile() }
+    if e.reason is :denied { fail with_advice(e) }
+    fail e
+  }
+
   decode(saved)
 }
 
@@ -30,7 +40,10 @@ pub fn change(path: Path, changes: [Change]) -> Profile {
     latest = if saved is some(bytes) { decode(bytes) } else { Profile() }
     for each_change in changes { latest.apply(each_change) }
     "{json.pretty(json.encode(latest))}\n".into_bytes()
-  })
+  }) catch io.Error(e) {
+    if e.reason is :denied { fail with_advice(e) }
+    fail e
+  }
 
   latest
 }
