@@ -47,8 +47,7 @@ pub fn Plan.start(self, columns: Length, rows: Length) -> exec.StartResult {
     parent_death_signal: :hup,  // An editor can then save its work.
   }
 
-  // std/children only types at a terminal that starts as the child's input, so a shell swaps the
-  // pipe in.
+  // The terminal starts as the child's input, and a shell then swaps the pipe in.
   var words = @words
   if @piped_input is some(pipe) {
     options.extra_fds = [pipe]

@@ -460,6 +460,7 @@ pub fn Overlay.advance(edit self, can_ask: Bool) -> Batch? {
   claim @out.size() == 0
   claim never uses Output.insert except [redraw.cells, redraw.wrap_with, redraw.move_cursor]
   claim never uses redraw.cells except [Overlay.repaint, Overlay.repeat]
+  claim never uses redraw.wrap_with except [Overlay.print]
 
   // In the end, nothing is kept back but the start of a sequence or of a character.
   claim if result is none {

@@ -203,8 +203,7 @@ fn run_raw(plan: Plan, painter: Painter, key: SwitchKey) -> exec.ExitStatus? {
     last_input_at: Clock.monotonic(),
   }
 
-  // The overlay can't see a style that was left on, and takes the program to begin in the plain
-  // one.
+  // The overlay can't see a style that was left on, so the program begins in the plain one.
   plan.real_terminal.write("\u{1b}[m")
   session.show()
   found = session.painting.terminal()
