@@ -1,35 +1,31 @@
 # Notes
 
 ## Open questions
-- **What's the hue of a color that the terminal doesn't report?** It can't be known, so such text is
-  underlined and never tinted, even if the theme happens to be xterm's. `--xterm-colors` gives it
-  xterm's tints.
-- **Which color does bold text stand for?** Some terminals show colors 0 to 7 as 8 to 15 in bold, and
-  on Solarized those have other hues. The tint follows the color that the program named.
-- **What if something else writes to the terminal?** That's only noticed if it leaves the cursor
-  somewhere new. Whole lines on a full screen don't, and the next redraw then puts old letters over
-  them, which breaks rule 1. The only sure cure is never to redraw, which would give up rule 5.
-- **May `run` reset the terminal as it starts?** It doesn't, and takes it to have no scrolling region
-  and no style set. A region that's already there breaks rule 1 at a switch, and a style breaks rules
-  2 and 5. A reset would undo what the user had set up.
-- **Is text in its background's color meant to be hidden?** Its kept letters are made legible, as in
-  a spoiler that's black on black. Only text that's marked as hidden is left alone.
-- **Should Ctrl-Z suspend `letters` too?** It doesn't, except for a job in a shell that runs inside
-  it. A program that stops is continued at once, even after `kill -STOP`.
-- **Who gets keys that the program never reads?** They're lost when it ends, as with ssh, so a
-  command that's typed ahead doesn't reach the shell. Not reading them would disable the switch key.
+- **What do colors 0, 7, 8 and 15 look like, if the terminal doesn't report them?** They're taken for
+  black, white and grays, so they aren't underlined. Nor are they known to match the usual background,
+  so black text on a black terminal is revealed there, unless `--xterm-colors` is given.
+- **May `run` turn origin mode off as it starts?** It doesn't. If that mode was left on in tmux, with a
+  region that starts below the first row, finding the region moves the cursor down, which breaks rule 1.
+- **What if a terminal's cursor moves don't stop at its margins?** Then a region from before `run`
+  isn't found, and a switch can break rule 1. Only tmux has been tried.
+- **Is an instant without carriage returns acceptable?** Stet's raw mode turns them off, and `run` turns
+  them on again. A pipeline's line that ends in those microseconds, as `run` starts or is continued,
+  pushes the next one to the right, which breaks rule 10.
 
 ## Rules that must always hold
 1. The text that a program shows, and where it shows it, never change.
 2. Every letter that's recolored meets my chosen contrast against the background that it's really on.
 3. A letter only gets a color that I picked for it consistently. Any other keeps the program's color.
-4. A program's warnings and selections still stand out.
+4. A program's warnings and selections still stand out. A visible warning never loses its color
+   without gaining a mark.
 5. Switching the overlay off gives me the program's own styling back, exactly, unless that might
    move the text. Then the text wins.
 6. The program gets everything that I type, apart from the switch key, and nothing that I didn't.
 7. A pick that I've made is never lost, unless I ask for that.
 8. The background that stands for a program's color has that color's hue, whatever my theme.
 9. A letter is never recolored in a hue that I didn't pick for it.
+10. A pipeline's errors on the main screen read as they would without `letters`, switch or no switch.
+11. Text that the program hid stays hidden.
 
 ## Other rules
 - Distance, hue and chroma are Oklab's.
@@ -52,6 +48,9 @@
   least 0.025. That's a mix of its color with the background, or failing that with a gray that's as
   light. It's underlined instead if it has a background already, if no such tint would be noticed and
   leave it readable, or if there are only 16 colors.
+- Text in an unreported color is underlined, and never tinted. Colors 16 to 255 are taken to be
+  xterm's until a program changes them.
+- Bold text's tint follows the color that was named, even if the terminal brightens it.
 - Spaces, borders, symbols outside ASCII, and wide letters that aren't kept are never restyled.
 - Letters in dim or gray text get a fainter shade of their color, which still meets the contrast.
   With true color, it fades toward gray if fading toward its background would spoil its hue.
@@ -68,6 +67,14 @@
   - Repeats of a letter that reach the end of a line in insert mode.
   - A screen that gets a sequence or a character that the overlay can't follow while a switch would
     have to wait (below).
+- A socket counts as a pipe, and a file or /dev/null doesn't. Without a pipe, another process's line
+  feed doesn't return to the left margin.
+- On a pipeline's main screen, letters keep the colors that they were printed in, even after a pager,
+  a picture or a change of theme. A letter that wraps a tinted line stays in the program's style. Only
+  a letter whose repeats (ESC [ b) come after a pause is sent again, as rule 1 needs in tmux.
+- In a pipeline, keys and signals wait while the terminal isn't taking output.
+- A scrolling region from before `run` stays as it is. If a resize leaves a region in doubt while the
+  cursor is in the last column, the letters on the screen keep their colors.
 - After a full-screen program, the earlier lines get their colors back only if the terminal is seen
   to put its cursor back. Otherwise they stay in the program's colors.
 - A character that's newer than Unicode 11 is never recolored, since a terminal may not know its width.
@@ -83,5 +90,7 @@
 - The terminal is taken to use UTF-8, and to give East Asian "ambiguous" characters one column.
 - SIGUSR1 switches the overlay too. Switching it on asks for the terminal's colors again, so do that
   after changing the theme. The switch key does nothing inside a bracketed paste.
+- A program that stops is continued at once, even after `kill -STOP`.
+- All that a program writes to its terminal is shown, even if it had closed it for a while.
 - `run` exits with the program's code, 128 plus its signal, 127 if it's missing or 126 if it can't
   start. If `letters` is told to stop, the program gets SIGHUP and three seconds.
