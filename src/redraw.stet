@@ -66,7 +66,13 @@ pub fn can_put_cursor_back(model: Screen) -> Bool {
       or model.ending is not none)
 }
 
-pub fn is_possible(model: Screen) -> Bool { not model.is_shared() and can_put_cursor_back(model) }
+pub fn is_possible(model: Screen) -> Bool {
+  claim if model.doubt is none and model.cursor.has_sure_look() and model.cursor.wrap is :clear {
+    result == not model.is_shared()
+  }
+
+  not model.is_shared() and can_put_cursor_back(model)
+}
 
 // The terminal's own way to save the cursor isn't used, since the program may be using it.
 pub fn cells(edit out: Output, model: Screen, places: [Place]) {
