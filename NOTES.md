@@ -1,16 +1,10 @@
 # Notes
 
 ## Open questions
-- **What do colors 0, 7, 8 and 15 look like, if the terminal doesn't report them?** They're taken for
-  black, white and grays, so they aren't underlined. Nor are they known to match the usual background,
-  so black text on a black terminal is revealed there, unless `--xterm-colors` is given.
-- **May `run` turn origin mode off as it starts?** It doesn't. If that mode was left on in tmux, with a
-  region that starts below the first row, finding the region moves the cursor down, which breaks rule 1.
-- **What if a terminal's cursor moves don't stop at its margins?** Then a region from before `run`
-  isn't found, and a switch can break rule 1. Only tmux has been tried.
-- **Is an instant without carriage returns acceptable?** Stet's raw mode turns them off, and `run` turns
-  them on again. A pipeline's line that ends in those microseconds, as `run` starts or is continued,
-  pushes the next one to the right, which breaks rule 10.
+- **Does colored text that the program underlined get a backing, if no tint will do?** It doesn't. The
+  ticket's "a tint stays and there's no backing" is read as covering all such text.
+- **Should `preview` bring back a style that was left on before it?** It resets the style, as `run`
+  does, since it couldn't otherwise draw what `run` would, and few terminals can report one.
 
 ## Rules that must always hold
 1. The text that a program shows, and where it shows it, never change.
@@ -26,6 +20,11 @@
 9. A letter is never recolored in a hue that I didn't pick for it.
 10. A pipeline's errors on the main screen read as they would without `letters`, switch or no switch.
 11. Text that the program hid stays hidden.
+12. With `--backing`, true color and a contrast up to 4.5, every kept letter in plain text on a known
+    background is within 0.15 of its pick.
+13. A backed letter meets my contrast against its backing, and a warning still has its mark.
+14. A backing never spreads to other cells.
+15. `preview` names exactly the colors that `run` draws.
 
 ## Other rules
 - Distance, hue and chroma are Oklab's.
@@ -50,7 +49,22 @@
   leave it readable, or if there are only 16 colors.
 - Text in an unreported color is underlined, and never tinted. Colors 16 to 255 are taken to be
   xterm's until a program changes them.
-- Bold text's tint follows the color that was named, even if the terminal brightens it.
+- Colors 0, 7, 8 and 15 are taken for black, white and grays if they aren't reported, so they aren't
+  underlined. Nor are they known to match the usual background, unless `--xterm-colors` is given.
+- Bold text's tint follows the color that was named, even if the terminal brightens it. So does a bold
+  letter's distance from its pick, though both of its forms need the contrast on a backing.
+- A kept letter is off color if, without `--backing`, it isn't recolored or is more than 0.15 from its
+  pick. With that option it gets the color that `--contrast 1` gives it in plain text of its weight, on
+  the pure gray nearest the terminal's background on which that has the contrast. Distances are
+  rounded to thousandths, and the darker gray wins a tie.
+- If no gray will do, the backing is black or white, whichever contrasts more with the pick, and the
+  letter is fitted to it. A letter that would still be off color gets no backing.
+- With 256 colors, a backing is one of colors 16 to 255 that's a pure gray on this terminal. The
+  darkest and the lightest of those serve as black and white.
+- In colored text, a backing replaces its letter's tint, and the letter is underlined as if no tint
+  would do. A backing follows a tint's rules at a switch, at a change of theme and in a pipeline.
+- `preview` goes by the same options and reports as `run`. If its output isn't a terminal, it asks
+  nothing and writes no styles. It exits with 1 if no letter is kept or the background is unknown.
 - Spaces, borders, symbols outside ASCII, and wide letters that aren't kept are never restyled.
 - Letters in dim or gray text get a fainter shade of their color, which still meets the contrast.
   With true color, it fades toward gray if fading toward its background would spoil its hue.
@@ -75,6 +89,11 @@
 - In a pipeline, keys and signals wait while the terminal isn't taking output.
 - A scrolling region from before `run` stays as it is. If a resize leaves a region in doubt while the
   cursor is in the last column, the letters on the screen keep their colors.
+- `run` turns off origin mode that was left on, and leaves the cursor where it was.
+- A region from before `run` isn't found on a terminal whose cursor moves don't stop at its margins,
+  and a switch can then move the text.
+- A pipeline's line that ends in the microseconds while raw mode is being set, as `run` starts or is
+  continued, pushes the next one to the right.
 - After a full-screen program, the earlier lines get their colors back only if the terminal is seen
   to put its cursor back. Otherwise they stay in the program's colors.
 - A character that's newer than Unicode 11 is never recolored, since a terminal may not know its width.
