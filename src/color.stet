@@ -61,6 +61,11 @@ pub fn Rgb.is_legible_on(self, background: Rgb, contrast: Contrast) -> Bool {
   100 * front >= contrast.units * back or 100 * back >= contrast.units * front
 }
 
+// Whether this color contrasts more with `dark` than with `light`.
+pub fn Rgb.stands_out_more_on(self, dark: Rgb, light: Rgb) -> Bool {
+  i128(@brightness()) * @brightness() > i128(dark.brightness()) * light.brightness()
+}
+
 // A color in Oklab, where equal distances look about equally different.
 pub data Lab { lightness: F64, a: F64, b: F64 }
 

@@ -113,11 +113,16 @@ pub fn marked(terminal: Theme, own: Style, contrast: Contrast) -> Style {
     return Style { ..own, background: tint }
   }
 
-  var underlined = own
-  if own.underline is :off { underlined.underline = :single }
+  underlined(terminal, own)
+}
+
+// The mark for colored text that isn't tinted.
+pub fn underlined(terminal: Theme, own: Style) -> Style {
+  var shown = own
+  if own.underline is :off { shown.underline = :single }
   if own.underline_color is :usual and terminal.palette is not :basic {
-    underlined.underline_color = own.ink()
+    shown.underline_color = own.ink()
   }
 
-  underlined
+  shown
 }

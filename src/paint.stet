@@ -1,10 +1,10 @@
 // Decides the style that each character is shown in while the overlay is on.
 import unicode
-import ./color { Contrast, Percent, Rgb, has_contrast, hue_gap }
+import ./color { Contrast, Percent, Rgb, distance, has_contrast, hue_gap }
 import ./highlights
 import ./profile { Letter }
 import ./style { Color, Style }
-import ./terms { displayed, fill, is_filled, pick_for, strokes }
+import ./terms { displayed, fill, is_backed, is_filled, pick_for, strokes }
 import ./theme { Theme }
 
 // How far a letter fades toward its background, in text that the program plays down.
@@ -15,7 +15,12 @@ const max_letter_hue_gap = 45.0
 // Anything less colorful than this is a gray, which any letter may be shown in.
 const gray_chroma = 0.04
 
-pub data Painter { letters: Map<Letter, Rgb>, terminal: Theme, contrast: Contrast }
+pub data Painter {
+  letters: Map<Letter, Rgb>,
+  terminal: Theme,
+  contrast: Contrast,
+  uses_backing: Bool = false,
+}
 
 // Both of a style's colors are known and have this contrast, however the terminal treats bold text.
 spec fn is_legible(terminal: Theme, shown: Style, contrast: Contrast) -> Bool {
@@ -184,17 +189,85 @@ fn Painter.recolored(self, base: Style, pick: Rgb) -> Style? {
     @is_closest(strokes(shown), pick, base.is_bold, pick, paper)
   }
 
-  backing = if base.is_reversed { base.foreground } else { base.background }
-  paper = try @terminal.shade(backing, if base.is_reversed { :foreground } else { :background })
+  filling = if base.is_reversed { base.foreground } else { base.background }
+  paper = try @terminal.shade(filling, if base.is_reversed { :foreground } else { :background })
   fading: Percent = if highlights.is_faint(@terminal, base) { fade } else { 0 }
   ink = try @fit(pick, fading, base.is_bold, paper)
 
   // The usual text color can only fill a cell in reverse video. Dimming would spoil the contrast.
-  if base.is_reversed and backing is :usual {
+  if base.is_reversed and filling is :usual {
     Style { ..base, background: ink, is_dim: false }
   } else {
-    Style { ..base, foreground: ink, background: backing, is_reversed: false, is_dim: false }
+    Style { ..base, foreground: ink, background: filling, is_reversed: false, is_dim: false }
   }
+}
+
+// Whether a letter in this color is as close to its pick as two picks have to be.
+pub fn Painter.is_on_color(self, ink: Color, pick: Rgb) -> Bool {
+  claim result == terms.is_on_color(@terminal, Style { foreground: ink }, pick)
+
+  ink is not :usual
+    and @terminal.shade(ink, :foreground) is some(shade)
+    and (shade == pick or distance(shade, pick) <= profile.tolerance)
+}
+
+// Returns a color for a letter and a gray to put behind it, or none if the terminal has no such
+// pair.
+fn Painter.ink_and_backing(self, pick: Rgb, is_bold: Bool, paper: Rgb) -> (Color, Color)? {
+  claim if result is some((ink, backing)) {
+    ink is not :usual
+      and backing is not :usual
+      and displayed(@terminal, backing, :background, false) is some(gray)
+      and terms.has_no_hue(gray)
+      and @allows(ink, is_bold, pick, gray)
+      and if has_contrast(pick, gray, @contrast) { @is_closest(ink, pick, is_bold, pick, gray) }
+  }
+
+  claim if @terminal.palette is :direct and result is some((ink, backing)) {
+    backing is :direct(gray) and if has_contrast(pick, gray, @contrast) { ink == :direct(pick) }
+  }
+
+  claim if @terminal.palette is :direct and @contrast <= 4.50 {
+    result is some((ink, _)) and ink == :direct(pick)
+  }
+
+  truest = try Painter { ..self, contrast: 1.00 }.fit(pick, 0, is_bold, paper)
+  grays = @terminal.grays()
+  usable = grays.filter(((_, shade)) => @can_use(truest, is_bold, pick, shade))
+
+  // Every color has a contrast of 4.5 with black or with white.
+  prove if @terminal.palette is :direct and @contrast <= 4.50 {
+    truest == :direct(pick)
+      and (has_contrast(pick, color.black, @contrast) or has_contrast(pick, color.white, @contrast))
+      and (usable.has((:direct(color.black), color.black))
+        or usable.has((:direct(color.white), color.white)))
+  }
+
+  if usable.min_by(((_, shade)) => (distance(shade, paper), shade.red)) is some((nearest, _)) {
+    return (truest, nearest)
+  }
+
+  darkest = try grays.min_by(((_, shade)) => shade.red)
+  lightest = try grays.max_by(((_, shade)) => shade.red)
+  (backing, shade) = if pick.stands_out_more_on(darkest.1, lightest.1) { darkest } else { lightest }
+  (try @fit(pick, 0, is_bold, shade), backing)
+}
+
+// Puts a letter on a gray backing. Returns none if its text can't have one, or if it would still be
+// off color.
+fn Painter.backed(self, own: Style, pick: Rgb) -> Style? {
+  if own.has_background() or highlights.is_faint(@terminal, own) { return none }
+
+  // A backing leaves the underline as a warning's only mark, so the program mustn't be using it.
+  is_warning = highlights.signal(@terminal, own) is not none
+  if is_warning and own.underline is not :off { return none }
+
+  paper = try @terminal.shade(:usual, :background)
+  (ink, backing) = try @ink_and_backing(pick, own.is_bold, paper)
+  if not @is_on_color(ink, pick) { return none }
+
+  base = if is_warning { highlights.underlined(@terminal, own) } else { own }
+  Style { ..base, foreground: ink, background: backing }
 }
 
 fn Painter.color_of(self, char: Char) -> Rgb? {
@@ -279,14 +352,48 @@ pub fn Painter.paint(self, char: Char, own: Style) -> Style {
 
   // Plain text is never made to look like a warning, and spaces and borders aren't touched.
   claim if terms.is_plain(@terminal, own) {
-    result.underline == own.underline and fill(@terminal, result) == fill(@terminal, own)
+    result.underline == own.underline
+      and (fill(@terminal, result) == fill(@terminal, own) or is_backed(@terminal, own, result))
   }
 
   claim if not terms.is_writing(@letters, char) { result == own }
 
   // A background that stands for the program's color has that color's hue.
-  claim if not is_filled(own) and is_filled(result) {
+  claim if not is_filled(own) and is_filled(result) and not is_backed(@terminal, own, result) {
     not result.is_reversed and terms.shows_hue_of(@terminal, result.background, own.foreground)
+  }
+
+  // A backing has to be asked for, and its letter is always legible and close to its pick.
+  claim if is_backed(@terminal, own, result) {
+    @uses_backing
+      and is_legible(@terminal, result, @contrast)
+      and pick_for(@letters, char) is some(pick)
+      and terms.is_on_color(@terminal, result, pick)
+  }
+
+  // Text that's played down gets none, and nor does any on an unknown background.
+  claim if is_backed(@terminal, own, result) {
+    @terminal.shades.has(:background)
+      and not own.is_dim
+      and not (terms.is_plain(@terminal, own) and terms.may_be_faint(@terminal, own))
+  }
+
+  // A gray says nothing of a warning, so a backed one gains an underline that it didn't have.
+  claim if is_backed(@terminal, own, result) and terms.is_colored(@terminal, own) {
+    own.underline is :off and result.underline is not :off
+  }
+
+  // With backings, true color and a contrast up to 4.5, no letter in plain text is off color.
+  claim if @uses_backing
+      and @terminal.palette is :direct
+      and @contrast <= 4.50
+      and @terminal.shades.has(:background)
+      and terms.is_plain(@terminal, own)
+      and not (is_filled(own)
+        or terms.is_hidden(@terminal, own)
+        or terms.may_be_faint(@terminal, own))
+      and pick_for(@letters, char) is some(pick) {
+    terms.is_on_color(@terminal, result, pick)
   }
 
   // No text is hidden, and none loses its bold, italics, underline or other effects.
@@ -299,5 +406,24 @@ pub fn Painter.paint(self, char: Char, own: Style) -> Style {
 
   if @is_hidden(own) or not @is_writing(char) { return own }
   base = highlights.marked(@terminal, own, @contrast)
-  @recolored(base, @color_of(char) else return base) else base
+  pick = @color_of(char) else return base
+  fitted = @recolored(base, pick)
+  if @uses_backing and not (fitted is some(shown) and @is_on_color(shown.ink(), pick)) {
+    if @backed(own, pick) is some(backed) { return backed }
+  }
+
+  fitted else base
+}
+
+// Asking for backings changes nothing but the letters that get one, which were off color.
+pub proof fn only_off_color_letters_change(painter: Painter, char: Char, own: Style) {
+  claim if painter.paint(char, own) returns shown {
+    if Painter { ..painter, uses_backing: false }.paint(char, own) returns unbacked {
+      shown == unbacked
+        or is_backed(painter.terminal, own, shown)
+          and pick_for(painter.letters, char) is some(pick)
+          and (keeps_color(own, unbacked)
+            or not terms.is_on_color(painter.terminal, unbacked, pick))
+    }
+  }
 }

@@ -1,8 +1,8 @@
 import random
 import ./color { distance }
 import ./reference {
-  are_hues_within, chroma, dark_theme, hex, light_theme, meets_wcag, random_shade, random_theme,
-  sample_painter, ubuntu_theme,
+  are_hues_within, backing_painter, chroma, dark_theme, hex, light_theme, meets_wcag, random_shade,
+  random_theme, sample_painter, ubuntu_theme,
 }
 import ./theme { Palette }
 
@@ -176,4 +176,158 @@ test "with true color, a letter is true to its pick wherever any color is legibl
   } else {
     expect shown == own
   }
+}
+
+fn Painter.without_backing(self) -> Painter { Painter { ..self, uses_backing: false } }
+
+fn in_color(ink: u32) -> Style { Style { foreground: :direct(hex(ink)) } }
+
+fn on_backing(ink: u32, backing: u32) -> Style {
+  Style { ..in_color(ink), background: :direct(hex(backing)) }
+}
+
+const on_white = backing_painter(light_theme())
+
+test "on white, only the letters that would be off color get a backing" {
+  expect "Iy, axk".char_list().map(char => on_white.paint(char, Style {})) == [
+    on_backing(0xffffff, 0x767676),
+    on_backing(0xf0e040, 0x616161),
+    Style {},
+    Style {},
+    in_color(0xe02020),
+    in_color(0x000000),
+    Style {},
+  ]
+
+  expect on_white.without_backing().shades_of("Iy") == [hex(0x757575), hex(0x7f7722)]
+}
+
+test "with 256 colors, a backing is one of the grays from 16 up" {
+  custom = backing_painter(light_theme(:indexed))
+  expect custom.shades_of("I") == [color.white]
+  expect custom.paint('I', Style {}).background == :indexed(243)
+  expect custom.paint('y', Style {})
+    == Style { foreground: :indexed(220), background: :indexed(59) }
+}
+
+test "if no gray will do, a letter is fitted to black or white, unless it's still off color" {
+  expect "abrx".char_list().map(char => backing_painter(dark_theme(), 7.00).paint(char, Style {}))
+    == [
+      in_color(0xff5f5f),
+      on_backing(0x2040d0, 0xf4f4f4),
+      on_backing(0xb11616, 0xffffff),
+      on_backing(0x000000, 0x959595),
+    ]
+
+  strictest = backing_painter(dark_theme(), 21.00)
+  expect strictest.paint('x', Style {}) == on_backing(0x000000, 0xffffff)
+  expect strictest.paint(each('a', 'b', 'r'), Style {}) == in_color(0xffffff)
+}
+
+test "in a warning, a backing replaces the tint and brings an underline" {
+  warning = Style { foreground: :basic(1) }
+  tint = Color.direct(hex(0xf8d9d9))
+  expect on_white.paint('i', warning)
+    == Style { ..on_backing(0xffffff, 0x767676), underline: :single, underline_color: :basic(1) }
+  expect on_white.paint(each('a', 'x'), warning).background == tint
+  expect on_white.paint('i', Style { ..warning, underline: :single })
+    == Style { ..in_color(0x636363), background: tint, underline: :single }
+}
+
+test "text that's hidden, dim, gray, reversed, filled or an underlined warning gets no backing" {
+  own = each(
+    Style { is_hidden: true },
+    Style { foreground: :basic(15) },
+    Style { is_dim: true },
+    Style { foreground: :basic(8) },
+    Style { is_reversed: true },
+    Style { background: :basic(7) },
+    Style { foreground: :basic(1), underline: :curly },
+  )
+
+  char = each('i', 'x')
+  expect on_white.paint(char, own) == on_white.without_backing().paint(char, own)
+}
+
+test "nothing is backed on an unknown background" {
+  expect backing_painter(Theme(:direct)).paint('i', Style {}) == Style {}
+}
+
+test "a bold letter's backing suits its bright form too" {
+  custom = backing_painter(dark_theme(:indexed))
+  expect custom.paint('x', Style {}) == Style { foreground: :indexed(0), background: :indexed(243) }
+  expect custom.paint('x', Style { is_bold: true })
+    == Style { foreground: :indexed(16), background: :indexed(231), is_bold: true }
+}
+
+// A plain model of the ticket's rules for text that may have a backing. It returns the letter's
+// color and the backing's shade.
+fn modeled_backing(unbacked: Painter, own: Style) -> (Color, Rgb)? {
+  pick = unbacked.letters["a"]
+  seen = unbacked.terminal
+  if unbacked.paint('a', own).foreground != own.foreground
+      and distance(unbacked.shades_of("a", own)[0], pick) <= 150 {
+    return none
+  }
+
+  plain = Style { is_bold: own.is_bold }
+  var ink = Painter { ..unbacked, contrast: 1.00 }.paint('a', plain).foreground
+  bright: Color = if own.is_bold and ink is :indexed(n) and n < 8 { :indexed(n + 8) } else { ink }
+  forms = [ink, bright].filter_map(form => seen.shade(form, :foreground))
+
+  var best: Rgb? = none
+  for level in 0..256 {
+    gray = hex(u32(level * 0x010101))
+    is_offered = seen.palette is :direct
+      or seen.shades.any((slot, shade) => slot is :numbered(16..=255) and shade == gray)
+    if not is_offered or not forms.all(form => meets_wcag(form, gray, unbacked.contrast)) {
+      continue
+    }
+
+    paper = seen.shades[:background]
+    if best is some(darker) and distance(darker, paper) <= distance(gray, paper) { continue }
+    best = gray
+  }
+
+  // Black and white contrast equally with a color whose ratio to each is the root of 21.
+  backing = best
+    else if reference.ratio(pick, color.black) > 21.0.sqrt() { color.black } else { color.white }
+  if best is none {
+    ink = unbacked.paint('a', Style { ..plain, background: :direct(backing) }).foreground
+  }
+
+  shade = try seen.shade(ink, :foreground)
+  if ink is :usual or distance(shade, pick) > 150 { none } else { (ink, backing) }
+}
+
+test "on any theme, backings are those of a plain model, and all else stays as it was" (seed: u32) {
+  var rng = random.new(seed)
+  var unbacked = random_painter(edit rng, each(:indexed, :direct))
+  if rng.below(3) == 0 { unbacked.contrast = each(12.00, 21.00) }
+  own = Style { foreground: each(:usual, :basic(1)), is_bold: rng.below(2) == 0 }
+
+  shown = Painter { ..unbacked, uses_backing: true }.paint('a', own)
+  if modeled_backing(unbacked, own) is some((ink, backing)) {
+    expect (shown.foreground, unbacked.terminal.shade(shown.background, :background))
+      == (ink, some(backing))
+    expect (shown.underline is :off) == (own.foreground is :usual)
+  } else {
+    expect shown == unbacked.paint('a', own)
+  }
+}
+
+test "with a backing and true color, any pick is shown truly at 4.5 on any background" (
+  pick: Rgb,
+  paper: Rgb,
+) {
+  var custom = on_white
+  custom.letters["a"] = pick
+  custom.terminal.shades[:background] = paper
+  _ = custom.terminal.shades.swap_remove(:foreground)
+
+  shown = custom.paint('a', Style {})
+  expect shown.foreground is :direct(ink)
+    and distance(ink, pick) <= 150
+    and custom.terminal.shade(shown.background, :background) is some(behind)
+    and meets_wcag(ink, behind, 4.50)
 }

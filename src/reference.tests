@@ -17,11 +17,15 @@ fn luminance(shade: Rgb) -> F64 {
   0.2126 * linear(shade.red) + 0.7152 * linear(shade.green) + 0.0722 * linear(shade.blue)
 }
 
-// WCAG 2's formula. The program counts light in billionths, which can move a ratio by a millionth.
-pub fn meets_wcag(a: Rgb, b: Rgb, contrast: Contrast) -> Bool {
+// WCAG 2's formula.
+pub fn ratio(a: Rgb, b: Rgb) -> F64 {
   (x, y) = (luminance(a) + 0.05, luminance(b) + 0.05)
-  ratio = if x > y { x / y } else { y / x }
-  ratio >= F64(contrast.units) / 100.0 - 0.000001
+  if x > y { x / y } else { y / x }
+}
+
+// The program counts light in billionths, which can move a ratio by a millionth.
+pub fn meets_wcag(a: Rgb, b: Rgb, contrast: Contrast) -> Bool {
+  ratio(a, b) >= F64(contrast.units) / 100.0 - 0.000001
 }
 
 // Oklab's a and b, by its author's formula.
@@ -114,6 +118,18 @@ pub fn sample_painter(palette: Palette = :direct, contrast: Contrast = 4.50) -> 
   letters["q"] = hex(0x00ff00)
   letters["7"] = hex(0xffff00)
   Painter { letters, terminal: dark_theme(palette), contrast }
+}
+
+// This volunteer's a and r are red, b is blue, i is white, x is black and y is yellow.
+pub fn backing_painter(terminal: Theme, contrast: Contrast = 4.50) -> Painter {
+  var letters = Map<Letter, Rgb>()
+  letters["a"] = hex(0xe02020)
+  letters["b"] = hex(0x2040d0)
+  letters["i"] = hex(0xffffff)
+  letters["r"] = hex(0xc01818)
+  letters["x"] = hex(0x000000)
+  letters["y"] = hex(0xf0e040)
+  Painter { letters, terminal, contrast, uses_backing: true }
 }
 
 // Shows each row, with a dot for an empty place.

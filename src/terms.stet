@@ -144,6 +144,22 @@ pub spec fn shows_hue_of(terminal: Theme, tint: Color, ink: Color) -> Bool {
     and chroma(shade) >= 0.025
 }
 
+// The character has gained a background that's a pure gray, which no tint is.
+pub spec fn is_backed(terminal: Theme, own: Style, shown: Style) -> Bool {
+  not is_filled(own)
+    and not shown.is_reversed
+    and shown.background != :usual
+    and fill(terminal, shown) is some(gray)
+    and has_no_hue(gray)
+}
+
+// The character has been given its pick, or a color within 0.15 of it.
+pub spec fn is_on_color(terminal: Theme, shown: Style, pick: Rgb) -> Bool {
+  strokes(shown) != :usual
+    and displayed(terminal, strokes(shown), :foreground, false) is some(shade)
+    and (shade == pick or thousandths_apart(shade, pick) is some(apart) and apart <= 150)
+}
+
 // The color that was kept for this character, or for its lower case.
 pub spec fn pick_for(letters: Map<Letter, Rgb>, char: Char) -> Rgb? {
   letters.get(try Letter.of("{unicode.lower_char(char)}"))

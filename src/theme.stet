@@ -56,6 +56,32 @@ pub fn Theme.shade(self, ink: Color, usual: Slot) -> Rgb? {
   }
 }
 
+// Lists the pure grays that can be put behind a letter. The first 16 colors are the user's, and are
+// left out.
+pub fn Theme.grays(self) -> List<(Color, Rgb)> {
+  claim every (ink, shade) in result {
+    ink is :indexed(16..=255) | :direct(_)
+      and (ink is :direct(_)) == (@palette is :direct)
+      and terms.displayed(self, ink, :background, false) == shade
+      and terms.has_no_hue(shade)
+  }
+
+  claim if @palette is :direct {
+    result.has((:direct(color.black), color.black))
+      and result.has((:direct(color.white), color.white))
+  }
+
+  inks: List<Color> = match @palette {
+    :basic => []
+    :indexed => List.filled_by(240, index => Color.indexed(u8(16 + index)))
+    :direct => List.filled_by(256, level => Color.direct(Rgb(u8(level), u8(level), u8(level))))
+  }
+
+  inks
+    .filter_map(ink => @shade(ink, :background).map(shade => (ink, shade)))
+    .filter(((_, shade)) => shade.is_pure_gray())
+}
+
 // Lists the known colors that this terminal could show for `wanted`, closest first.
 pub fn Theme.closest(self, wanted: Rgb) -> List<(Color, Rgb)> {
   claim if @palette is :direct { result == [(Color.direct(wanted), wanted)] }
