@@ -36,6 +36,7 @@ data Pick {
 data Run {
   contrast: Contrast = 4.50,  // the least contrast for a recolored letter
   key: KeyName = "]",         // with Ctrl, this key switches the overlay off and on
+  backing: Bool,              // put gray behind a letter that couldn't otherwise have its color
   background: Rgb?,           // the terminal's background, if it doesn't report that
   foreground: Rgb?,           // the terminal's text color, if it doesn't report that
   xterm_colors: Bool,         // assume xterm's 16 colors, if the terminal doesn't report its own
@@ -103,8 +104,13 @@ fn run(path: Path, words: List<Text>, options: Run, palette: Palette) -> u8 {
   // The program is painted in the profile's kept colors, at the contrast that was asked for.
   claim before relay.run(_, painter, _) {
     painter.contrast == options.contrast
+      and painter.uses_backing == options.backing
       and last profile_file.load returned saved
       and painter.letters == saved.kept_colors()
+  }
+
+  if options.backing and palette is :basic {
+    fail error.other("--backing needs at least 256 colors (see --palette)")
   }
 
   letters = profile_file.load(path).kept_colors()
@@ -116,7 +122,13 @@ fn run(path: Path, words: List<Text>, options: Run, palette: Palette) -> u8 {
   if options.background is some(shade) { assumed.shades[:background] = shade }
   if options.foreground is some(shade) { assumed.shades[:foreground] = shade }
 
-  painter = Painter { letters, terminal: assumed, contrast: options.contrast }
+  painter = Painter {
+    letters,
+    terminal: assumed,
+    contrast: options.contrast,
+    uses_backing: options.backing,
+  }
+
   match relay.run(words, painter, options.key[0]) else return 1 {
     :exited(code) => u8(code)
     :killed(signal) => u8(128 + signal)

@@ -21,12 +21,29 @@ const sample_profile = `
   }}
   `
 
+// The letters of this volunteer's white terminal. Their k isn't kept.
+const bea_profile = `
+  {"picks": {
+    "y": ["#f0e040", "#f0e040", "#f0e040"],
+    "a": ["#e02020", "#e02020", "#e02020"],
+    "b": ["#2040d0", "#2040d0", "#2040d0"],
+    "i": ["#ffffff", "#ffffff", "#ffffff"],
+    "k": ["#ff0000", "#00ff00", "#0000ff"],
+    "r": ["#c01818", "#c01818", "#c01818"],
+    "x": ["#000000", "#000000", "#000000"]
+  }}
+  `
+
 fn with_letters(scene: fn()) {
   scenarios.run(
     main,
     autostart: false,
     settings: ["HOME=/home/ann", "COLORTERM=truecolor"],
-    files: [("ann.json", sample_profile), ("damaged.json", `{"picks": {"a": ["reddish"]}}`)],
+    files: [
+      ("ann.json", sample_profile),
+      ("bea.json", bea_profile),
+      ("damaged.json", `{"picks": {"a": ["reddish"]}}`),
+    ],
     scene,
   )
 }
@@ -352,5 +369,30 @@ test "run refuses bad options, an empty profile and a pipe" with scenarios {
     expect run_command("--palette 256 run app").stderr.contains("no letter has a color yet")
     expect run_command("--palette 256 --profile ann.json run app").stderr
       .contains("has to be a terminal")
+  })
+}
+
+test "a white letter is only backed if that's asked for" with scenarios {
+  (option, shown) = each(
+    ("--backing", tui.Style { color: :rgb(255, 255, 255), background: :rgb(0x76, 0x76, 0x76) }),
+    ("", tui.Style { color: :rgb(0x75, 0x75, 0x75) }),
+  )
+
+  with_letters(() => {
+    Exec.register("app", Script { steps: [:stdout("I")] })
+    process = start_command("--profile bea.json run {option} app", has_terminal: true)
+    answer(process, "␛]11;rgb:ff/ff/ff␛\\␛[1;1R")
+    answer_margins(process)
+    expect process.wait_for_exit(5s) == 0 and screen_of(process).row(0)[0].style == shown
+  })
+}
+
+test "with 16 colors, a backing is refused before anything starts" with scenarios {
+  with_letters(() => {
+    command = "--profile bea.json --palette 16 run --backing touch made"
+    process = start_command(command, has_terminal: true)
+    expect process.wait_for_exit(5s) == 1 and Exec.calls.is_empty()
+    expect process.terminal_output().contains("--palette")
+    expect not process.terminal_output().contains("\u{1b}")
   })
 }

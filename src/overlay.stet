@@ -52,9 +52,11 @@ pub type Overlay {
 
   claim every method except [switch] { @is_on == old @is_on }
 
-  // The kept colors and the contrast never change.
+  // The kept colors, the contrast and the choice of backings never change.
   claim every method {
-    @painter.letters == old @painter.letters and @painter.contrast == old @painter.contrast
+    @painter.letters == old @painter.letters
+      and @painter.contrast == old @painter.contrast
+      and @painter.uses_backing == old @painter.uses_backing
   }
 
 pub fn Overlay.new(

@@ -3,8 +3,8 @@ import random
 import extra/tui { Pane }
 import ./color { Contrast, Rgb }
 import ./reference {
-  ansi, are_hues_within, chroma, dark_theme, light_theme, meets_wcag, random_theme, sample_painter,
-  solarized_theme, ubuntu_theme,
+  ansi, are_hues_within, backing_painter, chroma, dark_theme, light_theme, meets_wcag, random_theme,
+  sample_painter, solarized_theme, ubuntu_theme,
 }
 import ./theme { Palette }
 
@@ -34,7 +34,7 @@ fn Bench.new(palette: Palette = :direct) -> Bench {
 }
 
 // Draws a theme and a contrast. The overlay has to ask for the colors.
-fn Bench.drawn(seed: u32, palette: Palette) -> Bench {
+fn Bench.drawn(seed: u32, palette: Palette, uses_backing: Bool = false) -> Bench {
   var rng = random.new(seed ^ 2)
   colors = match rng.below(6) {
     0 => dark_theme(palette)
@@ -46,7 +46,7 @@ fn Bench.drawn(seed: u32, palette: Palette) -> Bench {
 
   contrasts: List<Contrast> = [1.00, 3.00, 4.50, 7.00, 12.00]
   contrast = contrasts[rng.below(contrasts.size)]
-  painter = Painter { ..sample_painter(palette, contrast), terminal: Theme(palette) }
+  painter = Painter { ..sample_painter(palette, contrast), terminal: Theme(palette), uses_backing }
   Bench { overlay: Overlay(painter, columns, rows), colors, contrast, tells_colors: true }
 }
 
@@ -199,6 +199,17 @@ fn Bench.writing(self) -> List<(Char, tui.Style, tui.Style)> {
   List.filled_by(shown_cells.size, at => (shown_cells[at].0, shown_cells[at].1, own_cells[at].1))
 }
 
+fn Bench.check_backed(self, char: Char, shown: tui.Style, own: tui.Style) {
+  (ink, backing) = @seen(shown)
+  expect @may_show(char, ink, backing) and color.distance(ink, sample_letters["{char}"]) <= 150
+  expect own.background is :usual and not own.dim
+  if @is_warning(own) {
+    expect shown.underline and not own.underline
+  } else {
+    expect shown.underline == own.underline
+  }
+}
+
 fn Bench.check_rules(self) {
   expect @painted.frame(0).text() == @plain.frame(0).text()
   expect @painted.frame(0).cursor == @plain.frame(0).cursor
@@ -208,6 +219,15 @@ fn Bench.check_rules(self) {
     (own_ink, own_paper) = @seen(own)
     if @is_hidden(own) { expect shown == own }
     if ink != own_ink { expect @may_show(char, ink, paper) and not shown.dim }
+    expect (shown.bold, shown.italic, shown.strike) == (own.bold, own.italic, own.strike)
+    if @overlay.painter.uses_backing
+        and shown.background != own.background
+        and paper.is_pure_gray()
+        and not own.reverse {
+      @check_backed(char, shown, own)
+      continue
+    }
+
     if paper != own_paper {
       expect not own.reverse and own.background is :usual
       expect are_hues_within(paper, own_ink, 30.0) and chroma(paper) >= 0.025
@@ -218,8 +238,6 @@ fn Bench.check_rules(self) {
     } else {
       expect (paper, shown.underline) == (own_paper, own.underline)
     }
-
-    expect (shown.bold, shown.italic, shown.strike) == (own.bold, own.italic, own.strike)
   }
 }
 
@@ -674,4 +692,71 @@ test "no output and no reply can make it panic" (seed: u32, noise: List<List<u8>
       if not batch.ours.is_empty() { wild.answer(:cursor(rng.below(4), rng.below(6))) }
     }
   }
+}
+
+// Counts the cells that are blank and have a background.
+fn filled_blanks(pane: Pane) -> Int {
+  cells(pane).count(((char, shown)) => char == ' ' and shown.background is not :usual)
+}
+
+test "backings follow the rules and stay in their cells, and a switch removes them" (
+  seed: u32,
+  count: u8,
+) {
+  var bench = Bench.drawn(seed, each(:indexed, :direct), uses_backing: true)
+  var rng = random.new(seed ^ 1)
+  for piece in sample_output(seed, count) {
+    bench.write_and_settle(piece)
+    if rng.below(if bench.overlay.is_on { 20 } else { 3 }) == 0 { bench.switch() }
+    bench.check_rules()
+    expect bench.overlay.is_on or bench.is_restored()
+    expect filled_blanks(bench.painted) == filled_blanks(bench.plain)
+  }
+}
+
+// A white terminal, on which an i is backed.
+fn Bench.with_backing(is_in_pipeline: Bool = false) -> Bench {
+  overlay = Overlay(backing_painter(light_theme()), columns, rows, is_in_pipeline)
+  Bench { ..Bench(), overlay, colors: light_theme() }
+}
+
+const gray_backing = tui.Color.rgb(0x76, 0x76, 0x76)
+
+// The characters that are on the backing of an i, with a space for each empty cell.
+fn Bench.backed_text(self) -> Text {
+  cells(@painted)
+    .filter(((_, shown)) => shown.background == gray_backing)
+    .map(((char, _)) => "{char}")
+    .join("")
+}
+
+test "a backing doesn't spread when its letter wraps and scrolls a line" {
+  count = each(1, 2, 3)
+  var bench = Bench.with_backing()
+  bench.write(
+    "\n".repeat(rows) + "0".repeat(columns) + "i{"0".repeat(columns - 1)}".repeat(count - 1) + "i"
+  )
+  expect bench.backed_text() == "i".repeat(count)
+
+  bench.switch()
+  expect bench.is_restored()
+  bench.switch()
+  expect bench.backed_text() == "i".repeat(count)
+}
+
+test "in a pipeline, a backing outlasts a switch, and a letter that wraps has none" {
+  var bench = Bench.with_backing(is_in_pipeline: true)
+  bench.write("\n".repeat(rows) + "0".repeat(columns) + "iI")
+  bench.inherit("E")
+  bench.switch()
+  expect bench.backed_text() == "I"
+}
+
+test "backings come and go as a program changes the background" {
+  var bench = Bench.with_backing()
+  bench.write("ix")
+  bench.painted.set_colors((255, 255, 255), (0, 0, 0))
+  bench.write(ansi("␛]10;white;black\u{7}"))
+  expect cells(bench.painted)[..2].map(((_, shown)) => shown.background)
+    == [:usual, :rgb(0x75, 0x75, 0x75)]
 }

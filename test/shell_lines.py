@@ -20,6 +20,8 @@ if missing:
 
 RUN = ('"$PROGRAM" --profile profile.json --palette truecolor run'
        " --background black --foreground '#e5e5e5' --xterm-colors")
+BEA = '"$PROGRAM" --profile bea.json --palette truecolor'
+ON_WHITE = "--background white --foreground black --xterm-colors"
 window_numbers = itertools.count()
 
 
@@ -205,10 +207,43 @@ def test_a_style_that_was_left_on():
     window.wait_until(window.is_plain)
 
 
+def in_color(letter, ink, backing=None):
+    """The sequences that tmux shows before a letter that has other colors than the one before it."""
+    codes = [(38, ink)] + ([(48, backing)] if backing else [])
+    return "".join("\x1b[%d;2;%d;%d;%dm" % (code, *bytes.fromhex(shade)) for code, shade in codes) + letter
+
+
+def test_backings_switch_off_and_on():
+    window = Window(f"""{BEA} run --backing {ON_WHITE} sh -c 'echo "Iy, axk"; pause'""")
+    window.expect("Iy, axk")
+    backed = (in_color("I", "ffffff", "767676") + in_color("y", "f0e040", "616161") + "\x1b[39m\x1b[49m, "
+              + in_color("a", "e02020") + in_color("x", "000000") + "\x1b[39mk")
+    assert window.styled("Iy, axk") == backed, window.lines("-e")
+    window.press("C-]")
+    window.wait_until(window.is_plain)
+    window.press("C-]")
+    window.wait_until(lambda: window.styled("Iy, axk") == backed)
+
+
+def test_only_one_letter_of_a_styled_line_is_backed():
+    text = r"\033[31maix\033[4mi\033[0;2mi\033[0;90mi\033[0;7mx\033[0;47mi\033[0;8mi\033[m"
+    windows = [Window(f"{BEA} run {option} {ON_WHITE} printf '{text}'") for option in ("", "--backing")]
+    for window in windows:
+        window.expect("aixiiixii")
+    unbacked, backed = (window.styled("aixiiixii") for window in windows)
+    assert "\x1b[4m" + in_color("", "ffffff", "767676") + "\x1b[58;5;1mi" in backed, repr(backed)
+    assert backed.split("a")[0] == unbacked.split("a")[0]
+    assert backed.split("x", 1)[1] == unbacked.split("x", 1)[1]
+
+
 picks = {letter: ["#e02020" if letter == "a" else "#40b040"] * 3
          for letter in string.ascii_lowercase + string.digits}
 with open("profile.json", "w") as file:
     json.dump({"picks": picks}, file)
+kept = {"a": "#e02020", "b": "#2040d0", "i": "white", "r": "#c01818", "x": "black", "y": "#f0e040"}
+with open("bea.json", "w") as file:
+    picks = {letter: [shade] * 3 for letter, shade in kept.items()}
+    json.dump({"picks": {**picks, "k": ["red", "lime", "blue"]}}, file)
 with open("pause", "w") as file:
     file.write('#!/bin/sh\nuntil [ -e "$NAME.go" ]; do sleep 0.02; done; rm "$NAME.go"\n')
 os.chmod("pause", 0o700)
