@@ -23,7 +23,7 @@
 12. With `--backing`, true color and a contrast up to 4.5, every kept letter in plain text on a known
     background is within 0.15 of its pick.
 13. A backed letter meets my contrast against its backing, and a warning still has its mark.
-14. A backing never spreads to other cells.
+14. A backing never spreads to other cells, unless stopping that might move the text.
 15. `preview` names exactly the colors that `run` draws.
 
 ## Other rules
@@ -63,6 +63,12 @@
   darkest and the lightest of those serve as black and white.
 - In colored text, a backing replaces its letter's tint, and the letter is underlined as if no tint
   would do. A backing follows a tint's rules at a switch, at a change of theme and in a pipeline.
+- On a terminal that doesn't report its cursor, `run` is taken to start at the left margin. A letter
+  that might wrap there stays in the program's style, if it would have had a backing. That's any past
+  the line's width, or after a tab or a relative move, until the next line.
+- Like a tint, a backing can still fill a new line where stopping that might move the text: after
+  another process's unfinished line, or if its letter's repeats (ESC [ b) wrap in a pipeline, in insert
+  mode or on a terminal that doesn't report its cursor.
 - `preview` goes by the same options and reports as `run`. If its output isn't a terminal, it asks
   nothing and writes no styles. It exits with 1 if no letter is kept or the background is unknown.
 - Spaces, borders, symbols outside ASCII, and wide letters that aren't kept are never restyled.

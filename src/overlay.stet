@@ -286,6 +286,8 @@ fn Overlay.print(edit self, char: Char, can_ask: Bool) {
         @needs_repaint = true
       }
     }
+
+    if not is_placed and @model.may_wrap(width) and @painter.has_backed(own, shown) { shown = own }
   }
 
   // A change of style could part an accent from its letter.

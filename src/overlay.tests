@@ -760,3 +760,25 @@ test "backings come and go as a program changes the background" {
   expect cells(bench.painted)[..2].map(((_, shown)) => shown.background)
     == [:usual, :rgb(0x75, 0x75, 0x75)]
 }
+
+// Passes output to a terminal that never answers.
+fn Bench.write_unasked(edit self, text: Str) {
+  _ = @plain.push(text)
+  @overlay.push(text)
+  while @overlay.advance(false) is some(batch) { _ = @painted.push(batch.bytes) }
+}
+
+test "a terminal that never answers gets backings, except where a letter may wrap" {
+  var bench = Bench.with_backing()
+  bench.write_unasked(ansi("I\r\n\r\n\r\n␛[1m00000000000Ii\r\nI"))
+  expect bench.backed_text() == "II"
+}
+
+test "a backing doesn't spread on a terminal that never answers" (seed: u32, count: u8) {
+  var bench = Bench.with_backing(), rng = random.new(seed ^ 1)
+  for piece in sample_output(seed, count) {
+    bench.write_unasked(piece)
+    bench.write_unasked("i".repeat(rng.below(columns)))
+    expect not bench.backed_text().contains(" ")
+  }
+}

@@ -270,6 +270,17 @@ fn Painter.backed(self, own: Style, pick: Rgb) -> Style? {
   Style { ..base, foreground: ink, background: backing }
 }
 
+// Whether a character that was painted like this got a backing, and not a tint.
+pub fn Painter.has_backed(self, own: Style, shown: Style) -> Bool {
+  claim result == is_backed(@terminal, own, shown)
+
+  not own.has_background()
+    and not shown.is_reversed
+    and shown.background is not :usual
+    and @terminal.shade(shown.background, :background) is some(shade)
+    and shade.is_pure_gray()
+}
+
 fn Painter.color_of(self, char: Char) -> Rgb? {
   claim result == pick_for(@letters, char)
 

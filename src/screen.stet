@@ -78,6 +78,7 @@ pub type Screen {
   pub readonly ending: Ending? = none,
   pub readonly is_wrap_sure: Bool = false,  // the terminal has been seen to wrap at `columns`
   is_in_pipeline: Bool,
+  reach: Int = 0,  // the most columns that can be before the cursor, even while it's in doubt
   top: Int = 0,
   end: Int,
   modes: List<Mode> = [:autowrap],
@@ -129,6 +130,7 @@ pub fn Screen.needs_report(self) -> Bool { @doubt is not none and not @is_untrac
 // Takes the terminal's report of where its cursor is.
 pub fn Screen.settle(edit self, row: Int, reported_column: Int) {
   doubt = @doubt else return
+  @reach = @columns
   is_on_screen = 0 <= row < @rows and 0 <= reported_column <= @columns
   if @is_untrackable() or not is_on_screen { return @lose_track() }
 
@@ -201,6 +203,7 @@ pub fn Screen.resize(edit self, columns: Length, rows: Length) {
   @tab_ends.clear()
   @doubt_region()
   @columns = columns
+  @reach = columns
   @rows = rows
   @end = rows
   @restore(@cursor)

@@ -277,12 +277,21 @@ fn Screen.ending_after(self, action: Action) -> Ending? {
   if @cursor.is_pen_sure and longer.erasures.size <= max_erasures { longer } else { none }
 }
 
+fn Screen.reach_after(self, action: Action) -> Int {
+  match action {
+    :move_to(_, some(column)) => column
+    :restyle(_) | :set_link(_) | :line_feed | :erase_line(_) | :erase_screen(_) => @reach
+    else => @columns
+  }
+}
+
 pub fn Screen.apply(edit self, action: Action) {
   claim if (old @known).is_restored() and action is not :switch_screen(false, _) {
     @known.is_restored()
   }
 
   @ending = @ending_after(action)
+  @reach = @reach_after(action)
   if @needed_margin() is not none { @lose_track() }
   if @loss_from(action) is :everything or not @can_skip_report(action) { @lose_track() }
   if @has(:origin) and action.saves_cursor() { @has_saved_origin = true }

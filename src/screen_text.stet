@@ -14,6 +14,9 @@ pub fn Screen.has_room_for(self, width: Int) -> Bool {
 
 pub fn Screen.will_wrap(self, width: Int) -> Bool { @overflows(width) and @has(:autowrap) }
 
+// This is all that can be said of a character that can't be placed.
+pub fn Screen.may_wrap(self, width: Int) -> Bool { @has_narrow_sides or @reach + width > @columns }
+
 // A character that can't be placed may change more of its line than the cursor passes over. If so,
 // this is the first column that it could.
 fn Screen.first_disturbed(self) -> Int? {
@@ -143,6 +146,7 @@ pub fn Screen.print(edit self, char: Char, shown: Style) {
   claim @cursor.pen == old @cursor.pen
 
   @ending = none
+  @reach += if widths.of(char) is :columns(width) { width } else { 2 }
   if @can_place(char) {
     if widths.of(char) is :columns(width) { return @place(char, width, shown) }
     if @previous_column() is some(column) { @known.add_mark(@cursor.row, column, char) }
