@@ -7,7 +7,8 @@ import terminal
 import ./color { Contrast, Rgb }
 import ./inbox { SwitchKey }
 import ./paint { Painter }
-import ./profile { Letter }
+import ./preview
+import ./profile { Letter, Profile }
 import ./profile_file
 import ./relay
 import ./rounds { RoundCount }
@@ -24,7 +25,8 @@ data Options {
 
 type Action =
   | pick(Pick)  // pick your colors, or carry on from where you stopped
-  | run(program: Text, arguments: cli.Rest, Run)  // run a program in your colors
+  | run(program: Text, arguments: cli.Rest, Look, Run)  // run a program in your colors
+  | preview(Look)  // list the colors that run would draw your letters in
   | show  // list your letters, and which were kept
   | forget(letters: Alphabet)  // discard your picks for these letters
 
@@ -33,13 +35,16 @@ data Pick {
   rounds: RoundCount = profile.min_rounds,                     // how many times to ask about each
 }
 
-data Run {
+data Look {
   contrast: Contrast = 4.50,  // the least contrast for a recolored letter
-  key: KeyName = "]",         // with Ctrl, this key switches the overlay off and on
   backing: Bool,              // put gray behind a letter that couldn't otherwise have its color
   background: Rgb?,           // the terminal's background, if it doesn't report that
   foreground: Rgb?,           // the terminal's text color, if it doesn't report that
   xterm_colors: Bool,         // assume xterm's 16 colors, if the terminal doesn't report its own
+}
+
+data Run {
+  key: KeyName = "]",  // with Ctrl, this key switches the overlay off and on
 }
 
 type KeyName = Text
@@ -56,9 +61,10 @@ Options is cli.Cli {
 
 Pick is cli.Cli { letters as "--letters LETTERS" }
 
-Run is cli.Cli {
+Run is cli.Cli { key as "--key KEY" }
+
+Look is cli.Cli {
   contrast as "--contrast RATIO",
-  key as "--key KEY",
   background as "--background COLOR",
   foreground as "--foreground COLOR"
 }
@@ -99,36 +105,51 @@ fn show(path: Path) -> u8 {
   0
 }
 
-// Exits as the program did, with a shell's codes for one that was killed or couldn't start.
-fn run(path: Path, words: List<Text>, options: Run, palette: Palette) -> u8 {
-  // The program is painted in the profile's kept colors, at the contrast that was asked for.
-  claim before relay.run(_, painter, _) {
-    painter.contrast == options.contrast
-      and painter.uses_backing == options.backing
-      and last profile_file.load returned saved
-      and painter.letters == saved.kept_colors()
+// Its theme is what the options say, which the terminal's own reports override.
+fn painter_for(saved: Profile, look: Look, palette: Palette) -> Painter {
+  claim if succeeds {
+    result.letters == saved.kept_colors()
+      and (result.contrast, result.uses_backing) == (look.contrast, look.backing)
   }
 
-  if options.backing and palette is :basic {
+  if look.backing and palette is :basic {
     fail error.other("--backing needs at least 256 colors (see --palette)")
   }
 
-  letters = profile_file.load(path).kept_colors()
+  letters = saved.kept_colors()
   if letters.is_empty() {
     fail error.other("no letter has a color yet (see `letters pick`)")
   }
 
-  var assumed = Theme(palette, options.xterm_colors)
-  if options.background is some(shade) { assumed.shades[:background] = shade }
-  if options.foreground is some(shade) { assumed.shades[:foreground] = shade }
+  var assumed = Theme(palette, look.xterm_colors)
+  if look.background is some(shade) { assumed.shades[:background] = shade }
+  if look.foreground is some(shade) { assumed.shades[:foreground] = shade }
+  Painter { letters, terminal: assumed, contrast: look.contrast, uses_backing: look.backing }
+}
 
-  painter = Painter {
-    letters,
-    terminal: assumed,
-    contrast: options.contrast,
-    uses_backing: options.backing,
+fn show_preview(path: Path, look: Look, palette: Palette?) -> u8 {
+  chosen =
+    palette else fail error.other("without a terminal, this needs both --palette and --background")
+  painter = painter_for(profile_file.load(path), look, chosen)
+  if not painter.terminal.shades.has(:background) {
+    fail error.other("the terminal's background color isn't known (see --background)")
   }
 
+  io.write_stdout(preview.of(painter))
+  0
+}
+
+// Exits as the program did, with a shell's codes for one that was killed or couldn't start.
+fn run(path: Path, words: List<Text>, look: Look, options: Run, palette: Palette) -> u8 {
+  // The program is painted in the profile's kept colors, at the contrast that was asked for.
+  claim before relay.run(_, painter, _) {
+    painter.contrast == look.contrast
+      and painter.uses_backing == look.backing
+      and last profile_file.load returned saved
+      and painter.letters == saved.kept_colors()
+  }
+
+  painter = painter_for(profile_file.load(path), look, palette)
   match relay.run(words, painter, options.key[0]) else return 1 {
     :exited(code) => u8(code)
     :killed(signal) => u8(128 + signal)
@@ -155,8 +176,11 @@ fn perform(options: Options) -> u8 {
   path = options.profile?.path() else profile_file.default_path()
   match options.action {
     :pick(picking) => pick(path, picking, options.palette else detected_palette())
-    :run(program, arguments, running) =>
-      run(path, [program] + arguments.texts(), running, options.palette else detected_palette())
+    :run(program, arguments, look, running) => {
+      palette = options.palette else detected_palette()
+      run(path, [program] + arguments.texts(), look, running, palette)
+    }
+    :preview(look) => show_preview(path, look, options.palette)
     :show => show(path)
     :forget(letters) => forget(path, letters)
   }

@@ -396,3 +396,64 @@ test "with 16 colors, a backing is refused before anything starts" with scenario
     expect not process.terminal_output().contains("\u{1b}")
   })
 }
+
+fn preview_of(options: Str, palette: Str = "truecolor") -> CommandResult {
+  run_command("--profile bea.json --palette {palette} preview {options}")
+}
+
+test "preview goes by its options if its output isn't a terminal" with scenarios {
+  unbacked = """
+    a  #e02020 as #e02020
+    b  #2040d0 as #2040d0
+    i  #ffffff as #757575 off color
+    r  #c01818 as #c01818
+    x  #000000 as #000000
+    y  #f0e040 as #7f7722 off color
+    True to your picks: 4 of 6.
+
+    """
+  backed = unbacked
+    .replace("#757575 off color", "#ffffff on #767676")
+    .replace("#7f7722 off color", "#f0e040 on #616161")
+    .replace("4 of 6", "6 of 6")
+  with_letters(() => {
+    expect preview_of("--background white") == CommandResult { stdout: unbacked }
+    expect preview_of("--background white --backing") == CommandResult { stdout: backed }
+    expect preview_of("--background white --backing", "256").stdout
+      .contains("y  #f0e040 as #ffd700 on #5f5f5f\n")
+    expect preview_of("--background black --backing --contrast 7").stdout
+      .contains("r  #c01818 as #b11616 on #ffffff\n")
+    expect read_file("bea.json") == bea_profile
+  })
+}
+
+test "with 16 colors that aren't known, preview says that nothing is recolored" with scenarios {
+  with_letters(() => {
+    outcome = preview_of("--background white", "16")
+    expect outcome.exit_code == 0 and outcome.stdout.count(" not recolored\n") == 6
+    expect outcome.stdout.ends_with("y  #f0e040 not recolored\nTrue to your picks: 0 of 6.\n")
+    expect preview_of("--background white --xterm-colors", "16").stdout
+      .starts_with("a  #e02020 as #cd0000\n")
+  })
+}
+
+test "preview says what it lacks, and writes nothing" with scenarios {
+  (command, advice) = each(
+    ("--profile bea.json --palette truecolor preview", "--background"),
+    ("--profile bea.json preview", "--background"),
+    ("--profile bea.json preview --background white", "--palette"),
+    ("--profile bea.json --palette 16 preview --background white --backing", "--palette"),
+    ("--palette truecolor preview --background white", "no letter has a color yet"),
+  )
+
+  with_letters(() => {
+    outcome = run_command(command)
+    expect outcome.exit_code == 1 and outcome.stdout == "" and outcome.stderr.contains(advice)
+  })
+}
+
+test "preview has no switch key" with scenarios {
+  with_letters(() => {
+    expect preview_of("--background white --key g").exit_code == 2
+  })
+}
