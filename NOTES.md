@@ -70,7 +70,9 @@
   another process's unfinished line, or if its letter's repeats (ESC [ b) wrap in a pipeline, in insert
   mode or on a terminal that doesn't report its cursor.
 - `preview` goes by the same options and reports as `run`. If its output isn't a terminal, it asks
-  nothing and writes no styles. It exits with 1 if no letter is kept or the background is unknown.
+  nothing and writes no styles. It then needs `--palette` as well as `--background`.
+- `preview` starts a new line first if the cursor is in the last column. It waits two seconds for the
+  terminal's replies, and any that come later reach the shell. Keys that are typed ahead of it are lost.
 - Spaces, borders, symbols outside ASCII, and wide letters that aren't kept are never restyled.
 - Letters in dim or gray text get a fainter shade of their color, which still meets the contrast.
   With true color, it fades toward gray if fading toward its background would spoil its hue.
@@ -103,8 +105,8 @@
 - After a full-screen program, the earlier lines get their colors back only if the terminal is seen
   to put its cursor back. Otherwise they stay in the program's colors.
 - A character that's newer than Unicode 11 is never recolored, since a terminal may not know its width.
-- A key that looks like the cursor's report, as Shift-F3 can, may still be taken for it as `run`
-  starts, or on a terminal that doesn't report its status.
+- A key that looks like the cursor's report, as Shift-F3 can, may still be taken for it as `run` or
+  `preview` starts, or on a terminal that doesn't report its status.
 - Before a picture, or another sequence that the overlay can't follow, the letters on the screen go
   back to the program's colors. Nothing is recolored in origin mode, between side margins, or while
   the whole screen is in reverse video.

@@ -22,9 +22,8 @@ fn has_pipe() -> Bool {
 // `words` are the program's name and its arguments.
 pub type Plan { words: List<Text>, piped_input: net.ConnId?, pub readonly real_terminal: Tty }
 
-// Call this before the terminal is made raw, so that the program gets the user's own settings. If
-// data is piped in, the program reads that directly, and standard input becomes the keyboard.
-pub fn Plan.new(take words: List<Text>) -> Plan {
+// Makes standard input the keyboard. Returns the terminal, and the data that was piped in, if any.
+pub fn take_terminal() -> (Tty, net.ConnId?) {
   is_in_pipeline = has_pipe()
   piped_input: net.ConnId? = if Terminal.is_terminal(:input) {
     none
@@ -32,7 +31,14 @@ pub fn Plan.new(take words: List<Text>) -> Plan {
     terminal.take_over_input().stream
   }
 
-  Plan { words, piped_input, real_terminal: Tty(is_in_pipeline) }
+  (Tty(is_in_pipeline), piped_input)
+}
+
+// Call this before the terminal is made raw, so that the program gets the user's own settings. If
+// data is piped in, the program reads that directly.
+pub fn Plan.new(take words: List<Text>) -> Plan {
+  (real_terminal, piped_input) = take_terminal()
+  Plan { words, piped_input, real_terminal }
 }
 
 pub fn Plan.start(self, columns: Length, rows: Length) -> exec.StartResult {

@@ -128,14 +128,25 @@ fn painter_for(saved: Profile, look: Look, palette: Palette) -> Painter {
 }
 
 fn show_preview(path: Path, look: Look, palette: Palette?) -> u8 {
-  chosen =
-    palette else fail error.other("without a terminal, this needs both --palette and --background")
-  painter = painter_for(profile_file.load(path), look, chosen)
+  // Like `run`, it goes by the profile's kept colors and the options that were given.
+  claim before preview.of(painter, _) {
+    (painter.contrast, painter.uses_backing) == (look.contrast, look.backing)
+      and last profile_file.load returned saved
+      and painter.letters == saved.kept_colors()
+  }
+
+  has_terminal = Terminal.is_terminal(:output)
+  if not has_terminal and palette is none {
+    fail error.other("without a terminal, this needs both --palette and --background")
+  }
+
+  var painter = painter_for(profile_file.load(path), look, palette else detected_palette())
+  if has_terminal { painter.terminal = relay.ask_for_colors(painter) }
   if not painter.terminal.shades.has(:background) {
     fail error.other("the terminal's background color isn't known (see --background)")
   }
 
-  io.write_stdout(preview.of(painter))
+  io.write_stdout(preview.of(painter, has_styles: has_terminal))
   0
 }
 

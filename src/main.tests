@@ -457,3 +457,49 @@ test "preview has no switch key" with scenarios {
     expect preview_of("--background white --key g").exit_code == 2
   })
 }
+
+test "on a terminal, preview goes by its reports, and draws each line's first character"
+    with scenarios {
+  (option, line, count, shown) = each(
+    ("", "as #ff4a4a off color", 3, tui.Style { color: :rgb(0xff, 0x4a, 0x4a) }),
+    (
+      "--backing",
+      "as #c01818 on #dcdcdc",
+      6,
+      tui.Style { color: :rgb(0xc0, 0x18, 0x18), background: :rgb(0xdc, 0xdc, 0xdc) },
+    ),
+  )
+
+  with_letters(() => {
+    command = "--profile bea.json preview --background white {option}"
+    process = start_command(command, has_terminal: true)
+    answer(process, "␛]11;rgb:00/2b/36␛\\␛[0n␛[1;1R")
+    expect process.wait_for_exit(1s) == 0
+
+    // A style that was left on mustn't show.
+    var pane = tui.Pane.new(80, 24, 0)
+    _ = pane.push(ansi("␛[1;41m") + process.terminal_output().replace("\n", "\r\n"))
+    expect pane.row(3)
+      == [tui.Run { text: "r", style: shown }, tui.Run { text: "  #c01818 {line}\n" }]
+    expect pane.frame(0).text().starts_with("a  #e02020 as #ff4949\n")
+    expect pane.row(6) == [tui.Run { text: "True to your picks: {count} of 6.\n" }]
+  })
+}
+
+test "preview doesn't begin in the last column, where a backing could wrap" with scenarios {
+  (column, start) = each((1, "␛[6n␛[m"), (80, "␛[6n\r\n␛[m"))
+  with_letters(() => {
+    process = start_command("--profile bea.json preview --background white", has_terminal: true)
+    answer(process, "␛[1;{column}R")
+    expect process.wait_for_exit(1s) == 0 and process.terminal_output().contains(ansi(start))
+  })
+}
+
+test "preview never guesses a terminal's background" with scenarios {
+  with_letters(() => {
+    process = start_command("--profile bea.json preview", has_terminal: true)
+    if each(true, false) { answer(process, "␛[1;1R") }
+    expect process.wait_for_exit(5s) == 1 and process.terminal_output().contains("--background")
+    expect not process.terminal_output().contains("#")
+  })
+}

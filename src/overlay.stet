@@ -70,6 +70,8 @@ pub fn Overlay.new(
 
 pub fn Overlay.terminal(self) -> read Theme { @painter.terminal }
 
+pub fn Overlay.is_in_last_column(self) -> Bool { @model.cursor.wrap is not :clear }
+
 // All the program's output so far: what has been passed on, and then what's still to be.
 spec fn Overlay.received(self) -> [u8] {
   @out.passed() + (if @held is none { [] } else { @scanner.last_bytes() }) + @scanner.unread()

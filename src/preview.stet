@@ -28,12 +28,15 @@ fn Sample.description(self) -> Text {
   if @is_on_color { "as {ink}" } else { "as {ink} off color" }
 }
 
-pub fn of(painter: Painter) -> Text {
-  var text = "", true_count = 0
+// With `has_styles`, each letter is drawn in its colors. Like `run`, that first resets the style.
+pub fn of(painter: Painter, has_styles: Bool) -> Text {
+  var text = if has_styles { "\u{1b}[m" } else { "" }, true_count = 0
   for letter in painter.letters.keys().sorted() {
     pick = painter.letters[letter]
     drawn = sample(painter, letter.char_list()[0], pick)
-    text.add("{letter}  {pick} {drawn.description()}\n")
+    pen = if has_styles { drawn.shown } else { Style {} }
+    text.add("{style.transition(Style {}, pen)}{letter}{style.transition(pen, Style {})}")
+    text.add("  {pick} {drawn.description()}\n")
     if drawn.is_on_color { true_count += 1 }
   }
 

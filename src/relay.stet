@@ -10,6 +10,7 @@ import ./paint { Painter }
 import ./program { Program }
 import ./questions { Question, Reply }
 import ./screen { Length }
+import ./theme { Theme }
 import ./tty { Tty }
 
 const reply_timeout = 2s
@@ -41,6 +42,17 @@ fn terminal_size() -> (Length, Length) {
   }
 
   (80, 24)
+}
+
+fn Relay.new(real_terminal: Tty, painter: Painter, key: SwitchKey) -> Relay {
+  size = terminal_size()
+  Relay {
+    real_terminal,
+    painting: Overlay(painter, size.0, size.1, real_terminal.is_in_pipeline),
+    keys: Inbox(key),
+    size,
+    last_input_at: Clock.monotonic(),
+  }
 }
 
 // Returns whether the window's size has changed.
@@ -194,14 +206,7 @@ fn Relay.serve(edit self, plan: Plan, signals: sockets.SignalQueue) -> exec.Exit
 }
 
 fn run_raw(plan: Plan, painter: Painter, key: SwitchKey) -> exec.ExitStatus? {
-  size = terminal_size()
-  var session = Relay {
-    real_terminal: plan.real_terminal,
-    painting: Overlay(painter, size.0, size.1, plan.real_terminal.is_in_pipeline),
-    keys: Inbox(key),
-    size,
-    last_input_at: Clock.monotonic(),
-  }
+  var session = Relay(plan.real_terminal, painter, key)
 
   // The overlay can't see a style that was left on, so the program begins in the plain one.
   plan.real_terminal.write("\u{1b}[m")
@@ -231,23 +236,36 @@ fn run_raw(plan: Plan, painter: Painter, key: SwitchKey) -> exec.ExitStatus? {
   status
 }
 
-// Runs a program under the overlay. Returns how it ended, or none if it had to be stopped.
-pub fn run(take words: List<Text>, painter: Painter, key: SwitchKey) -> exec.ExitStatus? {
-  if not Terminal.is_terminal(:output) { fail error.other("the output has to be a terminal") }
-
-  plan = Plan(words)
-  usual_mode =
-    plan.real_terminal.make_raw() else fail error.other("can't read keys from the terminal")
-  (status, received) = sockets.until_signal(
-    [:term, :int, :hup, :quit],
-    5s,
-    () => run_raw(plan, painter, key),
-  ) catch e {
+// The terminal gets its usual mode back however `work` ends, even by a signal.
+fn in_raw_mode<R, E>(real_terminal: Tty, work: fn() -> R fails E) -> R {
+  usual_mode = real_terminal.make_raw() else fail error.other("can't read keys from the terminal")
+  (outcome, received) = sockets.until_signal([:term, :int, :hup, :quit], 5s, work) catch e {
     _ = Terminal.set_input_mode(usual_mode)
     fail e
   }
 
   _ = Terminal.set_input_mode(usual_mode)
   if received is some(signal) { Signals.exit_with_signal(signal) }
-  status
+  outcome
+}
+
+// Runs a program under the overlay. Returns how it ended, or none if it had to be stopped.
+pub fn run(take words: List<Text>, painter: Painter, key: SwitchKey) -> exec.ExitStatus? {
+  if not Terminal.is_terminal(:output) { fail error.other("the output has to be a terminal") }
+
+  plan = Plan(words)
+  in_raw_mode(plan.real_terminal, () => run_raw(plan, painter, key))
+}
+
+// Learns the terminal's colors as `run` does when it starts, and leaves room for a letter on the
+// cursor's line. One that wrapped could fill the next with its backing.
+pub fn ask_for_colors(painter: Painter) -> Theme {
+  (real_terminal, _) = launch.take_terminal()
+  var session = Relay(real_terminal, painter, ']')
+  in_raw_mode(real_terminal, () => {
+    session.ask(questions.all_slots.map(slot => Question.color(slot)) + [Question.cursor])
+    if session.painting.is_in_last_column() { real_terminal.write("\r\n") }
+  })
+
+  session.painting.terminal()
 }

@@ -236,6 +236,18 @@ def test_only_one_letter_of_a_styled_line_is_backed():
     assert backed.split("x", 1)[1] == unbacked.split("x", 1)[1]
 
 
+def test_preview_leaves_the_terminal_as_it_was():
+    for source in ("", "echo |"):
+        window = Window(f"pause; modes=$(stty -g); {source} {BEA} preview --backing; echo code $?;"
+                        ' [ $modes = $(stty -g) ] && stty -icanon min 0 time 3 && echo "left: $(wc -c)"')
+        tmux("set", "-p", "-t", window.name, "window-style", "fg=#839496,bg=#002b36")
+        window.resume()
+        window.expect("True to your picks: 6 of 6.", "code 0", "left: 0")
+        line = "r  #c01818 as #c01818 on #dcdcdc"
+        assert window.styled(line) == in_color("r", "c01818", "dcdcdc") + "\x1b[39m\x1b[49m" + line[1:]
+        assert window.styled("code 0") == "code 0"
+
+
 picks = {letter: ["#e02020" if letter == "a" else "#40b040"] * 3
          for letter in string.ascii_lowercase + string.digits}
 with open("profile.json", "w") as file:
