@@ -97,7 +97,8 @@
 - In a pipeline, keys and signals wait while the terminal isn't taking output.
 - A scrolling region from before `run` stays as it is. If a resize leaves a region in doubt while the
   cursor is in the last column, the letters on the screen keep their colors.
-- `run` turns off origin mode that was left on, and leaves the cursor where it was.
+- `run` turns off origin mode that was left on, and leaves the cursor where it was. If that's in the
+  last column, it waits until the cursor has moved. On a pipeline's main screen, it leaves the mode on.
 - A region from before `run` isn't found on a terminal whose cursor moves don't stop at its margins,
   and a switch can then move the text.
 - A pipeline's line that ends in the microseconds while raw mode is being set, as `run` starts or is

@@ -163,8 +163,8 @@ fn answer(process: HostProcess, replies: Str) {
 
 // Answers the questions about the margins, as a terminal would with its cursor at the top left.
 fn answer_margins(process: HostProcess, status: Str = "") {
-  for (move, row) in [("B", 24), ("A", 1)] {
-    expect becomes_true(1s, () => process.terminal_output().ends_with(ansi("{move}␛[6n␛[1;1H")))
+  for (ending, row) in [("B␛[6n␛[?6l", 24), ("A␛[6n", 1)] {
+    expect becomes_true(1s, () => process.terminal_output().ends_with(ansi("{ending}␛[1;1H")))
     process.type_text(ansi("{status}␛[{row};1R"))
   }
 }

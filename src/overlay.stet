@@ -33,9 +33,10 @@ pub type Overlay {
   held: Token? = none,  // the token that's waiting for a reply
   theirs: List<Question> = [],
   stale_colors: Set<Slot> = Set.of(questions.all_slots),
-  last_char: Char? = none,       // if it was the latest token
-  detour: Detour? = none,        // until the next token
-  asked_margin: Margin? = none,  // if that was the latest question
+  last_char: Char? = none,        // if it was the latest token
+  detour: Detour? = none,         // until the next token
+  asked_margin: Margin? = none,   // if that was the latest question
+  inherited_bottom: Int? = none,  // if that was the latest answer, until the next token
   is_on: Bool = true,
   needs_repaint: Bool = false,
   has_asked: Bool = false,     // about the cursor, since the latest token
@@ -116,6 +117,7 @@ pub fn Overlay.resize(edit self, columns: Length, rows: Length) {
   claim @received() == (old self).received()
 
   @model.resize(columns, rows)
+  @inherited_bottom = none
   @has_asked = false
 }
 
@@ -124,10 +126,23 @@ pub fn Overlay.answer(edit self, reply: Reply) {
 
   match reply {
     :status => {}
-    :cursor(row, _) if @asked_margin is some(margin) => @model.settle_margin(margin, row)
+    :cursor(row, _) if @asked_margin is some(margin) => @settle_margin(margin, row)
     :cursor(row, column) => @model.settle(row, column)
     :color(slot, shade) => @set_color(slot, shade)
   }
+}
+
+// In origin mode, tmux reports rows from the top of the screen, and xterm from the top margin.
+// There the cursor was put back too high, by as much as the bottom margin now seems to have moved.
+fn Overlay.settle_margin(edit self, margin: Margin, row: Int) {
+  claim @out.passed() == (old @out).passed()
+
+  @model.settle_margin(margin, row)
+  if @inherited_bottom is some(earlier) and margin is :bottom and earlier < row {
+    @move_cursor((@model.cursor.row + row - earlier, @model.cursor.column))
+  }
+
+  @inherited_bottom = if margin is :inherited_bottom { row } else { none }
 }
 
 fn Overlay.set_color(edit self, slot: Slot, shade: Rgb?) {
@@ -374,6 +389,7 @@ fn Overlay.relay(edit self, token: Token, can_ask: Bool) {
 
   @has_asked = false
   @has_switched = false
+  @inherited_bottom = none
   previous = replace(
     edit @last_char,
     if token is :char(char) and widths.of(char) is :columns(_) { char } else { none },

@@ -598,6 +598,29 @@ test "the text stays in place, whatever scrolling region the terminal starts wit
   bench.check_text_stays(seed, count, moves)
 }
 
+test "origin mode that was left on is turned off, with the cursor where it was" (
+  seed: u32,
+  count: u8,
+) {
+  var bench = Bench(), rng = random.new(seed ^ 3)
+  top = rng.between(1, rows - 1)
+  bottom = rng.between(top + 1, rows)
+  (row, column) = (rng.between(top, bottom), rng.between(1, columns - 1))
+  _ = bench.plain.push(ansi("␛[{top};{bottom}r␛[{row};{column}H"))
+  _ = bench.painted.push(ansi("␛[{top};{bottom}r␛[?6h␛[{row - top + 1};{column}H"))
+  bench.check_text_stays(seed, count, ["ab\r\n", "abqz7abq", "␛M", "␛[3A", "␛[H", "␛[2;3r"])
+}
+
+test "in origin mode, lines land where they would, from any column and in a pipeline too" {
+  var bench = each(Bench(), Bench.in_pipeline())
+  bench.inherit("␛[{each("1;4", "2;3", "3;4")}r␛[?6h{"z".repeat(each(0, 5, columns - 1, columns))}")
+  for line in ["abq\r\n", "q7\r\n", "ba"] {
+    bench.write(line)
+    bench.switch()
+    bench.check_rules()
+  }
+}
+
 test "whenever the overlay is off, the screen is exactly the program's" (
   seed: u32,
   count: u8,

@@ -3,8 +3,9 @@ import ./color { Rgb }
 import ./theme { Slot }
 import ./tokens { Token }
 
-// The first or the last of the rows that scroll.
-pub type Margin = top | bottom
+// The first or the last of the rows that scroll. Asking for `inherited_bottom` also turns off
+// origin mode, in case that was left on, but only after the terminal has answered.
+pub type Margin = top | bottom | inherited_bottom
 
 // Few terminals report a margin, so the cursor is run up against it, and then put back in its
 // place.
@@ -23,7 +24,8 @@ pub fn Question.sequence(self) -> Text {
     :cursor => "\u{1b}[6n"
     :margin(which, row, column) => {
       moves = if which is :top { far_down + far_up } else { far_up + far_down }
-      "{moves}\u{1b}[6n\u{1b}[{Int(row) + 1};{Int(column) + 1}H"
+      mode = if which is :inherited_bottom { "\u{1b}[?6l" } else { "" }
+      "{moves}\u{1b}[6n{mode}\u{1b}[{Int(row) + 1};{Int(column) + 1}H"
     }
     :color(:foreground) => "\u{1b}]10;?\u{1b}\\"
     :color(:background) => "\u{1b}]11;?\u{1b}\\"

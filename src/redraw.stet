@@ -99,6 +99,13 @@ pub fn cells(edit out: Output, model: Screen, places: [Place]) {
   cursor = model.cursor
   var brush = Brush { link: model.link, charset: cursor.charset() }
   if model.has(:insert) { out.insert("\u{1b}[4l") }
+
+  // A pipeline's main screen may still be in origin mode, where a row's number would be misread.
+  if model.is_shared() and places[0].0 == cursor.row {
+    out.insert("\u{1b}[{places[0].1 + 1}G")
+    brush.place = places[0]
+  }
+
   for place in places { brush.draw(edit out, model, place) }
 
   // Ending with the previous character also lets an accent that's still to come join it.

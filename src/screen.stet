@@ -85,6 +85,7 @@ pub type Screen {
   doubted_modes: List<Mode> = [],
   doubted_margins: List<Margin> = both_margins,
   tab_ends: Map<Int, Int> = Map(),  // where a tab from each column has been seen to end
+  may_inherit_origin: Bool = true,
   has_saved_origin: Bool = false,
   has_narrow_sides: Bool = false,
   saved: Saved = Saved {},
@@ -165,7 +166,8 @@ pub fn Screen.settle(edit self, row: Int, reported_column: Int) {
 
 // The grid doesn't survive any output until this has been found.
 pub fn Screen.needed_margin(self) -> Margin? {
-  if @is_shared() { none } else { @doubted_margins.first() }
+  if @is_shared() { return none }
+  if @may_inherit_origin { :inherited_bottom } else { @doubted_margins.first() }
 }
 
 // Takes the row where the cursor stopped. A region has at least two rows, all on the screen.
@@ -174,6 +176,12 @@ pub fn Screen.settle_margin(edit self, margin: Margin, row: Int) {
   match margin {
     :bottom => if @top < row < @rows { @end = row + 1 }
     :top => if 0 <= row < @end - 1 { @top = row }
+    :inherited_bottom => {
+      @may_inherit_origin = false
+
+      // Any row but the screen's last may have been counted from the top margin.
+      if row == @rows - 1 { @settle_margin(:bottom, row) } else { @doubted_margins = both_margins }
+    }
   }
 }
 

@@ -15,7 +15,7 @@ fn showing(text: Str) -> Screen {
   var model = Screen(10, 3)
   model.is_wrap_sure = true
   model.settle(0, 0)
-  model.settle_margin(:bottom, 2)
+  model.settle_margin(:inherited_bottom, 2)
   model.settle_margin(:top, 0)
   model.feed("\t")
   model.settle(0, 8)

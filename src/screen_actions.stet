@@ -242,6 +242,7 @@ fn Screen.reset(edit self) {
   had_newline = @has(:newline)
   self = Screen(@columns, @rows, @is_in_pipeline)
   @doubted_margins.clear()
+  @may_inherit_origin = false
   @set_mode(:newline, had_newline)
 }
 

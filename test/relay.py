@@ -57,7 +57,7 @@ class Session:
             self.pump()
 
     def text(self):
-        margin_question = rb"(\x1b\[9999[AB]){2}\x1b\[6n\x1b\[1;1H"
+        margin_question = rb"(\x1b\[9999[AB]){2}\x1b\[6n(\x1b\[\?6l)?\x1b\[1;1H"
         return re.sub(margin_question + rb"|\x1b(\[[0-9;:]*[mn]|\\|\][^\x1b]*)", b"", self.output)
 
     def expect(self, text):

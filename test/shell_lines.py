@@ -185,6 +185,26 @@ def test_a_scrolling_region_that_was_set_before():
     window.expect(*expected[:2], *expected[3:], "after")
 
 
+def test_origin_mode_that_was_left_on():
+    for source in ("", "echo |"):
+        window = Window(rf"""clear; printf '\033[3;10r\033[?6h';
+            {source} letters run sh -c 'echo alpha; printf beta; pause; printf "\033[2b"; pause'""")
+        window.expect("beta")
+        assert window.lines() == ["", "", "alpha", "beta"] and window.is_painted("alpha")
+        window.resume()
+        window.wait_until(lambda: window.lines() == ["", "", "alpha", "betaaa"])
+        if not source:
+            window.press("C-]")
+            window.wait_until(lambda: window.lines() == ["", "", "alpha", "betaaa"] and window.is_plain())
+
+
+def test_origin_mode_with_the_cursor_in_the_last_column():
+    window = Window(r"printf '\033[3;8r\033[?6h%060d' 0; letters run sh -c 'echo alpha; echo beta; pause'")
+    window.expect("beta")
+    window.press("C-]")
+    window.wait_until(lambda: window.lines() == ["", "", "0" * 60, "alpha", "beta"] and window.is_plain())
+
+
 def test_a_scrolling_region_after_a_resize():
     # tmux only keeps its region if the height stays the same.
     for rows, numbers in (("10", (1, 2, *range(8, 15))), ("11", range(5, 15))):
