@@ -767,6 +767,12 @@ test "a backing doesn't spread when its letter wraps and scrolls a line" {
   expect bench.backed_text() == "i".repeat(count)
 }
 
+test "a backing doesn't spread when its letter's repeats wrap and scroll a line" {
+  var bench = Bench.with_backing()
+  bench.write(ansi("{"\n".repeat(rows)}{"0".repeat(each(0..=columns))}i␛[{columns}b"))
+  expect not bench.backed_text().contains(" ")
+}
+
 test "in a pipeline, a backing outlasts a switch, and a letter that wraps has none" {
   var bench = Bench.with_backing(is_in_pipeline: true)
   bench.write("\n".repeat(rows) + "0".repeat(columns) + "iI")

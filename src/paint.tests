@@ -210,6 +210,21 @@ test "with 256 colors, a backing is one of the grays from 16 up" {
     == Style { foreground: :indexed(220), background: :indexed(59) }
 }
 
+test "a backing goes by what the terminal's numbered colors really are" {
+  var custom = backing_painter(light_theme(:indexed))
+  custom.terminal.shades[:numbered(243)] = hex(0x900000)
+  custom.terminal.shades[:numbered(8)] = hex(0x767676)
+  expect custom.paint('i', Style {}).background == :indexed(242)
+}
+
+test "the darker of two grays wins a tie" {
+  // These are colors 242 and 243, and the background is halfway between them.
+  (darker, paper, lighter) = (hex(0x6c6c6c), hex(0x717171), hex(0x767676))
+  expect distance(darker, paper) == distance(lighter, paper)
+  expect backing_painter(light_theme(:indexed)).ink_and_backing(color.white, false, paper)?.1
+    == :indexed(242)
+}
+
 test "if no gray will do, a letter is fitted to black or white, unless it's still off color" {
   expect "abrx".char_list().map(char => backing_painter(dark_theme(), 7.00).paint(char, Style {}))
     == [

@@ -192,17 +192,20 @@ def test_origin_mode_that_was_left_on():
         window.expect("beta")
         assert window.lines() == ["", "", "alpha", "beta"] and window.is_painted("alpha")
         window.resume()
-        window.wait_until(lambda: window.lines() == ["", "", "alpha", "betaaa"])
+        expected = ["", "", "alpha", "betaaa"]
+        window.wait_until(lambda: window.lines() == expected)
         if not source:
             window.press("C-]")
-            window.wait_until(lambda: window.lines() == ["", "", "alpha", "betaaa"] and window.is_plain())
+            window.wait_until(lambda: window.lines() == expected and window.is_plain())
 
 
 def test_origin_mode_with_the_cursor_in_the_last_column():
-    window = Window(r"printf '\033[3;8r\033[?6h%060d' 0; letters run sh -c 'echo alpha; echo beta; pause'")
+    window = Window(r"printf '\033[3;8r\033[?6h%060d' 0;"
+                    " letters run sh -c 'echo alpha; echo beta; pause'")
+    expected = ["", "", "0" * 60, "alpha", "beta"]
     window.expect("beta")
     window.press("C-]")
-    window.wait_until(lambda: window.lines() == ["", "", "0" * 60, "alpha", "beta"] and window.is_plain())
+    window.wait_until(lambda: window.lines() == expected and window.is_plain())
 
 
 def test_a_scrolling_region_after_a_resize():
@@ -230,14 +233,15 @@ def test_a_style_that_was_left_on():
 def in_color(letter, ink, backing=None):
     """The sequences that tmux shows before a letter that has other colors than the one before it."""
     codes = [(38, ink)] + ([(48, backing)] if backing else [])
-    return "".join("\x1b[%d;2;%d;%d;%dm" % (code, *bytes.fromhex(shade)) for code, shade in codes) + letter
+    sequences = ("\x1b[%d;2;%d;%d;%dm" % (code, *bytes.fromhex(shade)) for code, shade in codes)
+    return "".join(sequences) + letter
 
 
 def test_backings_switch_off_and_on():
     window = Window(f"""{BEA} run --backing {ON_WHITE} sh -c 'echo "Iy, axk"; pause'""")
     window.expect("Iy, axk")
-    backed = (in_color("I", "ffffff", "767676") + in_color("y", "f0e040", "616161") + "\x1b[39m\x1b[49m, "
-              + in_color("a", "e02020") + in_color("x", "000000") + "\x1b[39mk")
+    backed = (in_color("I", "ffffff", "767676") + in_color("y", "f0e040", "616161")
+              + "\x1b[39m\x1b[49m, " + in_color("a", "e02020") + in_color("x", "000000") + "\x1b[39mk")
     assert window.styled("Iy, axk") == backed, window.lines("-e")
     window.press("C-]")
     window.wait_until(window.is_plain)
