@@ -1,15 +1,15 @@
 # Notes
 
 ## Open questions
-- **Does colored text that the program underlined get a backing, if no tint will do?** It doesn't. The
-  ticket's "a tint stays and there's no backing" is read as covering all such text.
-- **Should `preview` bring back a style that was left on before it?** It resets the style, as `run`
-  does, since it couldn't otherwise draw what `run` would, and few terminals can report one.
+- **With `--accents`, should an é that was picked inconsistently, or as "no color", take e's color?** It
+  doesn't. The ticket only excepts an é that's kept, but SPEC.md and rule 3 say that an inconsistent
+  letter keeps the program's color. After `letters forget é`, it counts as an e.
 
 ## Rules that must always hold
 1. The text that a program shows, and where it shows it, never change.
 2. Every letter that's recolored meets my chosen contrast against the background that it's really on.
 3. A letter only gets a color that I picked for it consistently. Any other keeps the program's color.
+   With `--accents`, an accented letter counts as its base until it has three picks of its own.
 4. A program's warnings and selections still stand out. A visible warning never loses its color
    without gaining a mark.
 5. Switching the overlay off gives me the program's own styling back, exactly, unless that might
@@ -25,12 +25,18 @@
 13. A backed letter meets my contrast against its backing, and a warning still has its mark.
 14. A backing never spreads to other cells, unless stopping that might move the text.
 15. `preview` names exactly the colors that `run` draws.
+16. `--accents` changes nothing but the style of accented letters.
+17. An accented letter that's kept is drawn the same with `--accents` as without it.
 
 ## Other rules
 - Distance, hue and chroma are Oklab's.
 - A letter's picks are consistent when every two are within 0.15.
-- A capital shares its letter's color. An é is a letter of its own, though an e that's followed by a
-  separate accent counts as an e.
+- A capital shares its letter's color. Without `--accents`, an é is a letter of its own. An e that's
+  followed by a separate accent always counts as an e.
+- A letter is accented if its canonical decomposition is one letter, its base, and then one or more
+  combining marks. That goes for any script, so й counts as и. The base of ệ is e, even if ê is kept.
+- An accented letter that counts as its base gets the same fitting, tint, underline and backing.
+  `preview` still lists only the kept letters, and `--accents` saves nothing.
 - A letter that had "no color" in any round isn't kept. A kept one gets its most central pick.
 - Backspace takes back this sitting's own latest pick, and leaves any that another has made since.
 - The chart turns at random for each question, and `show` hides an unfinished letter's picks, so that
@@ -63,6 +69,7 @@
   darkest and the lightest of those serve as black and white.
 - In colored text, a backing replaces its letter's tint, and the letter is underlined as if no tint
   would do. A backing follows a tint's rules at a switch, at a change of theme and in a pipeline.
+- Colored text that the program underlined gets no backing, even where no tint will do.
 - On a terminal that doesn't report its cursor, `run` is taken to start at the left margin. A letter
   that might wrap there stays in the program's style, if it would have had a backing. That's any past
   the line's width, or after a tab or a relative move, until the next line.
@@ -71,6 +78,7 @@
   mode or on a terminal that doesn't report its cursor.
 - `preview` goes by the same options and reports as `run`. If its output isn't a terminal, it asks
   nothing and writes no styles. It then needs `--palette` as well as `--background`.
+- `preview` resets a style that was left on, and doesn't bring it back.
 - `preview` starts a new line first if the cursor is in the last column. It waits two seconds for the
   terminal's replies, and any that come later reach the shell. Keys that are typed ahead of it are lost.
 - Spaces, borders, symbols outside ASCII, and wide letters that aren't kept are never restyled.
