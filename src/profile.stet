@@ -21,6 +21,19 @@ fn is_one_letter(text: Str) -> Bool {
 
 pub fn letter_of(char: Char) -> Letter? { Letter.of("{unicode.lower_char(char)}") }
 
+fn is_combining_mark(char: Char) -> Bool {
+  unicode.category(char) is :nonspacing_mark | :spacing_mark | :enclosing_mark
+}
+
+// The letter under an accented letter's marks, or none for any other character.
+pub fn base_of(char: Char) -> Char? {
+  claim result == terms.base_of(char)
+
+  parts = unicode.nfd("{char}").char_list()
+  if parts.size < 2 or not unicode.is_letter(parts[0]) { return none }
+  if parts[1..].all(is_combining_mark) { parts[0] } else { none }
+}
+
 // One round's answer for one letter. It's none if the letter had no color.
 pub type Pick = Rgb?
 

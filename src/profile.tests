@@ -1,4 +1,5 @@
 import ./reference { hex }
+import ./widths
 
 const red = hex(0xff0000)
 const crimson = hex(0xe01030)
@@ -51,3 +52,21 @@ test "an undo leaves later picks, and does nothing once its own is gone" {
 }
 
 expect letter_of('Ж') == "ж" and letter_of('7') == "7" and letter_of('-') is none
+
+test "an accented letter's base is what's left without its marks, in any script" {
+  // The last two are the angstrom sign, and a Tamil letter whose mark takes room of its own.
+  expect "éÇšệǿİйάが\u{212b}ஔ".char_list().filter_map(base_of) == "eCseøIиαかAஒ".char_list()
+}
+
+test "a stroke, a ligature, a syllable or a symbol isn't an accented letter" {
+  // The last three are the kelvin sign, an accent, and a mark that's made of two.
+  expect base_of(each("e7øßæłﬁǆ한≠\u{212a}\u{301}\u{344}".char_list())) is none
+}
+
+test "whatever has a base is a letter, and takes the same room as its base" {
+  for code in 0..=0x10ffff {
+    char = Char.of(u32(code)) else continue
+    base = base_of(char) else continue
+    expect unicode.is_letter(char) and widths.of(char) == widths.of(base)
+  }
+}

@@ -160,6 +160,17 @@ pub spec fn is_on_color(terminal: Theme, shown: Style, pick: Rgb) -> Bool {
     and (shade == pick or thousandths_apart(shade, pick) is some(apart) and apart <= 150)
 }
 
+// A letter is accented if its canonical decomposition is one letter, its base, followed by one or
+// more combining marks.
+pub spec fn base_of(char: Char) -> Char? {
+  parts = unicode.nfd("{char}").char_list()
+  is_accented = parts.size >= 2 and unicode.is_letter(parts[0]) and every mark in parts[1..] {
+    unicode.category(mark) is :nonspacing_mark | :spacing_mark | :enclosing_mark
+  }
+
+  if is_accented { parts[0] } else { none }
+}
+
 // The color that was kept for this character, or for its lower case.
 pub spec fn pick_for(letters: Map<Letter, Rgb>, char: Char) -> Rgb? {
   letters.get(try Letter.of("{unicode.lower_char(char)}"))
