@@ -53,11 +53,12 @@ pub type Overlay {
 
   claim every method except [switch] { @is_on == old @is_on }
 
-  // The kept colors, the contrast and the choice of backings never change.
+  // The kept colors, the contrast and the choices of backings and accents never change.
   claim every method {
     @painter.letters == old @painter.letters
       and @painter.contrast == old @painter.contrast
       and @painter.uses_backing == old @painter.uses_backing
+      and @painter.colors_accents == old @painter.colors_accents
   }
 
 pub fn Overlay.new(

@@ -4,7 +4,7 @@ import ./color { Contrast, Percent, Rgb, distance, has_contrast, hue_gap }
 import ./highlights
 import ./profile { Letter }
 import ./style { Color, Style }
-import ./terms { displayed, fill, is_backed, is_filled, pick_for, strokes }
+import ./terms { displayed, fill, is_backed, is_filled, kept_for, strokes }
 import ./theme { Theme }
 
 // How far a letter fades toward its background, in text that the program plays down.
@@ -20,6 +20,13 @@ pub data Painter {
   terminal: Theme,
   contrast: Contrast,
   uses_backing: Bool = false,
+  colors_accents: Bool = false,
+}
+
+// The color that was kept for this character or, if that's asked for, for its base.
+spec fn Painter.pick_for(self, char: Char) -> Rgb? {
+  if kept_for(@letters, char) is some(pick) { return pick }
+  if @colors_accents { kept_for(@letters, try terms.base_of(char)) } else { none }
 }
 
 // Both of a style's colors are known and have this contrast, however the terminal treats bold text.
@@ -282,15 +289,17 @@ pub fn Painter.has_backed(self, own: Style, shown: Style) -> Bool {
 }
 
 fn Painter.color_of(self, char: Char) -> Rgb? {
-  claim result == pick_for(@letters, char)
+  claim result == @pick_for(char)
 
-  @letters.get(try profile.letter_of(char))
+  if profile.letter_of(char) is some(letter) and @letters.get(letter) is some(pick) { return pick }
+  if not @colors_accents { return none }
+  @letters.get(try profile.letter_of(try profile.base_of(char)))
 }
 
 // Spaces, borders and bars are left as they are, so that a program's layout looks the same. So is a
 // wide letter that keeps its color, since half of its tint could outlast it.
 fn Painter.is_writing(self, char: Char) -> Bool {
-  claim result == terms.is_writing(@letters, char)
+  claim result == terms.is_writing(char, @pick_for(char))
 
   char is '!'..='~'
     or @color_of(char) is not none
@@ -320,12 +329,13 @@ pub fn Painter.paint(self, char: Char, own: Style) -> Style {
   // Every recolored character meets the chosen contrast against its actual background.
   claim keeps_color(own, result) or is_legible(@terminal, result, @contrast)
 
-  // Only a letter that was kept is recolored, and never in a hue that wasn't picked for it.
+  // Only a letter that was kept, or counts as one, is recolored, and never in a hue that wasn't
+  // picked for it.
   claim keeps_color(own, result)
-    or pick_for(@letters, char) is some(pick) and is_true_to(@terminal, result, pick)
+    or @pick_for(char) is some(pick) and is_true_to(@terminal, result, pick)
 
   // A kept letter is recolored whenever the terminal has a color that would do.
-  claim if pick_for(@letters, char) is some(pick)
+  claim if @pick_for(char) is some(pick)
       and not terms.is_hidden(@terminal, own)
       and fill(@terminal, result) is some(paper)
       and @can_show(own.is_bold, pick, paper) {
@@ -333,14 +343,14 @@ pub fn Painter.paint(self, char: Char, own: Style) -> Style {
   }
 
   // With true color, a pick that can be read as it is gets exactly its own color.
-  claim if pick_for(@letters, char) is some(pick)
+  claim if @pick_for(char) is some(pick)
       and not terms.is_hidden(@terminal, own)
       and needs_no_fitting(@terminal, own, result, pick, @contrast) {
     strokes(result) == :direct(pick)
   }
 
   // With fewer colors, such a pick gets the closest that would do.
-  claim if pick_for(@letters, char) is some(pick)
+  claim if @pick_for(char) is some(pick)
       and not terms.is_hidden(@terminal, own)
       and not terms.may_be_faint(@terminal, own)
       and fill(@terminal, result) is some(paper)
@@ -350,7 +360,7 @@ pub fn Painter.paint(self, char: Char, own: Style) -> Style {
 
   // A selection keeps its background, and a warning gains one or is underlined.
   claim if is_filled(own) { fill(@terminal, result) == fill(@terminal, own) }
-  claim if terms.is_writing(@letters, char)
+  claim if terms.is_writing(char, @pick_for(char))
       and not terms.is_hidden(@terminal, own)
       and terms.is_colored(@terminal, own) {
     terms.is_marked(@terminal, own, result)
@@ -367,7 +377,7 @@ pub fn Painter.paint(self, char: Char, own: Style) -> Style {
       and (fill(@terminal, result) == fill(@terminal, own) or is_backed(@terminal, own, result))
   }
 
-  claim if not terms.is_writing(@letters, char) { result == own }
+  claim if not terms.is_writing(char, @pick_for(char)) { result == own }
 
   // A background that stands for the program's color has that color's hue.
   claim if not is_filled(own) and is_filled(result) and not is_backed(@terminal, own, result) {
@@ -378,7 +388,7 @@ pub fn Painter.paint(self, char: Char, own: Style) -> Style {
   claim if is_backed(@terminal, own, result) {
     @uses_backing
       and is_legible(@terminal, result, @contrast)
-      and pick_for(@letters, char) is some(pick)
+      and @pick_for(char) is some(pick)
       and terms.is_on_color(@terminal, result, pick)
   }
 
@@ -403,7 +413,7 @@ pub fn Painter.paint(self, char: Char, own: Style) -> Style {
       and not (is_filled(own)
         or terms.is_hidden(@terminal, own)
         or terms.may_be_faint(@terminal, own))
-      and pick_for(@letters, char) is some(pick) {
+      and @pick_for(char) is some(pick) {
     terms.is_on_color(@terminal, result, pick)
   }
 
@@ -432,7 +442,7 @@ pub proof fn only_off_color_letters_change(painter: Painter, char: Char, own: St
     if Painter { ..painter, uses_backing: false }.paint(char, own) returns unbacked {
       shown == unbacked
         or is_backed(painter.terminal, own, shown)
-          and pick_for(painter.letters, char) is some(pick)
+          and painter.pick_for(char) is some(pick)
           and (keeps_color(own, unbacked)
             or not terms.is_on_color(painter.terminal, unbacked, pick))
     }

@@ -1,8 +1,8 @@
 import random
 import ./color { distance }
 import ./reference {
-  are_hues_within, backing_painter, chroma, dark_theme, hex, light_theme, meets_wcag, random_shade,
-  random_theme, sample_painter, ubuntu_theme,
+  accents_painter, are_hues_within, backing_painter, chroma, dark_theme, hex, light_theme,
+  meets_wcag, random_shade, random_theme, sample_painter, ubuntu_theme,
 }
 import ./theme { Palette }
 
@@ -345,4 +345,76 @@ test "with a backing and true color, any pick is shown truly at 4.5 on any backg
     and distance(ink, pick) <= 150
     and custom.terminal.shade(shown.background, :background) is some(behind)
     and meets_wcag(ink, behind, 4.50)
+}
+
+const with_accents = accents_painter()
+
+fn Painter.without_accents(self) -> Painter { Painter { ..self, colors_accents: false } }
+
+fn Painter.styles_of(self, text: Str, own: Style = Style {}) -> List<Style> {
+  text.char_list().map(char => @paint(char, own))
+}
+
+test "an accented letter takes its base's color, unless it's kept itself" {
+  expect with_accents.styles_of("öÖóÅšệ")
+    == [0x703090, 0x703090, 0x000000, 0xe02020, 0x8b5a2b, 0x207030].map(code => in_color(u32(code)))
+  expect with_accents.without_accents().styles_of("öÖóÅšệ")
+    == List.filled(2, in_color(0x703090)) + List.filled(4, Style {})
+}
+
+test "a letter stays plain if it isn't accented, or if its base has no color" {
+  expect with_accents.styles_of("øßæñ") == List.filled(4, Style {})
+}
+
+test "a letter with two accents doesn't count as one with only the first" {
+  expect with_accents.paint('ȫ', Style {}) == in_color(0x000000)
+}
+
+test "an accented letter is fitted and backed as its base is" {
+  expect with_accents.styles_of("ïà") == [in_color(0x757575), in_color(0xe02020)]
+  expect Painter { ..with_accents, uses_backing: true }.styles_of("ïà")
+    == [on_backing(0xffffff, 0x767676), in_color(0xe02020)]
+  expect accents_painter(:indexed).paint('à', Style {}) == Style { foreground: :indexed(160) }
+}
+
+test "an accented letter is tinted, reversed and hidden as its base is" {
+  warning = Style { foreground: :basic(1) }
+  expect with_accents.styles_of("àéñ", warning)
+    == [in_color(0xc31c1c), in_color(0x207030), warning].map(shown => Style {
+      ..shown,
+      background: :direct(hex(0xf8d9d9)),
+    })
+
+  expect with_accents.paint('é', Style { is_reversed: true })
+    == Style { is_reversed: true, background: :direct(hex(0x26873a)) }
+  expect with_accents.paint('é', Style { is_hidden: true }) == Style { is_hidden: true }
+}
+
+// Each accented letter is followed by its base.
+const accented_pairs = "éeÉEệeÇCçcñnİIǿøǣæйиがかガカ"
+
+test "in any style, an accented letter is drawn as its base, and all else as it was" (
+  seed: u32,
+  palette: Palette,
+  own: Style,
+  uses_backing: Bool,
+) {
+  var rng = random.new(seed)
+  kept: List<Letter> = ["c", "e", "i", "o", "ö", "ø", "и", "か", "7"]
+  drawn = Painter {
+    ..random_painter(edit rng, palette),
+    letters: Map.of(kept, letter => (letter, random_shade(edit rng))),
+    uses_backing,
+    colors_accents: true,
+  }
+
+  before = drawn.without_accents()
+  for base_style in [own, Style {}, Style { foreground: :basic(1) }] {
+    for pair in accented_pairs.char_list().chunks(2) {
+      expect drawn.paint(pair[0], base_style) == before.paint(pair[1], base_style)
+    }
+
+    others = "öÖeEøßæłĳ7⑦≠ か한\u{301}"
+    expect drawn.styles_of(others, base_style) == before.styles_of(others, base_style)
+  }
 }

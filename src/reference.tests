@@ -132,6 +132,19 @@ pub fn backing_painter(terminal: Theme, contrast: Contrast = 4.50) -> Painter {
   Painter { letters, terminal, contrast, uses_backing: true }
 }
 
+// This volunteer's terminal is white, and their ö has a color of its own.
+pub fn accents_painter(palette: Palette = :direct) -> Painter {
+  var letters = Map<Letter, Rgb>()
+  letters["a"] = hex(0xe02020)
+  letters["c"] = hex(0x2040d0)
+  letters["e"] = hex(0x207030)
+  letters["i"] = hex(0xffffff)
+  letters["o"] = hex(0x000000)
+  letters["ö"] = hex(0x703090)
+  letters["s"] = hex(0x8b5a2b)
+  Painter { letters, terminal: light_theme(palette), contrast: 4.50, colors_accents: true }
+}
+
 // Shows each row, with a dot for an empty place.
 pub fn sketch(known: Grid) -> Text {
   known.lines

@@ -172,13 +172,13 @@ pub spec fn base_of(char: Char) -> Char? {
 }
 
 // The color that was kept for this character, or for its lower case.
-pub spec fn pick_for(letters: Map<Letter, Rgb>, char: Char) -> Rgb? {
+pub spec fn kept_for(letters: Map<Letter, Rgb>, char: Char) -> Rgb? {
   letters.get(try Letter.of("{unicode.lower_char(char)}"))
 }
 
-// Visible ASCII, a kept letter, or any other letter or digit that's one column wide.
-pub spec fn is_writing(letters: Map<Letter, Rgb>, char: Char) -> Bool {
+// Visible ASCII, a letter with a pick, or any other letter or digit that's one column wide.
+pub spec fn is_writing(char: Char, pick: Rgb?) -> Bool {
   33 <= Int(char) <= 126
-    or pick_for(letters, char) is not none
+    or pick is not none
     or unicode.char_width(char) == 1 and (unicode.is_letter(char) or unicode.is_digit(char))
 }
