@@ -56,6 +56,7 @@ pub type Overlay {
   // The kept colors, the contrast and the choices of backings and accents never change.
   claim every method {
     @painter.letters == old @painter.letters
+      and @painter.rejected == old @painter.rejected
       and @painter.contrast == old @painter.contrast
       and @painter.uses_backing == old @painter.uses_backing
       and @painter.colors_accents == old @painter.colors_accents

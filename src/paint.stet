@@ -21,12 +21,14 @@ pub data Painter {
   contrast: Contrast,
   uses_backing: Bool = false,
   colors_accents: Bool = false,
+  rejected: Set<Letter> = Set(),  // picked inconsistently or as having no color
 }
 
 // The color that was kept for this character or, if that's asked for, for its base.
 spec fn Painter.pick_for(self, char: Char) -> Rgb? {
   if kept_for(@letters, char) is some(pick) { return pick }
-  if @colors_accents { kept_for(@letters, try terms.base_of(char)) } else { none }
+  if not @colors_accents or terms.is_among(@rejected, char) { return none }
+  kept_for(@letters, try terms.base_of(char))
 }
 
 // Both of a style's colors are known and have this contrast, however the terminal treats bold text.
@@ -291,7 +293,11 @@ pub fn Painter.has_backed(self, own: Style, shown: Style) -> Bool {
 fn Painter.color_of(self, char: Char) -> Rgb? {
   claim result == @pick_for(char)
 
-  if profile.letter_of(char) is some(letter) and @letters.get(letter) is some(pick) { return pick }
+  if profile.letter_of(char) is some(letter) {
+    if @letters.get(letter) is some(pick) { return pick }
+    if @rejected.has(letter) { return none }
+  }
+
   if not @colors_accents { return none }
   @letters.get(try profile.letter_of(try profile.base_of(char)))
 }
@@ -333,6 +339,11 @@ pub fn Painter.paint(self, char: Char, own: Style) -> Style {
   // picked for it.
   claim keeps_color(own, result)
     or @pick_for(char) is some(pick) and is_true_to(@terminal, result, pick)
+
+  // An inconsistent letter keeps the program's color, whatever its base has.
+  claim if terms.is_among(@rejected, char) and kept_for(@letters, char) is none {
+    keeps_color(own, result)
+  }
 
   // A kept letter is recolored whenever the terminal has a color that would do.
   claim if @pick_for(char) is some(pick)

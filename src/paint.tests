@@ -366,6 +366,13 @@ test "a letter stays plain if it isn't accented, or if its base has no color" {
   expect with_accents.styles_of("øßæñ") == List.filled(4, Style {})
 }
 
+test "an accented letter that was picked and not kept stays in the program's color" {
+  custom = Painter { ..with_accents, rejected: Set.of(["é"]) }
+  own = each(Style {}, Style { foreground: :basic(1) })
+  expect custom.styles_of("éÉ", own) == custom.without_accents().styles_of("éÉ", own)
+  expect custom.paint('è', own) == custom.paint('e', own)
+}
+
 test "a letter with two accents doesn't count as one with only the first" {
   expect with_accents.paint('ȫ', Style {}) == in_color(0x000000)
 }

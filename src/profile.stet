@@ -140,3 +140,18 @@ pub fn Profile.kept_colors(self) -> Map<Letter, Rgb> {
 
   kept
 }
+
+// The letters that have been through their rounds, and weren't kept.
+pub fn Profile.rejected_letters(self) -> Set<Letter> {
+  claim every letter: Letter {
+    result.has(letter)
+      == (@picks.get(letter) is some(picks) and picks.size >= 3 and not all_agree(picks))
+  }
+
+  var rejected = Set<Letter>()
+  for letter, picks in @picks {
+    if judge(picks) is :inconsistent | :colorless { rejected.add(letter) }
+  }
+
+  rejected
+}

@@ -43,6 +43,20 @@ test "a profile keeps only its consistent letters" {
   expect profile.kept_colors().is_empty()
 }
 
+test "a letter is only rejected after three picks, and until it's forgotten" {
+  var profile = Profile()
+  for pick in [red, orange, red] { profile.apply(:add("é", pick)) }
+  for pick in [red, orange] { profile.apply(:add("à", pick)) }
+  for _ in 0..3 {
+    profile.apply(:add("ç", none))
+    profile.apply(:add("ö", red))
+  }
+
+  expect profile.rejected_letters() == Set.of(["é", "ç"])
+  profile.apply(:forget("é"))
+  expect profile.rejected_letters() == Set.of(["ç"])
+}
+
 test "an undo leaves later picks, and does nothing once its own is gone" {
   var profile = Profile()
   for pick in [red, brick, red, orange] { profile.apply(:add("a", pick)) }

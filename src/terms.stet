@@ -176,6 +176,11 @@ pub spec fn kept_for(letters: Map<Letter, Rgb>, char: Char) -> Rgb? {
   letters.get(try Letter.of("{unicode.lower_char(char)}"))
 }
 
+// This character, or its lower case, is one of these letters.
+pub spec fn is_among(letters: Set<Letter>, char: Char) -> Bool {
+  Letter.of("{unicode.lower_char(char)}") is some(letter) and letters.has(letter)
+}
+
 // Visible ASCII, a letter with a pick, or any other letter or digit that's one column wide.
 pub spec fn is_writing(char: Char, pick: Rgb?) -> Bool {
   33 <= Int(char) <= 126
