@@ -38,6 +38,7 @@ data Pick {
 data Look {
   contrast: Contrast = 4.50,  // the least contrast for a recolored letter
   backing: Bool,              // put gray behind a letter that couldn't otherwise have its color
+  accents: Bool,              // give a letter such as é the color of the one under its accent
   background: Rgb?,           // the terminal's background, if it doesn't report that
   foreground: Rgb?,           // the terminal's text color, if it doesn't report that
   xterm_colors: Bool,         // assume xterm's 16 colors, if the terminal doesn't report its own
@@ -110,6 +111,7 @@ fn painter_for(saved: Profile, look: Look, palette: Palette) -> Painter {
   claim if succeeds {
     result.letters == saved.kept_colors()
       and (result.contrast, result.uses_backing) == (look.contrast, look.backing)
+      and (result.colors_accents, result.rejected) == (look.accents, saved.rejected_letters())
   }
 
   if look.backing and palette is :basic {
@@ -124,7 +126,14 @@ fn painter_for(saved: Profile, look: Look, palette: Palette) -> Painter {
   var assumed = Theme(palette, look.xterm_colors)
   if look.background is some(shade) { assumed.shades[:background] = shade }
   if look.foreground is some(shade) { assumed.shades[:foreground] = shade }
-  Painter { letters, terminal: assumed, contrast: look.contrast, uses_backing: look.backing }
+  Painter {
+    letters,
+    terminal: assumed,
+    contrast: look.contrast,
+    uses_backing: look.backing,
+    colors_accents: look.accents,
+    rejected: saved.rejected_letters(),
+  }
 }
 
 fn show_preview(path: Path, look: Look, palette: Palette?) -> u8 {
@@ -156,8 +165,10 @@ fn run(path: Path, words: List<Text>, look: Look, options: Run, palette: Palette
   claim before relay.run(_, painter, _) {
     painter.contrast == look.contrast
       and painter.uses_backing == look.backing
+      and painter.colors_accents == look.accents
       and last profile_file.load returned saved
       and painter.letters == saved.kept_colors()
+      and painter.rejected == saved.rejected_letters()
   }
 
   painter = painter_for(profile_file.load(path), look, palette)

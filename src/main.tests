@@ -34,6 +34,29 @@ const bea_profile = `
   }}
   `
 
+// This volunteer reads French and German, and has only picked one accented letter.
+const cleo_profile = `
+  {"picks": {
+    "a": ["#e02020", "#e02020", "#e02020"],
+    "c": ["#2040d0", "#2040d0", "#2040d0"],
+    "e": ["#207030", "#207030", "#207030"],
+    "i": ["#ffffff", "#ffffff", "#ffffff"],
+    "o": ["#000000", "#000000", "#000000"],
+    "ö": ["#703090", "#703090", "#703090"],
+    "s": ["#8b5a2b", "#8b5a2b", "#8b5a2b"]
+  }}
+  `
+
+// This volunteer has only kept the plain e, and hasn't finished picking ê.
+const dan_profile = `
+  {"picks": {
+    "e": ["#207030", "#207030", "#207030"],
+    "é": ["#ff0000", "#00ff00", "#0000ff"],
+    "è": [null, null, null],
+    "ê": ["#ff0000"]
+  }}
+  `
+
 fn with_letters(scene: fn()) {
   scenarios.run(
     main,
@@ -42,6 +65,8 @@ fn with_letters(scene: fn()) {
     files: [
       ("ann.json", sample_profile),
       ("bea.json", bea_profile),
+      ("cleo.json", cleo_profile),
+      ("dan.json", dan_profile),
       ("damaged.json", `{"picks": {"a": ["reddish"]}}`),
     ],
     scene,
@@ -501,5 +526,61 @@ test "preview never guesses a terminal's background" with scenarios {
     if each(true, false) { answer(process, "␛[1;1R") }
     expect process.wait_for_exit(5s) == 1 and process.terminal_output().contains("--background")
     expect not process.terminal_output().contains("#")
+  })
+}
+
+// Runs "app" on a white terminal, and returns each stretch of one color in its first line.
+fn colors_in_run(profile_name: Str, option: Str) -> List<(Text, tui.Color)> {
+  process = start_command("--profile {profile_name} run {option} app", has_terminal: true)
+  answer(process, "␛]11;rgb:ff/ff/ff␛\\␛[1;1R")
+  answer_margins(process)
+  expect process.wait_for_exit(5s) == 0
+  screen_of(process).row(0).map(run => (run.text, run.style.color))
+}
+
+const green_e = tui.Color.rgb(0x20, 0x70, 0x30)
+
+test "an accented letter only takes its base's color if that's asked for" with scenarios {
+  with_letters(() => {
+    Exec.register("app", Script { steps: [:stdout("éet")] })
+    if each(true, false) {
+      expect colors_in_run("cleo.json", "--accents") == [("ée", green_e), ("t\n", :usual)]
+    } else {
+      expect colors_in_run("cleo.json", "") == [("é", :usual), ("e", green_e), ("t\n", :usual)]
+    }
+
+    expect read_file("cleo.json") == cleo_profile
+  })
+}
+
+test "an inconsistent or colorless letter only counts as its base once it's forgotten"
+    with scenarios {
+  with_letters(() => {
+    Exec.register("app", Script { steps: [:stdout("èÉéêe")] })
+    if each(true, false) {
+      expect colors_in_run("dan.json", "--accents")
+        == [("èÉé", :usual), ("êe", green_e), ("\n", :usual)]
+    } else {
+      expect run_command("--profile dan.json forget é") == CommandResult {}
+      expect colors_in_run("dan.json", "--accents")
+        == [("è", :usual), ("Ééêe", green_e), ("\n", :usual)]
+    }
+  })
+}
+
+test "preview accepts --accents, and lists the same letters" with scenarios {
+  with_letters(() => {
+    command = "--profile cleo.json --palette truecolor preview --background white"
+    outcome = run_command("{command} --accents")
+    expect outcome == CommandResult { stdout: run_command(command).stdout }
+    expect outcome.stdout.lines().size == 8
+    expect outcome.stdout.ends_with("\nTrue to your picks: 6 of 7.\n")
+    expect read_file("cleo.json") == cleo_profile
+  })
+}
+
+test "the commands that don't paint have no --accents" with scenarios {
+  with_letters(() => {
+    expect run_command("{each("pick", "show", "forget e")} --accents").exit_code == 2
   })
 }

@@ -21,6 +21,7 @@ if missing:
 RUN = ('"$PROGRAM" --profile profile.json --palette truecolor run'
        " --background black --foreground '#e5e5e5' --xterm-colors")
 BEA = '"$PROGRAM" --profile bea.json --palette truecolor'
+CLEO = '"$PROGRAM" --profile cleo.json --palette truecolor'
 ON_WHITE = "--background white --foreground black --xterm-colors"
 window_numbers = itertools.count()
 
@@ -272,6 +273,38 @@ def test_preview_leaves_the_terminal_as_it_was():
         assert window.styled("code 0") == "code 0"
 
 
+def test_accented_letters_switch_off_and_on():
+    window, without = (Window(f"""{CLEO} run {option} {ON_WHITE} sh -c 'echo "Ça a été"; pause'""")
+                       for option in ("--accents", ""))
+    window.expect("Ça a été")
+    without.expect("Ça a été")
+    a, acute_e = (in_color(*letter) + "\x1b[39m" for letter in (("a", "e02020"), ("é", "207030")))
+    assert without.styled("Ça a été") == f"Ç{a} {a} été", without.lines("-e")
+    painted = in_color("Ç", "2040d0") + f"{a} {a} {acute_e}t" + in_color("é", "207030")
+    assert window.styled("Ça a été") == painted, window.lines("-e")
+    window.press("C-]")
+    window.wait_until(window.is_plain)
+    window.press("C-]")
+    window.wait_until(lambda: window.styled("Ça a été") == painted)
+
+
+def test_a_separate_accent_leaves_its_letters_color():
+    for option in ("--accents", ""):
+        window = Window(f"{CLEO} run {option} {ON_WHITE} echo 'øßæño\u0308'")
+        window.expect("øßæño\u0308")
+        assert window.styled("øßæño\u0308") == "øßæñ" + in_color("o\u0308", "000000")
+
+
+def test_a_styled_line_of_accented_letters_looks_like_their_bases():
+    text = r"\033[31m%s\033[0;7m%s\033[0;8m%s\033[m%s"
+    accented = Window(f"{CLEO} run --accents --backing {ON_WHITE} printf '{text}' àéñ é é ï")
+    bare = Window(f"{CLEO} run --backing {ON_WHITE} printf '{text}' aen e e i")
+    accented.expect("àéñééï")
+    bare.expect("aeneei")
+    assert accented.styled("àéñééï").startswith(in_color("à", "c31c1c", "f8d9d9"))
+    assert accented.styled("àéñééï").translate(str.maketrans("àéñï", "aeni")) == bare.styled("aeneei")
+
+
 picks = {letter: ["#e02020" if letter == "a" else "#40b040"] * 3
          for letter in string.ascii_lowercase + string.digits}
 with open("profile.json", "w") as file:
@@ -280,6 +313,10 @@ kept = {"a": "#e02020", "b": "#2040d0", "i": "white", "r": "#c01818", "x": "blac
 with open("bea.json", "w") as file:
     picks = {letter: [shade] * 3 for letter, shade in kept.items()}
     json.dump({"picks": {**picks, "k": ["red", "lime", "blue"]}}, file)
+kept = {"a": "#e02020", "c": "#2040d0", "e": "#207030", "i": "white", "o": "black", "ö": "#703090",
+        "s": "#8b5a2b"}
+with open("cleo.json", "w") as file:
+    json.dump({"picks": {letter: [shade] * 3 for letter, shade in kept.items()}}, file)
 with open("pause", "w") as file:
     file.write('#!/bin/sh\nuntil [ -e "$NAME.go" ]; do sleep 0.02; done; rm "$NAME.go"\n')
 os.chmod("pause", 0o700)
