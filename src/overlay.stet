@@ -1,5 +1,6 @@
 // Turns a program's output into what the terminal is sent: the same bytes, with changes of style
 // between the characters. It uses no ports, so its caller puts its questions to the terminal.
+import unicode
 import ./actions { Action }
 import ./color { Rgb }
 import ./grid { ascii_charset }
@@ -305,6 +306,10 @@ fn Overlay.print(edit self, char: Char, can_ask: Bool) {
         @needs_repaint = true
       }
     }
+
+    // That redraw reaches other letters, so it mustn't depend on whether this one has a backing.
+    is_first_wrap = not @model.is_wrap_sure and is_placed and @model.will_wrap(width)
+    if is_first_wrap and unicode.is_letter(char) { @needs_repaint = true }
 
     if not is_placed and @model.may_wrap(width) and @painter.has_backed(own, shown) { shown = own }
   }

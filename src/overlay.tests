@@ -811,3 +811,89 @@ test "a backing doesn't spread on a terminal that never answers" (seed: u32, cou
     expect not bench.backed_text().contains(" ")
   }
 }
+
+// On this terminal, the é of the samples has been kept, and à and ḃ haven't.
+fn Bench.with_accents(seed: u32, is_in_pipeline: Bool, colors_accents: Bool) -> Bench {
+  drawn = Bench.drawn(seed, :direct, uses_backing: seed % 2 == 0)
+  var painter = Painter { ..drawn.overlay.painter, colors_accents }
+  painter.letters["e"] = Rgb(0x20, 0x70, 0x30)
+  painter.letters["é"] = Rgb(0x70, 0x30, 0x90)
+  Bench { ..drawn, overlay: Overlay(painter, columns, rows, is_in_pipeline) }
+}
+
+// Every cell, without the styles of à, ḃ and ẍ, or of the accents that are printed after them.
+fn Bench.cells_but_accented(self) -> List<(Char, tui.Style?)> {
+  var found = List<(Char, tui.Style?)>(), is_accented = false
+  for (char, shown) in cells(@painted) {
+    if not widths.joins_previous(char) { is_accented = char is 'à' | 'ḃ' | 'ẍ' }
+    found.push((char, if is_accented { none } else { shown }))
+  }
+
+  found
+}
+
+// The repeats don't wrap. Where they do, a backing or a tint may fill the new line, as NOTES.md
+// says.
+const accented_samples: List<Text> =
+  ansi("à ḃ àḃé àḃàḃàḃàḃàḃà à\u{301} à\u{fe0f} \rà␛[3b").split(' ').map(piece => "{piece}")
+
+test "accents change nothing but the style of accented letters that aren't kept" (
+  seed: u32,
+  count: u8,
+  is_in_pipeline: Bool,
+) {
+  var accented = Bench.with_accents(seed, is_in_pipeline, colors_accents: true)
+  var usual = Bench.with_accents(seed, is_in_pipeline, colors_accents: false)
+  var rng = random.new(seed ^ 1)
+  for sample in sample_output(seed, count) {
+    piece = if rng.below(4) == 0 {
+      accented_samples[rng.below(accented_samples.size)]
+    } else {
+      sample
+    }
+
+    accented.write(piece)
+    usual.write(piece)
+    if rng.below(if usual.overlay.is_on { 20 } else { 3 }) == 0 {
+      accented.switch()
+      usual.switch()
+    }
+
+    expect accented.cells_but_accented() == usual.cells_but_accented()
+    expect accented.painted.frame(0).cursor == usual.painted.frame(0).cursor
+  }
+}
+
+test "painting an accented letter at a line's edge doesn't decide when others are drawn again" {
+  // The move from the end of a full line leaves its a in the program's style, until a redraw.
+  text =
+    ansi("␛[4H{"z".repeat(columns - 1)}a␛[F{"z".repeat(columns - 1)}") + each("ẍ\r🇫🇷\r", "zẍ\r")
+  [accented, usual] = [true, false].map(colors_accents => {
+    painter = Painter { ..backing_painter(dark_theme()), colors_accents }
+    var bench = Bench { ..Bench(), overlay: Overlay(painter, columns, rows) }
+    bench.write(text)
+    bench.cells_but_accented()
+  }) else panic("there are two")
+
+  expect accented == usual
+}
+
+test "an accented letter is sent as its base would be, through any output and any switch" (
+  seed: u32,
+  count: u8,
+  is_in_pipeline: Bool,
+) {
+  var accented = Bench.with_accents(seed, is_in_pipeline, colors_accents: true)
+  var bare = Bench.with_accents(seed, is_in_pipeline, colors_accents: false)
+  var rng = random.new(seed ^ 1)
+  for piece in sample_output(seed, count) {
+    accented.write(if piece.starts_with("\u{1b}") { piece } else { piece.replace("a", "à") })
+    bare.write(piece)
+    if rng.below(if bare.overlay.is_on { 20 } else { 3 }) == 0 {
+      accented.switch()
+      bare.switch()
+    }
+  }
+
+  expect accented.sent.replace("à", "a") == bare.sent
+}

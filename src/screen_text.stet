@@ -85,14 +85,15 @@ pub fn Screen.loss_from_printing(self, char: Char) -> Loss {
 }
 
 // A report from the last column doesn't say whether a cluster has covered it. This is the column of
-// the painted character there, if a cluster that began with `char` might reach it.
+// the painted character there, if a cluster that began with `char` might reach it. A letter always
+// counts, or its color would decide whether the rest of the screen is drawn again.
 pub fn Screen.edge_at_risk(self, char: Char) -> Int? {
   if @doubt is not none or @cursor.column + max_cluster_bytes < @columns { return none }
   if @can_place(char) { return none }
 
   column = try @column_before(@columns)
   cell = try @known.cell(@cursor.row, column)
-  if cell.shown == cell.own { none } else { column }
+  if cell.shown == cell.own and not unicode.is_letter(cell.char) { none } else { column }
 }
 
 fn Screen.wrap_line(edit self) {
