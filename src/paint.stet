@@ -459,3 +459,27 @@ pub proof fn only_off_color_letters_change(painter: Painter, char: Char, own: St
     }
   }
 }
+
+// Asking for accents changes nothing but the accented letters that aren't kept.
+pub proof fn only_accented_letters_change(painter: Painter, char: Char, own: Style) {
+  claim if painter.paint(char, own) returns shown {
+    if Painter { ..painter, colors_accents: false }.paint(char, own) returns usual {
+      shown == usual or terms.base_of(char) is not none and kept_for(painter.letters, char) is none
+    }
+  }
+}
+
+// An accented letter that hasn't been judged is drawn exactly as its kept base is.
+pub proof fn accented_letter_matches_base(painter: Painter, char: Char, base: Char, own: Style) {
+  claim if painter.paint(char, own) returns shown {
+    if painter.paint(base, own) returns base_shown {
+      if painter.colors_accents
+          and kept_for(painter.letters, char) is none
+          and not terms.is_among(painter.rejected, char)
+          and terms.base_of(char) == base
+          and kept_for(painter.letters, base) is not none {
+        shown == base_shown
+      }
+    }
+  }
+}
