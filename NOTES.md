@@ -37,6 +37,8 @@
   combining marks. That goes for any script, so й counts as и. The base of ệ is e, even if ê is kept.
 - An accented letter that counts as its base gets the same fitting, tint, underline and backing.
   `preview` still lists only the kept letters, and `--accents` saves nothing.
+- Terminals disagree on repeats (ESC [ b) of a letter outside ASCII, so the overlay can't follow them.
+  An accented letter that's repeated that way can lose its color, where its base wouldn't.
 - A letter that had "no color" in any round isn't kept. A kept one gets its most central pick.
 - Backspace takes back this sitting's own latest pick, and leaves any that another has made since.
 - The chart turns at random for each question, and `show` hides an unfinished letter's picks, so that
