@@ -72,3 +72,71 @@ README.md or NOTES.md allows each of these, and I saw each one.
 - **`kill -STOP` doesn't stop the program,** which is continued at once.
 
 Not counted: with wrapping off, tmux drops a letter that's written over 👍🏽, and a switch brings it back.
+
+## 2027-01-08, a second look, at 921ff54
+
+### What I tried
+The code is the same as above, and so are the setup and the meaning of `run`. The numbering carries on.
+- Pipelines whose first command uses the keyboard, scripts with helpers, Ctrl-C, and slow links.
+- These showed nothing wrong: tmux inside `letters`, with splits, copy mode and switches; `--accents` on
+  656 Latin letters, against Python's Unicode tables; the contrast of 9,354 of `preview`'s colors, worked
+  out separately; 140 picks, each saved as it was shown; and the program's limits and signal masks.
+- Up to 5 MB of rainbow text, colored art, tabs and progress bars. The slowest took 9 s.
+
+### Bugs, worst first
+**5. A script that logs through `tee` loses its last output, on the screen and in the log.**
+
+    run bash -c 'exec > >(tee log) 2>&1; echo "error: disk full"; exit 1'
+
+The error should appear and be saved, as it always was without `run` (rule 1). In 12 tries of 12, nothing
+appeared and no log was made. With `run bash -c 'exec > >(tee log); seq 30000'`, the log had 18,235 of
+the 30,000 lines, with no warning. It's whole when that command is typed into `run bash`. Likewise, the
+job in `run sh -c '(sleep 1; echo ok > out) &'` never writes its file.
+
+**6. A password prompt earlier in a pipeline loses keys, and some of the password is shown.**
+
+    ssh-keygen -q -t ed25519 -N hunter2 -f key
+    (sleep 0.5; ssh-keygen -y -f key) | run cat
+
+Type `hunter2` and Enter, 0.15 s apart. The public key should be printed and the passphrase unseen, as
+with a plain `cat` or `less`. In 8 tries of 10 it was refused or the prompt hung, and 7 of those showed
+part of it, as in `Enter passphrase: n2` (rule 11). Without the `sleep`, 3 of 10 did so. With `run less`,
+the lost keys act as less's commands. This prompt never took its Enter, in 20 tries of 20:
+
+    python3 -c 'import getpass; print(len(getpass.getpass()))' | run cat
+
+README.md offers `ls -l | letters run less`, and doesn't warn of this. `sudo` and `ssh` weren't tried.
+
+**7. On a slow link, the terminal's replies are typed into the shell.** The link was a relay that passes
+output at 1 Mbit/s and queues the rest, standing in for SSH. The file is 27 KB:
+
+    for i in $(seq 500); do echo "line $i of the notes, with some ordinary words in it"; done > notes.txt
+    printf 'total:\t500\n' >> notes.txt
+    run cat notes.txt
+
+The next prompt should be empty, as it is without `run`, or on a fast link. It reads `$ n;9R`, so typing
+`echo hi` runs `n` and `9Recho hi`. NOTES.md only allows this of `preview`. To see it with no relay, pause
+a tmux server that you can spare. That leaves `$ nR`:
+
+    P=$(tmux display -p '#{pid}'); run sh -c "kill -STOP $P; printf 'a\tb\n'"; kill -CONT $P
+
+**8. On that link, switching off leaves the screen colored.** In `run bash --norc`, type `cat notes.txt`,
+wait until all is quiet, and press Ctrl-]. The program's styles should come back (rule 5), as they do on
+a fast link, and none of NOTES.md's exceptions fits. The colors stay, and two more presses don't help.
+Without the file's last line, it happens if Ctrl-] is pressed while the text is still arriving.
+
+**9. Smaller ones.**
+
+| Input | Right answer | What it did |
+|-|-|-|
+| `run ls /nope 2> /dev/pts/3`, another window's terminal | the error goes to that window | it goes to this one |
+| `run sh -c 'printf "\033]0;title"; sleep 6; echo hello'` | `hello`, since tmux gives up on the cut-off title (rule 1) | shows nothing |
+| `\e[38;5;248mf`, a light gray hint, on white | a fainter f, as NOTES.md says of gray text | the same as a plain f, as is color 236 on black |
+| Keep Turkish ı as red and i as green, and print `I` | red, since `pick` showed the pair `I ı` | green; and with only ς kept, Σ is plain |
+
+### For the owner to decide
+- **Ctrl-C only reaches the program, so what you meant to stop carries on.** In
+  `bash -c 'for f in 1 2 3; do run sleep 2; echo removing $f; done'`, it ends one `sleep`, and all three
+  lines are printed. In `(sleep 3; touch out) | run cat`, the file is still made. Without `run`, both stop.
+- **`forget` adds a letter that was never picked.** `show` then lists it as unfinished, and counts it.
+  With a mistyped `--profile`, `forget` makes a new file and reports nothing.
