@@ -12,7 +12,7 @@ import subprocess
 import sys
 import time
 
-missing = [name for name in ("tmux", "less", "bash") if not shutil.which(name)]
+missing = [name for name in ("tmux", "less", "bash", "ssh-keygen") if not shutil.which(name)]
 if missing:
     with open(os.environ["SKIP_FILE"], "w") as reason:
         reason.write(f"it needs {', '.join(missing)}")
@@ -23,6 +23,7 @@ RUN = ('"$PROGRAM" --profile profile.json --palette truecolor run'
 BEA = '"$PROGRAM" --profile bea.json --palette truecolor'
 CLEO = '"$PROGRAM" --profile cleo.json --palette truecolor'
 ON_WHITE = "--background white --foreground black --xterm-colors"
+SHELL = "env PS1='$ ' HISTFILE= bash --norc"
 window_numbers = itertools.count()
 
 
@@ -67,6 +68,12 @@ class Window:
     def press(self, *keys):
         tmux("send-keys", "-t", self.name, *keys)
 
+    def type(self, *keys):
+        """Presses them as a person would."""
+        for key in keys:
+            time.sleep(0.15)
+            self.press(key)
+
     def resume(self):
         open(f"{self.name}.go", "w").close()
         self.wait_until(lambda: not os.path.exists(f"{self.name}.go"))
@@ -97,6 +104,52 @@ def test_a_pager_in_a_pipeline_switches():
     window.wait_until(window.is_plain)
     window.press("C-]")
     window.wait_until(lambda: window.lines("-e") == painted)
+
+
+def test_a_password_prompt_earlier_in_a_pipeline_gets_its_keys():
+    window = Window("bash -c 'read -s -p Password: x; echo ${#x}' | letters run cat; echo done")
+    window.expect("Password:")
+    window.type(*"hunter2", "Enter")
+    window.expect("Password:7", "done")
+    assert window.styled("Password:7") == "Password:" + in_color("7", "40b040")
+
+
+def test_a_passphrase_never_reaches_the_pager():
+    subprocess.run(["ssh-keygen", "-q", "-t", "ed25519", "-N", "hunter2", "-f", "key"], check=True)
+    windows = [Window("(sleep 0.5; ssh-keygen -y -f key) | letters run less") for _ in range(10)]
+    for window in windows:
+        window.wait_until(lambda: window.lines()[0].startswith("Enter passphrase"))
+    for key in (*"hunter2", "Enter"):
+        time.sleep(0.15)
+        for window in windows:
+            window.press(key)
+    for window in windows:
+        window.expect("(END)")
+        assert "".join(window.lines()) == open("key.pub").read().strip() + "(END)", window.lines()
+
+
+def test_only_a_silent_pipe_holds_the_program_back():
+    window = Window("pause | letters run echo hi")
+    time.sleep(0.5)
+    assert window.lines() == [""]
+    window.resume()
+    window.expect("hi")
+    Window("true | letters run echo hi").expect("hi")
+    Window("letters run echo hi < /dev/null").expect("hi")
+    Window("letters run echo hi 2> >(cat)").expect("hi")
+    Window("seq 30000 | letters run wc -l").expect("30000")
+    Window(f"pause | {BEA} preview {ON_WHITE}").expect("True to your picks: 4 of 6.")
+
+
+def test_ctrl_c_stops_a_pipeline_that_has_no_data_yet():
+    window = Window(SHELL)
+    window.expect("$")
+    window.press("(sleep 3; touch stopped) | run cat", "Enter")
+    time.sleep(1)
+    window.press("C-c")
+    window.expect("^C", "$")
+    time.sleep(2.5)
+    assert not os.path.exists("stopped")
 
 
 def test_a_programs_bare_line_feed_keeps_its_column():
@@ -320,6 +373,9 @@ with open("cleo.json", "w") as file:
 with open("pause", "w") as file:
     file.write('#!/bin/sh\nuntil [ -e "$NAME.go" ]; do sleep 0.02; done; rm "$NAME.go"\n')
 os.chmod("pause", 0o700)
+with open("run", "w") as file:
+    file.write(f'#!/bin/sh\nexec {RUN} "$@"\n')
+os.chmod("run", 0o700)
 
 tmux("new-session", "-d", "-s", "keep-alive", "sleep 300")
 try:
