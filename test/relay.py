@@ -2,14 +2,17 @@
 """Runs the built program on a real pseudo-terminal, to check its dealings with the system."""
 import fcntl
 import hashlib
+import itertools
 import json
 import os
 import random
 import re
 import select
 import signal
+import socket
 import struct
 import subprocess
+import sys
 import termios
 import time
 
@@ -126,6 +129,62 @@ def test_piped_input_leaves_the_keyboard_free():
     assert session.finish() == 0 and b"got q" in session.text()
 
 
+def open_pipe(kind):
+    """Returns the descriptors to read and to write."""
+    if kind == "socket":
+        return [end.detach() for end in socket.socketpair()]
+    if kind == "pipe":
+        return os.pipe()
+    os.mkfifo("named")
+    ends = os.open("named", os.O_RDONLY | os.O_NONBLOCK), os.open("named", os.O_WRONLY)
+    os.set_blocking(ends[0], True)
+    os.remove("named")
+    return ends
+
+
+PIPE_KINDS = ("pipe", "named pipe", "socket")
+
+
+def test_the_terminal_belongs_to_the_rest_of_a_pipeline_until_that_sends_data_or_ends():
+    """This plays a command that prompts, with any modes and keys, before it sends any data."""
+    rng = random.Random(1)
+    for kind, size in itertools.product(PIPE_KINDS, (0, 1, 300_000)):
+        reader, writer = open_pipe(kind)
+        session = Session("sh", "-c", "echo started; cat > data", stdin=reader)
+        os.close(reader)
+        time.sleep(rng.choice([0, 0.2]))
+        assert termios.tcgetattr(session.slave) == session.modes
+
+        prompting = termios.tcgetattr(session.slave)
+        prompting[3] &= ~(termios.ECHO | rng.choice([0, termios.ICANON]))
+        termios.tcsetattr(session.slave, termios.TCSANOW, prompting)
+        prompting = termios.tcgetattr(session.slave)
+        keys = bytes(rng.choices(b"hunter2 \x1b\x1d[", k=rng.randint(0, 20))) + b"\n"
+        os.write(session.master, keys)
+        time.sleep(0.2)
+        assert not session.pump() and termios.tcgetattr(session.slave) == prompting
+        assert select.select([session.slave], [], [], 1)[0] and os.read(session.slave, 99) == keys
+        termios.tcsetattr(session.slave, termios.TCSANOW, session.modes)
+
+        # One byte is enough to start the program.
+        data = rng.randbytes(size)
+        with open(writer, "wb") as pipe:
+            if data:
+                os.write(writer, data[:1])
+                session.expect(b"started")
+                pipe.write(data[1:])
+        assert session.finish() == 0 and open("data", "rb").read() == data
+
+
+def test_a_pipe_that_was_closed_before_the_start_holds_nothing_back():
+    for kind, data in itertools.product(PIPE_KINDS, (b"", b"early")):
+        reader, writer = open_pipe(kind)
+        os.write(writer, data)
+        os.close(writer)
+        assert Session("sh", "-c", "cat > data", stdin=reader).finish() == 0
+        assert open("data", "rb").read() == data
+
+
 def test_output_and_keys_arrive_however_often_the_program_closes_its_terminal():
     rng = random.Random(1)
     for _ in range(12):
@@ -191,7 +250,7 @@ def test_binary_output():
 
 
 for name, test in list(globals().items()):
-    if name.startswith("test_"):
+    if name.startswith("test_") and re.search("|".join(sys.argv[1:]), name):
         began = time.monotonic()
         test()
         print(f"{name}: {time.monotonic() - began:.1f} s", flush=True)
