@@ -27,6 +27,7 @@
 15. `preview` names exactly the colors that `run` draws.
 16. `--accents` changes nothing but the style of accented letters.
 17. An accented letter that's kept is drawn the same with `--accents` as without it.
+18. Within README.md's limits, `letters` never takes another command's keys.
 
 ## Other rules
 - Distance, hue and chroma are Oklab's.
@@ -101,6 +102,8 @@
     have to wait (below).
 - A socket counts as a pipe, and a file or /dev/null doesn't. Without a pipe, another process's line
   feed doesn't return to the left margin.
+- A bad option or profile is reported without waiting for piped input. `preview` never waits for it.
+- A named pipe that I can't write to holds the program back, if it was closed and empty before `run`.
 - On a pipeline's main screen, letters keep the colors that they were printed in, even after a pager,
   a picture or a change of theme. A letter that wraps a tinted line stays in the program's style. Only
   a letter whose repeats (ESC [ b) come after a pause is sent again, as rule 1 needs in tmux.

@@ -5,18 +5,33 @@ import terminal
 import ./screen { Length }
 import ./tty { Tty }
 
-// Whether standard input or standard error is a pipe, which in ksh is a socket. A shell looks, so
-// that the limits needn't list any more files.
+// A shell looks at our streams, so that the limits needn't list any more files.
+fn ask_shell(script: Text, error: exec.Stdio) -> exec.StopResult? {
+  options = exec.Start { input: :inherit, error }
+  :started(shell) =
+    exec.start(exec.any_program("/bin/sh", ["-c", script]), options) else return none
+  exec.wait_for_end(shell)
+}
+
+// Whether standard input or standard error is a pipe, which in ksh is a socket.
 fn has_pipe() -> Bool {
   if Terminal.is_terminal(:input) and Terminal.is_terminal(:error) { return false }
 
+  // If the shell can't say, a pipe is the safer guess.
   script = "[ -p /dev/stdin ] || [ -p /dev/stderr ] || [ -S /dev/stdin ] || [ -S /dev/stderr ]"
-  options = exec.Start { input: :inherit, error: :inherit }
+  ask_shell(script, :inherit) != some(:exited(1))
+}
 
-  // If it can't say, a pipe is the safer guess.
-  :started(shell) =
-    exec.start(exec.any_program("/bin/sh", ["-c", script]), options) else return true
-  exec.wait_for_end(shell) != :exited(1)
+// Waits until piped input has data or is closed, and reads none of it. Until then, an earlier
+// command may be using the terminal to ask for a password. A file is always ready.
+pub fn wait_for_input() {
+  if Terminal.is_terminal(:input) { return }
+  :ok(input) = Exec.standard_stream(:input) else return
+
+  // That opened the pipe again, and Linux only tells a named pipe's new reader that it's closed
+  // once a writer has come and gone.
+  _ = ask_shell("[ -p /dev/stdin ] && : >> /dev/stdin", :discard)
+  _ = Net.wait_for_any([input], [])
 }
 
 // `words` are the program's name and its arguments.

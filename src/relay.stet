@@ -205,7 +205,12 @@ fn Relay.serve(edit self, plan: Plan, signals: sockets.SignalQueue) -> exec.Exit
   none
 }
 
-fn run_raw(plan: Plan, painter: Painter, key: SwitchKey) -> exec.ExitStatus? {
+fn run_raw(
+  plan: Plan,
+  painter: Painter,
+  key: SwitchKey,
+  signals: sockets.SignalQueue,
+) -> exec.ExitStatus? {
   var session = Relay(plan.real_terminal, painter, key)
 
   // The overlay can't see a style that was left on, so the program begins in the plain one.
@@ -222,10 +227,7 @@ fn run_raw(plan: Plan, painter: Painter, key: SwitchKey) -> exec.ExitStatus? {
     )
   }
 
-  status = sockets.receive_signals([:winch, :usr1, :cont, :chld], signals => {
-    // The program starts in here, or it could stop unnoticed.
-    session.serve(plan, signals)
-  }) catch e {
+  status = session.serve(plan, signals) catch e {
     session.hang_up()
     if e.reason is not :canceled { fail e }
     none
@@ -250,11 +252,15 @@ fn in_raw_mode<R, E>(real_terminal: Tty, work: fn() -> R fails E) -> R {
 }
 
 // Runs a program under the overlay. Returns how it ended, or none if it had to be stopped.
-pub fn run(take words: List<Text>, painter: Painter, key: SwitchKey) -> exec.ExitStatus? {
+pub fn run(words: [Text], painter: Painter, key: SwitchKey) -> exec.ExitStatus? {
   if not Terminal.is_terminal(:output) { fail error.other("the output has to be a terminal") }
 
-  plan = Plan(words)
-  in_raw_mode(plan.real_terminal, () => run_raw(plan, painter, key))
+  // Outside this, SIGUSR1 would end a long wait, and the program could stop unnoticed.
+  sockets.receive_signals([:winch, :usr1, :cont, :chld], signals => {
+    launch.wait_for_input()
+    plan = Plan(words)
+    in_raw_mode(plan.real_terminal, () => run_raw(plan, painter, key, signals))
+  })
 }
 
 // Learns the terminal's colors as `run` does when it starts, and leaves room for a letter on the

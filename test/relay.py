@@ -185,6 +185,15 @@ def test_a_pipe_that_was_closed_before_the_start_holds_nothing_back():
         assert open("data", "rb").read() == data
 
 
+def test_a_switch_by_signal_is_kept_while_a_pipe_is_silent():
+    session = Session("cat", stdin=subprocess.PIPE)
+    time.sleep(0.5)
+    session.process.send_signal(signal.SIGUSR1)
+    session.process.stdin.write(b"a")
+    session.process.stdin.close()
+    assert session.finish() == 0 and session.text() == b"a" and b"38;2" not in session.output
+
+
 def test_output_and_keys_arrive_however_often_the_program_closes_its_terminal():
     rng = random.Random(1)
     for _ in range(12):
@@ -197,6 +206,8 @@ def test_output_and_keys_arrive_however_often_the_program_closes_its_terminal():
         # In a pipeline, the real terminal adds a carriage return too.
         stdin, ending = rng.choice([(None, b"\r\n"), (subprocess.PIPE, b"\r\r\n")])
         session = Session("sh", "-c", f"{script}; exit 3", stdin=stdin)
+        if stdin:
+            session.process.stdin.close()
         assert session.finish() == 3 and session.text() == expected.replace(b"\n", ending), script
 
     # These keys are typed while the terminal is closed.
