@@ -152,6 +152,23 @@ def test_ctrl_c_stops_a_pipeline_that_has_no_data_yet():
     assert not os.path.exists("stopped")
 
 
+def test_a_script_that_logs_through_tee_keeps_its_last_output():
+    script = 'exec > >(tee short.log) 2>&1; echo "error: disk full"; exit 1'
+    Window(f"letters run bash -c '{script}'; echo code $?").expect("error: disk full", "code 1")
+    assert open("short.log").read() == "error: disk full\n"
+
+    Window("letters run bash -c 'exec > >(tee long.log); seq 30000'; echo done").expect("30000", "done")
+    assert len(open("long.log").readlines()) == 30000
+
+
+def test_a_background_job_outlives_the_program():
+    began = time.monotonic()
+    window = Window("letters run sh -c '(sleep 3; echo ok > out) & exit 5'; echo code $?")
+    window.expect("code 5")
+    assert time.monotonic() - began >= 1 and not os.path.exists("out")
+    window.wait_until(lambda: os.path.exists("out") and open("out").read() == "ok\n")
+
+
 def test_a_programs_bare_line_feed_keeps_its_column():
     window = Window(r"""echo | letters run sh -c 'stty -onlcr </dev/tty; printf "ab\ncd"'""")
     window.expect("ab", "  cd")
