@@ -24,7 +24,7 @@ with open("profile.json", "w") as profile:
 class Session:
     """Plays a black terminal, whose cursor is always said to be at the top left."""
 
-    def __init__(self, *command, stdin=None, is_mute=False):
+    def __init__(self, *command, stdin=None, is_mute=False, **options):
         self.master, self.slave = os.openpty()
         os.set_blocking(self.master, False)
         self.resize(24, 80)
@@ -33,7 +33,7 @@ class Session:
         self.process = subprocess.Popen(
             [PROGRAM, "--profile", "profile.json", "--palette", "truecolor", "run", *command],
             stdin=stdin or self.slave, stdout=self.slave, stderr=self.slave, start_new_session=True,
-            preexec_fn=lambda: fcntl.ioctl(1, termios.TIOCSCTTY, 0))
+            preexec_fn=lambda: fcntl.ioctl(1, termios.TIOCSCTTY, 0), **options)
 
     def resize(self, rows, columns):
         fcntl.ioctl(self.master, termios.TIOCSWINSZ, struct.pack("4H", rows, columns, 0, 0))
@@ -222,6 +222,109 @@ def test_a_process_that_is_left_behind_isnt_waited_for():
     for work in ("cat <&2", "yes"):
         session = Session("sh", "-c", f"trap '' HUP; {work} & echo last")
         assert session.finish() == 0 and b"last" in session.text()
+
+
+def has_text(path, text):
+    return os.path.exists(path) and open(path).read() == text
+
+
+def test_helpers_outlive_the_program_however_they_start_and_however_it_ends():
+    starts = ["helper &", "(helper &)", "set -m; helper &", "exec 3> >(helper)", "helper | cat &",
+              "helper < /dev/null &> /dev/null &"]
+    endings = [("exit 0", 0), ("exit 5", 5), ("kill $$", 143), ("kill -9 $$", 137), ("exec true", 0)]
+    sessions = []
+    for number, (start, (ending, code)) in enumerate(itertools.product(starts, endings)):
+        # The helper only finishes once `letters` has gone, and says if any signal came first.
+        script = f"""
+            helper() {{
+              for name in HUP INT QUIT TERM CONT; do trap "echo $name >> helped-{number}" $name; done
+              while [ -e /proc/$$ ]; do sleep 0.02; done
+              echo last words
+              while [ -e /proc/$PPID ]; do sleep 0.02; done
+              sleep 0.1
+              echo alive >> helped-{number}
+            }}
+            echo up
+            {start}
+            {ending}"""
+        session = Session("bash", "-c", script, stdin=subprocess.DEVNULL if number % 2 else None)
+        session.expect(b"up")
+        sessions.append((session, script, code))
+
+    for number, (session, script, code) in enumerate(sessions):
+        assert session.finish() == code, script
+        last_words = b"" if "/dev/null &" in script else b"last words\r\n"
+        assert session.text() == b"up\r\n" + last_words, script
+        session.wait_until(lambda: has_text(f"helped-{number}", "alive\n"))
+
+
+def test_only_helpers_that_have_the_terminal_are_waited_for():
+    for script, waits in [("", False), ("sleep 3 <&- >&- 2>&- &", False), ("sleep 0.1 &", False),
+                          ("sleep 3 &", True), ("(sleep 0.1; exec sleep 3 3> /dev/tty) &", True)]:
+        session = Session("sh", "-c", f"{script} echo last")
+        session.expect(b"last")
+        began = time.monotonic()
+        assert session.finish() == 0
+        assert (0.8 < time.monotonic() - began < 2.5) == waits, script
+
+
+def test_the_program_starts_as_it_would_from_a_shell():
+    """It has our variables, descriptors, limits and signals, and leads the foreground group."""
+    environment = {**os.environ, "app.mode": "test", "BASH_FUNC_f%%": "() { :; }", "_": "x"}
+    environment = {name: value for name, value in environment.items() if not name.startswith("STET_")}
+    with open("extra", "w") as extra:
+        os.dup2(extra.fileno(), 9)
+        options = {"env": environment, "pass_fds": [extra.fileno(), 9]}
+        for command in (["printenv"], ["ls", "-1", "/proc/self/fd"], ["cat", "/proc/self/limits"],
+                        ["grep", "-E", "^(Sig[BIP]|Shd|Umask|NoNew)", "/proc/self/status"]):
+            session = Session(*command, **options)
+            expected = subprocess.check_output(command, **options).decode().splitlines()
+            assert session.finish() == 0
+            assert sorted(session.text().decode().splitlines()) == sorted(expected), command
+
+    session = Session("cat", "/proc/self/stat")
+    assert session.finish() == 0
+    pid, _, _, parent, group, _, _, foreground = session.text().split()[:8]
+    assert pid == group == foreground and int(parent) == session.process.pid
+
+
+def test_ctrl_z_stops_none_of_the_programs_processes():
+    session = Session("sh", "-c", "trap : TSTP; sh -c 'echo up; read key'; echo back")
+    session.expect(b"up")
+    session.to_send += b"\x1a\r"
+    assert session.finish() == 0 and b"back" in session.text()
+
+
+def test_a_stop_gives_the_programs_group_three_seconds():
+    script = """(trap '' HUP; echo up; while :; do echo >> beats; sleep 0.05; done) &
+                trap 'seq 100000; echo done > saved' HUP; while :; do sleep 0.1; done"""
+    session = Session("sh", "-c", script)
+    session.expect(b"up")
+    began = time.monotonic()
+    session.process.terminate()
+    assert session.finish() == -signal.SIGTERM and has_text("saved", "done\n")
+    assert time.monotonic() - began >= 3
+    beats = os.path.getsize("beats")
+    time.sleep(0.3)
+    assert os.path.getsize("beats") == beats
+
+
+def test_a_stop_waits_for_a_helper_that_cleans_up():
+    helper = "trap 'sleep 0.5; echo done > cleaned; exit' HUP; echo up; while :; do sleep 0.1; done"
+    session = Session("sh", "-c", f"({helper}) & wait")
+    session.expect(b"up")
+    began = time.monotonic()
+    session.process.terminate()
+    assert session.finish() == -signal.SIGTERM and has_text("cleaned", "done\n")
+    assert time.monotonic() - began < 2.5
+
+
+def test_the_program_is_hung_up_on_if_letters_is_killed():
+    # The job has the foreground, so the closing of the terminal wouldn't tell the shell.
+    session = Session("bash", "-mc", "trap 'echo told > killed' HUP; sh -c 'echo up; sleep 1'; sleep 1")
+    session.expect(b"up")
+    session.process.kill()
+    session.wait_until(lambda: has_text("killed", "told\n"))
 
 
 def test_a_terminal_that_never_answers():
