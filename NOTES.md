@@ -28,6 +28,7 @@
 16. `--accents` changes nothing but the style of accented letters.
 17. An accented letter that's kept is drawn the same with `--accents` as without it.
 18. Within README.md's limits, `letters` never takes another command's keys.
+19. A program's ending never kills its helpers.
 
 ## Other rules
 - Distance, hue and chroma are Oklab's.
@@ -134,4 +135,8 @@
 - A program that stops is continued at once, even after `kill -STOP`.
 - All that a program writes to its terminal is shown, even if it had closed it for a while.
 - `run` exits with the program's code, 128 plus its signal, 127 if it's missing or 126 if it can't
-  start. If `letters` is told to stop, the program gets SIGHUP and three seconds.
+  start. If `letters` is told to stop, the program gets SIGHUP and three seconds. So do the helpers
+  in its group, which are then killed with it.
+- Keys that I type while `run` waits for helpers don't reach them, and Ctrl-] does nothing then.
+- `ps` shows a second copy of `letters`, as `/proc/self/exe --stage lead`, which keeps the helpers alive.
+  Without /proc there's none, and Linux hangs up on them as the program ends.

@@ -2,6 +2,8 @@
 import exec
 import net
 import terminal
+import ./leader { Stage }
+import ./program { Program }
 import ./screen { Length }
 import ./tty { Tty }
 
@@ -56,7 +58,20 @@ pub fn Plan.new(take words: List<Text>) -> Plan {
   Plan { words, piped_input, real_terminal }
 }
 
-pub fn Plan.start(self, columns: Length, rows: Length) -> exec.StartResult {
+pub fn command(words: [Text]) -> Command { exec.any_program(words[0], words[1..]) }
+
+// `status` says why.
+pub data NotStarted { status: exec.ExitStatus }
+
+fn start(words: [Text], options: exec.Start) -> exec.Child {
+  match exec.start(command(words), options) {
+    :started(child) => child
+    :not_runnable => fail NotStarted { status: :not_runnable }
+    :failed(cause) => fail NotStarted { status: :failed(cause) }
+  }
+}
+
+pub fn Plan.start(self, columns: Length, rows: Length) -> Program {
   var options = exec.Start {
     input: :terminal,
     output: :terminal,
@@ -77,5 +92,10 @@ pub fn Plan.start(self, columns: Length, rows: Length) -> exec.StartResult {
     words.extend(@words)
   }
 
-  exec.start(exec.any_program(words[0], words[1..]), options)
+  // Without /proc, the program has to lead its own session.
+  if Exec.adopt_orphans() is not :done { return Program(start(words, options)) }
+
+  exec.check_exists(command(words)) catch cause { fail NotStarted { status: :failed(cause) } }
+  Program.led_by(start(Stage.lead.words(words), options))
+    else fail NotStarted { status: :failed(:other) }
 }

@@ -6,6 +6,7 @@ import io
 import terminal
 import ./color { Contrast, Rgb }
 import ./inbox { SwitchKey }
+import ./leader
 import ./paint { Painter }
 import ./preview
 import ./profile { Letter, Profile }
@@ -160,6 +161,18 @@ fn show_preview(path: Path, look: Look, palette: Palette?) -> u8 {
 }
 
 // Exits as the program did, with a shell's codes for one that was killed or couldn't start.
+fn exit_code(status: exec.ExitStatus, name: Text) -> u8 {
+  match status {
+    :exited(code) => u8(code)
+    :killed(signal) => u8(128 + signal)
+    :failed(:missing) => io.report(127, "letters: {name}: no such program")
+    :failed(cause) => io.report(126, "letters: {name}: {cause}")
+    :not_runnable => io.report(126, "letters: {name}: it isn't a program")
+    :timed_out | :needs_terminal | :too_large | :canceled =>
+      io.report(1, "letters: {name} was stopped")
+  }
+}
+
 fn run(path: Path, words: List<Text>, look: Look, options: Run, palette: Palette) -> u8 {
   // The program is painted in the profile's kept colors, at the contrast that was asked for.
   claim before relay.run(_, painter, _) {
@@ -172,15 +185,7 @@ fn run(path: Path, words: List<Text>, look: Look, options: Run, palette: Palette
   }
 
   painter = painter_for(profile_file.load(path), look, palette)
-  match relay.run(words, painter, options.key[0]) else return 1 {
-    :exited(code) => u8(code)
-    :killed(signal) => u8(128 + signal)
-    :failed(:missing) => io.report(127, "letters: {words[0]}: no such program")
-    :failed(cause) => io.report(126, "letters: {words[0]}: {cause}")
-    :not_runnable => io.report(126, "letters: {words[0]}: it isn't a program")
-    :timed_out | :needs_terminal | :too_large | :canceled =>
-      io.report(1, "letters: {words[0]} was stopped")
-  }
+  exit_code(relay.run(words, painter, options.key[0]) else return 1, words[0])
 }
 
 fn perform(options: Options) -> u8 {
@@ -209,6 +214,10 @@ fn perform(options: Options) -> u8 {
 }
 
 fn main() -> u8 {
+  if leader.stage_in(Env.args().map(argument => "{argument}")) is some((stage, words)) {
+    return exit_code(stage.perform(words), words[0])
+  }
+
   options = cli.read<Options>("letters") catch e { return cli.report(e) }
   perform(options) catch e { io.report(1, "letters: {e}") }
 }

@@ -57,6 +57,8 @@ const dan_profile = `
   }}
   `
 
+with scenarios
+
 fn with_letters(scene: fn()) {
   scenarios.run(
     main,
@@ -71,6 +73,12 @@ fn with_letters(scene: fn()) {
     ],
     scene,
   )
+}
+
+// A fake child can't start others, so it has to lead its own session. test/relay.py has real ones.
+fn install_app(script: Script) {
+  Exec.adopt_orphans.answer_next(:failed(:unsupported))
+  Exec.register("app", script)
 }
 
 test "show lists each letter's verdict" with scenarios {
@@ -206,7 +214,7 @@ fn first_color(process: HostProcess) -> tui.Color { screen_of(process).row(0)[0]
 
 test "a program is painted, switched, typed to, and gives its exit code" with scenarios {
   with_letters(() => {
-    Exec.register("app", Script { steps: [:stdout("abc"), :read_until("!")], code: 3 })
+    install_app(Script { steps: [:stdout("abc"), :read_until("!")], code: 3 })
     process = start_relay("x")
     press(process, "", "abc")
     expect screen_of(process).row(0).map(run => run.style.color).first_items(2)
@@ -224,7 +232,7 @@ test "a program is painted, switched, typed to, and gives its exit code" with sc
 test "a program looks the same, whatever style was left on before it" (left_on: Style)
     with scenarios {
   with_letters(() => {
-    Exec.register("app", Script { steps: [:stdout(ansi("ab␛[31mab"))] })
+    install_app(Script { steps: [:stdout(ansi("ab␛[31mab"))] })
     process = start_relay()
     expect process.wait_for_exit(5s) == 0
 
@@ -236,7 +244,7 @@ test "a program looks the same, whatever style was left on before it" (left_on: 
 
 test "the program gets the reply to its own question, though ours is waiting too" with scenarios {
   with_letters(() => {
-    Exec.register("app", Script { steps: [:stdout(ansi("a␛[6n")), :read_until("!")] })
+    install_app(Script { steps: [:stdout(ansi("a␛[6n")), :read_until("!")] })
     process = start_relay()
     press(process, "", "a")
 
@@ -267,7 +275,7 @@ fn switch_and_hold_replies(process: HostProcess) -> Text {
 
 test "Shift-F3 isn't taken for the cursor's report" with scenarios {
   with_letters(() => {
-    Exec.register("app", Script { steps: [:stdout("abc"), :read_until("!")] })
+    install_app(Script { steps: [:stdout("abc"), :read_until("!")] })
     process = start_command("--profile ann.json run app", has_terminal: true)
     replies = switch_and_hold_replies(process)
     process.type_text(ansi("␛[1;2R{replies}!"))
@@ -283,7 +291,7 @@ test "the program gets its keys and its own replies, however like ours and howev
   with_letters(() => {
     // The program asks after we do, so its reply comes second.
     steps: List<exec.ScriptStep> = [:stdout("abc"), :read_until("?"), :stdout(ansi(question))]
-    Exec.register("app", Script { steps: steps + [exec.ScriptStep.read_until("!")] })
+    install_app(Script { steps: steps + [exec.ScriptStep.read_until("!")] })
     process = start_command("--profile ann.json run app", has_terminal: true)
     replies = switch_and_hold_replies(process)
     process.type_text("?{keys}")
@@ -295,7 +303,7 @@ test "the program gets its keys and its own replies, however like ours and howev
 
 test "a reply of ours that comes too late still isn't given to the program" with scenarios {
   with_letters(() => {
-    Exec.register("app", Script { steps: [:stdout("abc"), :read_until("!")] })
+    install_app(Script { steps: [:stdout("abc"), :read_until("!")] })
     process = start_command("--profile ann.json run --background black app", has_terminal: true)
     press(process, "x", "abc")
     process.type_text(ansi("␛]11;rgb:00/00/00␛\\y␛[1;1R!"))
@@ -305,7 +313,7 @@ test "a reply of ours that comes too late still isn't given to the program" with
 
 test "the chosen contrast, colors and key are the ones that are used" with scenarios {
   with_letters(() => {
-    Exec.register("app", Script { steps: [:stdout(ansi("a␛[7ma")), :read_until("!")] })
+    install_app(Script { steps: [:stdout(ansi("a␛[7ma")), :read_until("!")] })
     options = "--contrast 7 --background white --foreground black --key g"
     process = start_command("--profile ann.json run {options} app", has_terminal: true)
     answer(process, "␛[1;1R")
@@ -327,7 +335,7 @@ test "the chosen contrast, colors and key are the ones that are used" with scena
 
 test "a lone Esc reaches the program" with scenarios {
   with_letters(() => {
-    Exec.register("app", Script { steps: [:stdout("abc"), :read_until("\u{1b}")] })
+    install_app(Script { steps: [:stdout("abc"), :read_until("\u{1b}")] })
     process = start_relay()
     press(process, "\u{1b}", "abc")
     expect process.wait_for_exit(1s) == 0
@@ -338,7 +346,7 @@ test "a lone Esc reaches a program that never pauses" with scenarios {
   with_letters(() => {
     chatter =
       List.filled(400, [exec.ScriptStep.stdout("\rabc"), :sleep(5ms)]).flat_map(pair => pair)
-    Exec.register("app", Script { steps: chatter })
+    install_app(Script { steps: chatter })
     process = start_relay()
     process.type_text("\u{1b}")
     _ = tasks.sleep(100ms)
@@ -348,7 +356,7 @@ test "a lone Esc reaches a program that never pauses" with scenarios {
 
 test "a paste reaches a busy program whole, wherever its markers are split" with scenarios {
   with_letters(() => {
-    Exec.register("app", Script { steps: [:stdout("abc"), :sleep(2s), :read_until("!")] })
+    install_app(Script { steps: [:stdout("abc"), :sleep(2s), :read_until("!")] })
     process = start_relay()
     press(process, "", "abc")
 
@@ -369,7 +377,7 @@ test "the switch key works after a paste, wherever that was held up" with scenar
   paste = ansi("␛[200~x␛[201~")
   split = each(0..=paste.size)
   with_letters(() => {
-    Exec.register("app", Script { steps: [:stdout("abc"), :read_until("!")] })
+    install_app(Script { steps: [:stdout("abc"), :read_until("!")] })
     process = start_relay()
     press(process, paste[..split], "abc")
     _ = tasks.sleep(300ms)
@@ -404,7 +412,7 @@ test "a white letter is only backed if that's asked for" with scenarios {
   )
 
   with_letters(() => {
-    Exec.register("app", Script { steps: [:stdout("I")] })
+    install_app(Script { steps: [:stdout("I")] })
     process = start_command("--profile bea.json run {option} app", has_terminal: true)
     answer(process, "␛]11;rgb:ff/ff/ff␛\\␛[1;1R")
     answer_margins(process)
@@ -542,7 +550,7 @@ const green_e = tui.Color.rgb(0x20, 0x70, 0x30)
 
 test "an accented letter only takes its base's color if that's asked for" with scenarios {
   with_letters(() => {
-    Exec.register("app", Script { steps: [:stdout("éet")] })
+    install_app(Script { steps: [:stdout("éet")] })
     if each(true, false) {
       expect colors_in_run("cleo.json", "--accents") == [("ée", green_e), ("t\n", :usual)]
     } else {
@@ -556,7 +564,7 @@ test "an accented letter only takes its base's color if that's asked for" with s
 test "an inconsistent or colorless letter only counts as its base once it's forgotten"
     with scenarios {
   with_letters(() => {
-    Exec.register("app", Script { steps: [:stdout("èÉéêe")] })
+    install_app(Script { steps: [:stdout("èÉéêe")] })
     if each(true, false) {
       expect colors_in_run("dan.json", "--accents")
         == [("èÉé", :usual), ("êe", green_e), ("\n", :usual)]

@@ -1,41 +1,59 @@
 // The running program, and our side of its pseudo-terminal.
-//
-// std/children stops reading a terminal for good once nobody has it open, though a program can open
-// /dev/tty again. So it's only given the program at the end.
-import children { Children }
 import exec
 import net
 import tasks
+import unix
+import ./leader
 import ./screen { Length }
 
 // Nothing announces that a terminal has been opened again, so a closed one is tried this often.
 const reopening_check = 20ms
 
+// How long the output of a program's helpers is shown after it has ended.
+const helper_time = 1s
+
+// How long a program has after SIGHUP.
+const grace = 3s
+
 const usual_read = 1 << 16
 
-// Children is made for many programs, and this is the key of the only one.
-const only = 0
+// `status` is how it ended, once `wait` has seen that.
+pub type Program {
+  child: exec.Child,
+  session_leader: exec.Child? = none,
+  terminal: net.ConnId,
+  is_open: Bool = true,
+  pub readonly status: exec.ExitStatus? = none,
+}
 
-pub type Program { child: exec.Child, terminal: net.ConnId, is_open: Bool = true }
+fn terminal_of(child: exec.Child) -> net.ConnId {
+  Exec.stream(child, :input) else panic("it starts on a terminal")
+}
 
 pub fn Program.new(take child: exec.Child) -> Program {
-  terminal = Exec.stream(child, :input) else panic("the program starts on a terminal")
+  terminal = terminal_of(child)
   Program { child, terminal }
+}
+
+pub fn Program.led_by(take session_leader: exec.Child) -> Program? {
+  terminal = terminal_of(session_leader)
+  Program { child: try leader.adopt(terminal), session_leader, terminal }
 }
 
 pub fn Program.resize(self, columns: Length, rows: Length) {
   _ = Exec.resize(@terminal, rows, columns)
 }
 
-// No shell could continue a program that has stopped, as top does at Ctrl-Z. One that's running or
-// has ended takes no harm from this.
-pub fn Program.resume(self) { _ = Exec.signal(@child, :cont, true) }
-
-pub fn Program.has_ended(self) -> Bool { Exec.has_ended(@child) }
-
 // Waits until the program may have written, ended or, if there's input for it, made room for some.
-pub fn Program.wait(self, has_input: Bool) {
-  _ = tasks.race(() => @wait_for_terminal(has_input), () => Exec.wait_without_reaping(@child))
+pub fn Program.wait(edit self, has_input: Bool) {
+  (_, change) = tasks.race(() => @wait_for_terminal(has_input), () => Exec.wait(@child))
+  match change {
+    :exited(code) => @status = :exited(code)
+    :killed(signal) => @status = :killed(signal)
+    // No shell could continue a program that has stopped, as top does at Ctrl-Z.
+    :stopped(_) => _ = Exec.signal(@child, :cont, true)
+    :closed | :timed_out | :canceled | :malformed => {}
+  }
 }
 
 fn Program.wait_for_terminal(self, has_input: Bool) {
@@ -48,7 +66,7 @@ fn Program.wait_for_terminal(self, has_input: Bool) {
 
 // Sends what there's room for, and removes that from `typed`.
 pub fn Program.send(self, edit typed: List<u8>) {
-  if typed.is_empty() { return }
+  if typed.is_empty() or Exec.has_ended(@child) { return }
   if Net.write_some(@terminal, typed) is :sent(count) { typed.remove_range(0, count) }
 }
 
@@ -66,35 +84,51 @@ pub fn Program.read(edit self) -> List<u8> {
   output
 }
 
-fn Program.into_children(take self) -> Children<Int> {
-  var ending = Children<Int>.new(0)
-  _ = ending.add(only, :started(take @child), stop: exec.StopOptions { signal: :hup, grace: 3s })
-  ending
+fn Program.signal_leader(self, signal: unix.SignalKind) {
+  if @session_leader is some(process) { _ = Exec.signal(process, signal, false) }
 }
 
-// Passes on the last output of a program that has ended, and returns how it did.
-pub fn Program.finish<E>(take self, show: fn([u8]) fails E) -> exec.ExitStatus? {
-  var ending = @into_children()
+// Passes on the last output of a program that has ended, and that of its helpers, which run on.
+pub fn Program.finish<E>(take self, show: fn([u8]) fails E) {
+  deadline = Clock.monotonic() + helper_time
+  @signal_leader(leader.ending_signal)
   while not tasks.is_canceled() {
-    ending.wait()
-    var output = List<u8>(), status: exec.ExitStatus? = none
-    while ending.next() is some(event) {
-      match event {
-        :output(_, bytes) | :error(_, bytes) => output.extend(bytes)
-        :writable(_) => {}
-        :exited(_, outcome) => status = outcome.status
-      }
-    }
-
-    show(output)
-    if status is not none { return status }
+    // However long the showing takes, all that was written in time is read.
+    is_last = Clock.monotonic() >= deadline
+    show(@read())
+    if is_last or not @is_open { return }
+    tasks.limit_waits(deadline - Clock.monotonic(), () => @wait_for_terminal(has_input: false))
   }
-
-  none
 }
 
-// This looks to the program like the closing of its terminal.
+fn Program.discard_output(edit self) {
+  while not tasks.is_canceled() {
+    _ = @read()
+    if not @is_open and Exec.has_ended(@child) { return }
+    @wait_for_terminal(has_input: false)
+  }
+}
+
+// This looks to the program like the closing of its terminal. What's left of its group is killed
+// once that has closed the terminal, or has run out of time.
 pub fn Program.hang_up(take self) {
-  var ending = @into_children()
-  ending.stop_all()
+  _ = Exec.signal(@child, :hup, true)
+  (child, session_leader) = (@child.id(), @session_leader?.id())
+  tasks.uncanceled(grace, () => {
+    _ = tasks.all(
+      () => @discard_output(),
+      () => {
+        // The leader's end hangs up on a job that has the foreground.
+        _ = Exec.wait_without_reaping(child)
+        if session_leader is some(process) { _ = Exec.signal(process, :kill, false) }
+      },
+    )
+  })
+
+  _ = exec.stop(take @child, :kill, 0s)
+}
+
+// Whatever the program's processes leave behind becomes our child, and has to be waited for.
+pub fn reap_orphans() {
+  while Exec.reap() is :exited(..) | :killed(..) {}
 }

@@ -166,11 +166,7 @@ fn next_input(is_backed_up: Bool, patience: Duration) -> Stdin.read {
 
 // Returns how the program ended, or none if a signal came or the terminal was closed first.
 fn Relay.serve(edit self, plan: Plan, signals: sockets.SignalQueue) -> exec.ExitStatus? {
-  @running = match plan.start(@size.0, @size.1) {
-    :started(child) => Program(child)
-    :not_runnable => return :not_runnable
-    :failed(cause) => return :failed(cause)
-  }
+  @running = plan.start(@size.0, @size.1) catch e { return e.status }
 
   while not tasks.is_canceled() {
     @program().send(edit @typed)
@@ -191,12 +187,17 @@ fn Relay.serve(edit self, plan: Plan, signals: sockets.SignalQueue) -> exec.Exit
     }
 
     if signal is some(:usr1) { @painting.switch() }
-    if signal is some(:chld) { @program().resume() }
+    if signal is some(:chld) { program.reap_orphans() }
     if signal is some(:cont) { _ = @real_terminal.make_raw() }
     _ = @follow_resize()
     @show()
-    if @program().has_ended() and @running.take() is some(ended) {
-      return ended.finish(output => @pass_on(output))
+    if @program().status is some(status) and @running.take() is some(ended) {
+      ended.finish(output => {
+        _ = @follow_resize()
+        @pass_on(output)
+      })
+
+      return status
     }
 
     @pass_on(@program().read())
@@ -255,7 +256,7 @@ fn in_raw_mode<R, E>(real_terminal: Tty, work: fn() -> R fails E) -> R {
 pub fn run(words: [Text], painter: Painter, key: SwitchKey) -> exec.ExitStatus? {
   if not Terminal.is_terminal(:output) { fail error.other("the output has to be a terminal") }
 
-  // Outside this, SIGUSR1 would end a long wait, and the program could stop unnoticed.
+  // Outside this, SIGUSR1 would end a long wait.
   sockets.receive_signals([:winch, :usr1, :cont, :chld], signals => {
     launch.wait_for_input()
     plan = Plan(words)

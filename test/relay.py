@@ -81,6 +81,17 @@ def test_exit_codes():
     assert Session("./profile.json").finish() == 126
 
 
+def test_a_program_that_cant_start_says_why():
+    for name, text in (("unmarked", "true\n"), ("orphaned", "#!/no/such/shell\n")):
+        with open(name, "w") as file:
+            file.write(text)
+        os.chmod(name, 0o700)
+    for name, code, why in [("missing", 127, "no such program"), ("./orphaned", 127, "no such program"),
+                            ("./unmarked", 126, "it isn't a program")]:
+        session = Session(name)
+        assert session.finish() == code and session.text() == f"letters: {name}: {why}\r\n".encode()
+
+
 def test_arguments_are_passed_exactly():
     session = Session("sh", "-c", 'printf "%s|" "$@" > arguments', "-", "--key", "", b"\xff b")
     assert session.finish() == 0
@@ -293,6 +304,13 @@ def test_ctrl_z_stops_none_of_the_programs_processes():
     session.expect(b"up")
     session.to_send += b"\x1a\r"
     assert session.finish() == 0 and b"back" in session.text()
+
+
+def test_orphans_are_reaped_without_disturbing_the_program():
+    script = """trap 'echo continued' CONT; (sleep 0.1 & echo $! > orphan)
+                while [ -e /proc/$(cat orphan) ]; do sleep 0.02; done; sleep 0.1"""
+    session = Session("sh", "-c", script)
+    assert session.finish() == 0 and session.text() == b""
 
 
 def test_a_stop_gives_the_programs_group_three_seconds():
