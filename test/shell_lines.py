@@ -74,6 +74,12 @@ class Window:
             time.sleep(0.15)
             self.press(key)
 
+    def resize(self, columns, rows):
+        tmux("resize-window", "-t", self.name, "-x", str(columns), "-y", str(rows))
+        terminal = tmux("display", "-p", "-t", self.name, "#{pane_tty}").strip()
+        size = f"{rows} {columns}\n".encode()
+        self.wait_until(lambda: subprocess.check_output(["stty", "-F", terminal, "size"]) == size)
+
     def resume(self):
         open(f"{self.name}.go", "w").close()
         self.wait_until(lambda: not os.path.exists(f"{self.name}.go"))
@@ -290,6 +296,21 @@ def test_a_scrolling_region_after_a_resize():
         window.expect(*expected)
         window.press("C-]")
         window.wait_until(lambda: window.lines() == expected and window.is_plain())
+
+
+def test_a_switch_after_narrowing_writes_no_line_over_another():
+    for arguments, top_rows in [
+        (r'"Name: bob\nThis line of help is fifty characters long, or so.\033[1;10H"',
+         ["This line of help is fifty characters lo", "ng, or so."]),
+        (r'"one\ntwo\n%050d\n%050d\n%050d\033[2;4H" 1 2 3', ["0000000001", "0" * 40]),
+    ]:
+        window = Window(f"clear; letters run sh -c 'printf {arguments}; sleep 60'")
+        window.wait_until(lambda: len(window.lines()) > 1)
+        window.resize(40, 10)
+        for _ in range(2):
+            window.type("C-]")
+            time.sleep(0.3)
+            assert window.lines()[:2] == top_rows, window.lines()
 
 
 def test_a_style_that_was_left_on():
