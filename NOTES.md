@@ -29,6 +29,7 @@
 17. An accented letter that's kept is drawn the same with `--accents` as without it.
 18. Within README.md's limits, `letters` never takes another command's keys.
 19. A program's ending never kills its helpers.
+20. After a resize, the text reads as it would without `letters`, switch or no switch.
 
 ## Other rules
 - Distance, hue and chroma are Oklab's.
@@ -92,7 +93,10 @@
   switched off, until the program draws over them:
   - The scrollback, which no program can rewrite, and lines that a taller window pulls back from it.
   - After a resize, the lines below the cursor. If the width changed, also the last long line at or
-    above the cursor, and all that's above it, since terminals wrap those in different ways.
+    above the cursor, and all that's above it, since terminals wrap those in different ways. A line
+    with text from before `run` counts as long.
+  - After a change of width, the whole screen, if a long line is below the cursor. So too if any text
+    is below it, and the cursor is in the first column or the resize moves it to another.
   - A screen that something else has written to, or any on a terminal that never reports its cursor.
   - A screen that's resized just after an emoji near the end of a line, or that gets an emoji or a
     cluster of letters which could be about as wide as it is.

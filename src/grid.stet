@@ -17,7 +17,14 @@ pub data Cell {
 }
 
 // `may_rewrap` is for a line that a terminal could join or split at any change of width.
-pub data Line { cells: List<Cell?> = [], may_rewrap: Bool = false }
+// `is_unmeasured` is for one with text of an unknown length, which may go on from the line above.
+pub data Line { cells: List<Cell?> = [], may_rewrap: Bool = false, is_unmeasured: Bool = false }
+
+fn Line.has_text(self) -> Bool { @is_unmeasured or not @cells.is_empty() }
+
+fn Line.may_change_at(self, columns: Int) -> Bool {
+  @may_rewrap or @is_unmeasured or @cells.size >= columns
+}
 
 pub type Grid { pub readonly lines: List<Line> }
   // Moving or forgetting characters never brings back a style of the overlay's.
@@ -58,7 +65,7 @@ pub spec fn Grid.has_text_of(self, other: Grid) -> Bool {
 pub fn Grid.blank(rows: Size) -> Grid { Grid { lines: List.filled(rows, Line {}) } }
 
 pub fn Grid.unknown(rows: Size) -> Grid {
-  Grid { lines: List.filled(rows, Line { may_rewrap: true }) }
+  Grid { lines: List.filled(rows, Line { may_rewrap: true, is_unmeasured: true }) }
 }
 
 pub fn Grid.cell(self, row: Int, column: Int) -> edit Cell? {
@@ -145,6 +152,7 @@ pub fn Grid.clear_lines(edit self, top: Int, end: Int, is_colored: Bool) {
   for edit line in @lines[top..end] {
     line.cells.clear()
     line.may_rewrap = is_colored
+    line.is_unmeasured = false
   }
 }
 
@@ -160,19 +168,45 @@ pub fn Grid.shift_lines(edit self, top: Int, end: Int, shift: Int, is_colored: B
   }
 }
 
+// Forgets the rows above `end`, whose text doesn't run on into that row.
+pub fn Grid.forget_above(edit self, end: Int) {
+  for row in 0..end {
+    @lines[row] = Line { may_rewrap: row < end - 1, is_unmeasured: true }
+  }
+}
+
+pub fn Grid.has_text_below(self, row: Int) -> Bool {
+  @lines[row + 1..].any(line => line.has_text())
+}
+
 // Terminals differ in how a resize wraps long lines again, and in what it does below the cursor.
 // This keeps just the lines whose distance from the cursor's row is the same on all of them.
-pub fn Grid.keep_stable_lines(edit self, cursor_row: Int, old_columns: Int, columns: Int) {
+pub fn Grid.keep_stable_lines(
+  edit self,
+  cursor_row: Int,
+  cursor_column: Int,
+  old_columns: Int,
+  columns: Int,
+) {
   var first = 0
   if columns != old_columns {
-    for row, line in @lines[..cursor_row + 1] {
-      if line.cells.size >= columns { first = max(first, row + 1) }
-      if line.may_rewrap { first = row + 2 }
+    for row, line in @lines {
+      if row <= cursor_row {
+        if line.may_change_at(columns) {
+          first = row + if line.may_rewrap { 2 } else { 1 }
+        }
+      } else if line.has_text() and (line.may_change_at(columns) or cursor_column == 0) {
+        // As this wraps, it can push the cursor's line off the screen and leave the cursor on
+        // another. In the first column no report shows that, and the window may have been narrower
+        // than we saw.
+        first = cursor_row + 1
+      }
     }
   }
 
-  for row in 0..@lines.size {
-    if row < first or row > cursor_row { @lines[row] = Line { may_rewrap: true } }
+  @forget_above(min(first, cursor_row))
+  for edit line in @lines[if first > cursor_row { cursor_row } else { cursor_row + 1 }..] {
+    line = Line { may_rewrap: true, is_unmeasured: line.has_text() }
   }
 }
 
@@ -182,4 +216,7 @@ pub fn Grid.realign(edit self, shift: Int, rows: Size) {
   for row, line in before.lines {
     if 0 <= row + shift < rows { @lines[row + shift] = line }
   }
+
+  // The rows that a terminal adds at the bottom are empty.
+  for row in max(before.lines.size + shift, 0)..rows { @lines[row].is_unmeasured = false }
 }

@@ -40,7 +40,21 @@ test "lines scroll within their region" {
 
 test "a resize keeps the lines between the cursor and the nearest long one" {
   var sample = grid_of(["a", "long line", "b", "c", "d"])
-  sample.keep_stable_lines(3, 10, 5)
+  sample.keep_stable_lines(3, 1, 10, 5)
   sample.realign(-1, 4)
   expect sketch(sample) == "|b|c|"
+}
+
+test "a resize keeps nothing if text below the cursor could push its line off the screen" {
+  (below, cursor_column, kept) =
+    each(("long line", 1, "||"), ("c", 0, "||"), ("c", 1, "a|b|"), ("", 0, "a|b|"))
+  var sample = grid_of(["a", "b", below])
+  sample.keep_stable_lines(1, cursor_column, 10, 5)
+  expect sketch(sample) == kept
+}
+
+test "dragging a window's edge loses no more lines than one resize" {
+  var sample = grid_of(["long line", "a", "b", ""])
+  for columns in reverse 3..10 { sample.keep_stable_lines(2, 1, columns + 1, columns) }
+  expect sketch(sample) == "|a|b|"
 }

@@ -155,6 +155,10 @@ pub fn Screen.settle(edit self, row: Int, reported_column: Int) {
     :tabbed if row == @cursor.row and column > @cursor.column => return @settle_tab(column)
     :unconfirmed | :wrapped | :tabbed => @lose_track()
     :printed(cluster) => @settle_printed(cluster, row, column)
+    // tmux sends the cursor to the top left if a resize pushes its line off the screen.
+    :resized(old_row)
+      if column != @cursor.column and (column == 0 or @known.has_text_below(old_row)) =>
+        @lose_track()
     :resized(old_row) => @known.realign(row - old_row, @rows)
   }
 
@@ -179,6 +183,9 @@ pub fn Screen.settle_margin(edit self, margin: Margin, row: Int) {
     :inherited_bottom => {
       @may_inherit_origin = false
 
+      // This is asked before any output, so the text before the cursor was there already.
+      @known.forget_above(if @cursor.column == 0 { @cursor.row } else { @cursor.row + 1 })
+
       // Any row but the screen's last may have been counted from the top margin.
       if row == @rows - 1 { @settle_margin(:bottom, row) } else { @doubted_margins = both_margins }
     }
@@ -194,14 +201,14 @@ fn Screen.doubt_region(edit self) {
 
 pub fn Screen.resize(edit self, columns: Length, rows: Length) {
   if edit @covered is some(main) {
-    main.known.keep_stable_lines(main.cursor.row, @columns, columns)
+    main.known.keep_stable_lines(main.cursor.row, main.cursor.column, @columns, columns)
     main.is_resized = true
   }
 
   @settle_row()
   if @doubt is none | some(:unconfirmed) { @doubt = :resized(@cursor.row) }
   if @doubt is some(:resized(row)) {
-    @known.keep_stable_lines(row, @columns, columns)
+    @known.keep_stable_lines(row, @cursor.column, @columns, columns)
   } else {
     @known = Grid.unknown(rows)
     @doubt = :lost

@@ -101,6 +101,15 @@ test "after a resize, lines are found again from the cursor" {
   expect sketch(model.known) == "|a|b|c"
 }
 
+test "a cursor that a resize has sent to another line isn't used to find the old ones" {
+  // The window was narrower for a moment, or the lines below are from before the start.
+  (text, column) = each(("ab\r\ncdef␛[1;3H", 0), ("ab\r\ncdef␛[1;3H", 3), ("ab", 0))
+  var model = showing(text)
+  model.resize(20, 3)
+  model.settle(0, column)
+  expect sketch(model.known) == "||"
+}
+
 test "the main screen is found again if it was resized while covered" {
   var model = showing("a\r\nb\r\nc␛[?1049h␛[H")
   model.resize(8, 2)
