@@ -12,7 +12,7 @@ import subprocess
 import sys
 import time
 
-missing = [name for name in ("tmux", "less", "bash", "ssh-keygen") if not shutil.which(name)]
+missing = [name for name in ("tmux", "less", "vim", "bash", "ssh-keygen") if not shutil.which(name)]
 if missing:
     with open(os.environ["SKIP_FILE"], "w") as reason:
         reason.write(f"it needs {', '.join(missing)}")
@@ -311,6 +311,23 @@ def test_a_switch_after_narrowing_writes_no_line_over_another():
             window.type("C-]")
             time.sleep(0.3)
             assert window.lines()[:2] == top_rows, window.lines()
+
+
+def test_widening_a_pager_or_an_editor_adds_no_text_to_the_shells_screen():
+    with open("wide.txt", "w") as file:
+        line = "line %d of the notes, which is long enough to fill the width of any window here\n"
+        file.writelines(line % number for number in range(100))
+    for command, keys in (("less wide.txt", ["q"]), ("vim --clean -n wide.txt", [":q", "Enter"])):
+        plain, painted = windows = Window(f"clear; {SHELL}"), Window(f"clear; letters run {SHELL}")
+        for window in windows:
+            window.expect("$")
+            window.type("echo hello", "Enter", command, "Enter")
+            window.wait_until(lambda: window.lines()[0].startswith("line 0"))
+            window.resize(70, 10)
+            window.wait_until(lambda: len(window.lines()[0]) > 60)
+            window.type(*keys)
+            window.expect(f"$ {command}", "$")
+        assert painted.lines() == plain.lines(), painted.lines()
 
 
 def test_a_style_that_was_left_on():
