@@ -80,11 +80,24 @@ def draw_output(rng):
                        "\r\x1b[K" + line, heading, heading])
 
 
+def draw_page(rng):
+    return "\x1b[H" + rng.choice([draw_lines(rng), "pager" * 80, "pager" * 80])
+
+
 def draw_steps(rng):
     for _ in range(3):
-        yield "write", draw_output(rng)
+        has_pager = rng.random() < 0.4
+        if has_pager:
+            yield "write", rng.choice([draw_output(rng), "\x1b[H\x1b[J$ less notes\r\n"])
+            yield "write", "\x1b[?1049h" + draw_page(rng)
+        else:
+            yield "write", draw_output(rng)
         for _ in range(rng.choice([1, 1, 2])):
-            yield "resize", (rng.choice([8, 8, 20, 30, 40]), rng.choice([6, 6, 4, 9]))
+            yield "resize", (rng.choice([8, 8, 20, 30, 40, 50]), rng.choice([6, 6, 4, 9]))
+            if has_pager and rng.random() < 0.8:
+                yield "write", draw_page(rng)
+        if has_pager:
+            yield "write", "\x1b[?1049l"
         if rng.random() < 0.8:
             yield "switch", None
 
@@ -115,7 +128,7 @@ def play(seed):
 with open("profile.json", "w") as file:
     json.dump({"picks": {letter: ["#40b040"] * 3 for letter in string.ascii_lowercase}}, file)
 
-first, last = map(int, sys.argv[1:] or (1, 100))
+first, last = map(int, sys.argv[1:] or (1, 150))
 tmux("new-session", "-d", "-s", "keep-alive", "sleep 600")
 try:
     with concurrent.futures.ThreadPoolExecutor(8) as pool:
