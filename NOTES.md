@@ -122,7 +122,8 @@
 - A pipeline's line that ends in the microseconds while raw mode is being set, as `run` starts or is
   continued, pushes the next one to the right.
 - After a full-screen program, the earlier lines get their colors back only if the terminal is seen
-  to put its cursor back. Otherwise they stay in the program's colors.
+  to put its cursor back. Otherwise they stay in the program's colors. So does the top line, if the
+  width changed meanwhile.
 - A character that's newer than Unicode 11 is never recolored, since a terminal may not know its width.
 - A key that looks like the cursor's report, as Shift-F3 can, may still be taken for it as `run` or
   `preview` starts, or on a terminal that doesn't report its status.

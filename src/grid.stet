@@ -105,6 +105,8 @@ pub fn Grid.restyle(edit self, row: Int, column: Int, shown: Style) {
 
 pub fn Grid.mark_rewrapping(edit self, row: Int) { @lines[row].may_rewrap = true }
 
+pub fn Grid.mark_unmeasured(edit self, row: Int) { @lines[row].is_unmeasured = true }
+
 // Forgets the columns `start..end`, and a wide character that reaches into them.
 pub fn Grid.erase(edit self, row: Int, start: Int, end: Int) {
   first = if @cell(row, start - 1)?.width == 2 { start - 1 } else { start }

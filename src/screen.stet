@@ -201,6 +201,8 @@ fn Screen.doubt_region(edit self) {
 
 pub fn Screen.resize(edit self, columns: Length, rows: Length) {
   if edit @covered is some(main) {
+    // tmux will wrap the covering screen again too, and may join a leftover of it to the top line.
+    if columns != @columns { main.known.mark_unmeasured(0) }
     main.known.keep_stable_lines(main.cursor.row, main.cursor.column, @columns, columns)
     main.is_resized = true
   }

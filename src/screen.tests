@@ -119,6 +119,16 @@ test "the main screen is found again if it was resized while covered" {
   expect sketch(model.known) == "b|c"
 }
 
+test "the main screen's top line is forgotten if the width changed while it was covered" {
+  (columns, kept) = each((10, "a|b|c|"), (12, "|b|c|"))
+  var model = showing("a\r\nb\r\nc␛[?1049h␛[H")
+  model.resize(columns, 4)
+  model.settle(0, 0)
+  model.feed("␛[?1049l")
+  model.settle(2, 1)
+  expect sketch(model.known) == kept
+}
+
 test "a mode that a soft reset may have changed isn't relied on until it's set again" {
   var model = showing("␛[4h␛[!p␛[Ha")
   expect sketch(model.known) == "||"
