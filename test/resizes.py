@@ -88,8 +88,9 @@ def draw_steps(rng):
     for _ in range(3):
         has_pager = rng.random() < 0.4
         if has_pager:
-            yield "write", rng.choice([draw_output(rng), "\x1b[H\x1b[J$ less notes\r\n"])
-            yield "write", "\x1b[?1049h" + draw_page(rng)
+            shell = f"\x1b[H\x1b[J{rng.choice(['', 'top'])}\r\n$ less\r\n{rng.choice(['', 'ab'])}"
+            yield "write", rng.choice([draw_output(rng), shell, shell])
+            yield "write", rng.choice(["", "", "", "\x1b[?47h"]) + "\x1b[?1049h" + draw_page(rng)
         else:
             yield "write", draw_output(rng)
         for _ in range(rng.choice([1, 1, 2])):
