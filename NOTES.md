@@ -95,8 +95,8 @@
   - After a resize, the lines below the cursor. If the width changed, also the last long line at or
     above the cursor, and all that's above it, since terminals wrap those in different ways. A line
     with text from before `run` counts as long.
-  - After a change of width, the whole screen, if a long line is below the cursor. So too if any text
-    is below it, and the cursor is in the first column or the resize moves it to another.
+  - The whole screen, if a resize moves the cursor to another column. So too after a change of width
+    with a long line below the cursor, or with any text below a cursor that's in the first column.
   - A screen that something else has written to, or any on a terminal that never reports its cursor.
   - A screen that's resized just after an emoji near the end of a line, or that gets an emoji or a
     cluster of letters which could be about as wide as it is.
@@ -113,6 +113,8 @@
   a picture or a change of theme. A letter that wraps a tinted line stays in the program's style. Only
   a letter whose repeats (ESC [ b) come after a pause is sent again, as rule 1 needs in tmux.
 - In a pipeline, keys and signals wait while the terminal isn't taking output.
+- After a pager was resized, a later widening can make tmux move its cursor up a line. If that leaves
+  it in the same column, `run` can't tell, and a switch can move the text.
 - A scrolling region from before `run` stays as it is. If a resize leaves a region in doubt while the
   cursor is in the last column, the letters on the screen keep their colors.
 - `run` turns off origin mode that was left on, and leaves the cursor where it was. If that's in the
@@ -123,7 +125,7 @@
   continued, pushes the next one to the right.
 - After a full-screen program, the earlier lines get their colors back only if the terminal is seen
   to put its cursor back. Otherwise they stay in the program's colors. So does the top line, if the
-  width changed meanwhile.
+  width changed meanwhile, and all of them if that line is blank or from before `run`.
 - A character that's newer than Unicode 11 is never recolored, since a terminal may not know its width.
 - A key that looks like the cursor's report, as Shift-F3 can, may still be taken for it as `run` or
   `preview` starts, or on a terminal that doesn't report its status.

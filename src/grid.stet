@@ -177,9 +177,7 @@ pub fn Grid.forget_above(edit self, end: Int) {
   }
 }
 
-pub fn Grid.has_text_below(self, row: Int) -> Bool {
-  @lines[row + 1..].any(line => line.has_text())
-}
+pub fn Grid.may_be_blank(self, row: Int) -> Bool { @lines[row].cells.all(cell => cell is none) }
 
 // Terminals differ in how a resize wraps long lines again, and in what it does below the cursor.
 // This keeps just the lines whose distance from the cursor's row is the same on all of them.

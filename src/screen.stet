@@ -56,7 +56,8 @@ pub type Doubt =
   | wrapped        // the same, after a wrap on a terminal that hasn't been seen to make one
   | tabbed         // a tab began at the cursor
   | printed(Text)  // these characters of disputed width began at the cursor
-  | resized(Int)   // the grid hasn't been moved yet, and this was the cursor's row in it
+  // The grid hasn't been moved yet, and the cursor was here in it.
+  | resized(row: Int, column: Int?)
   | lost
 
 // A full line's last character, and the erasures that came straight after it, each with its pen.
@@ -155,11 +156,9 @@ pub fn Screen.settle(edit self, row: Int, reported_column: Int) {
     :tabbed if row == @cursor.row and column > @cursor.column => return @settle_tab(column)
     :unconfirmed | :wrapped | :tabbed => @lose_track()
     :printed(cluster) => @settle_printed(cluster, row, column)
-    // tmux sends the cursor to the top left if a resize pushes its line off the screen.
-    :resized(old_row)
-      if column != @cursor.column and (column == 0 or @known.has_text_below(old_row)) =>
-        @lose_track()
-    :resized(old_row) => @known.realign(row - old_row, @rows)
+    // A resize can send tmux's cursor to another line, either to its start or to its end.
+    :resized(_, some(old_column)) if column != old_column => @lose_track()
+    :resized(old_row, _) => @known.realign(row - old_row, @rows)
   }
 
   @cursor.row = row
@@ -202,14 +201,20 @@ fn Screen.doubt_region(edit self) {
 pub fn Screen.resize(edit self, columns: Length, rows: Length) {
   if edit @covered is some(main) {
     // tmux will wrap the covering screen again too, and may join a leftover of it to the top line.
-    if columns != @columns { main.known.mark_unmeasured(0) }
+    // If that's blank, it then puts the cursor back on the wrong line.
+    if columns != @columns {
+      main.known.mark_unmeasured(0)
+      if main.may_start_blank { main.is_place_sure = false }
+    }
+
     main.known.keep_stable_lines(main.cursor.row, main.cursor.column, @columns, columns)
     main.is_resized = true
   }
 
+  column: Int? = if @doubt is some(:printed(_)) { none } else { @cursor.column }
   @settle_row()
-  if @doubt is none | some(:unconfirmed) { @doubt = :resized(@cursor.row) }
-  if @doubt is some(:resized(row)) {
+  if @doubt is none | some(:unconfirmed) { @doubt = :resized(@cursor.row, column) }
+  if @doubt is some(:resized(row, _)) {
     @known.keep_stable_lines(row, @cursor.column, @columns, columns)
   } else {
     @known = Grid.unknown(rows)

@@ -102,11 +102,9 @@ test "after a resize, lines are found again from the cursor" {
 }
 
 test "a cursor that a resize has sent to another line isn't used to find the old ones" {
-  // The window was narrower for a moment, or the lines below are from before the start.
-  (text, column) = each(("ab\r\ncdef␛[1;3H", 0), ("ab\r\ncdef␛[1;3H", 3), ("ab", 0))
-  var model = showing(text)
+  var model = showing(each("ab\r\ncdef␛[1;3H", "ab", "abc\r\nde"))
   model.resize(20, 3)
-  model.settle(0, column)
+  model.settle(0, each(0, 3))
   expect sketch(model.known) == "||"
 }
 
@@ -127,6 +125,15 @@ test "the main screen's top line is forgotten if the width changed while it was 
   model.feed("␛[?1049l")
   model.settle(2, 1)
   expect sketch(model.known) == kept
+}
+
+test "the main screen is forgotten if a resize may have changed where its cursor comes back" {
+  var model = showing(each("\r\nb\r\nc␛[?1049h␛[H", "a\r\nb\r\nc␛[?47h␛[H"))
+  model.resize(12, 3)
+  model.settle(0, 0)
+  model.feed("␛[?1049l")
+  model.settle(1, 1)
+  expect sketch(model.known) == "||"
 }
 
 test "a mode that a soft reset may have changed isn't relied on until it's set again" {

@@ -6,6 +6,7 @@ type Covered {
   known: Grid,
   cursor: Cursor,
   is_place_sure: Bool,
+  may_start_blank: Bool,
   saved: Cursor,
   is_resized: Bool = false,
 }
@@ -181,10 +182,12 @@ fn Screen.uncover(edit self, take main: Covered, keeps_cursor: Bool) {
   @left_behind = @cursor
   main.cursor.may_have_charsets_of(@cursor)
   @restore(main.cursor)
-  if @doubt is not none { return @lose_track() }
+  if @doubt is not none or main.is_resized and not main.is_place_sure { return @lose_track() }
 
   @known = main.known
-  @suspect(if main.is_resized { :resized(main.cursor.row) } else { :unconfirmed })
+  @suspect(
+    if main.is_resized { :resized(main.cursor.row, main.cursor.column) } else { :unconfirmed }
+  )
 }
 
 // Whether the cursor is just where leaving the alternate screen should put it, as a pager's often
@@ -209,6 +212,7 @@ fn Screen.switch_screen(edit self, to_alternate: Bool, keeps_cursor: Bool) {
 
   if to_alternate and @covered is none {
     @covered = Covered {
+      may_start_blank: @known.may_be_blank(0),
       known: replace(edit @known, Grid.blank(@rows)),
       cursor: @cursor,
       is_place_sure: keeps_cursor and @doubt is none and @cursor.wrap is :clear,

@@ -129,11 +129,12 @@ def play(seed):
 with open("profile.json", "w") as file:
     json.dump({"picks": {letter: ["#40b040"] * 3 for letter in string.ascii_lowercase}}, file)
 
-first, last = map(int, sys.argv[1:] or (1, 150))
+# In runs 254 and 1135, what's in the scrollback makes tmux move the cursor up a line.
+seeds = range(int(sys.argv[1]), int(sys.argv[2]) + 1) if sys.argv[1:] else [*range(1, 151), 254, 1135]
 tmux("new-session", "-d", "-s", "keep-alive", "sleep 600")
 try:
     with concurrent.futures.ThreadPoolExecutor(8) as pool:
-        failures = [failure for failure in pool.map(play, range(first, last + 1)) if failure]
+        failures = [failure for failure in pool.map(play, seeds) if failure]
     assert not failures, f"{len(failures)} runs differ\n" + "\n".join(failures)
 finally:
     tmux("kill-server")
