@@ -175,6 +175,32 @@ def test_a_background_job_outlives_the_program():
     window.wait_until(lambda: os.path.exists("out") and open("out").read() == "ok\n")
 
 
+def test_a_slow_link_leaves_no_replies_for_the_shell():
+    with open("notes.txt", "w") as file:
+        file.writelines(f"line {n} of the notes, with some ordinary words in it\n" for n in range(1, 501))
+        file.write("total:\t500\n")
+    with open("rainbow.json", "w") as file:
+        kept = enumerate(string.ascii_lowercase + string.digits)
+        json.dump({"picks": {letter: [f"#e0{128 + at:x}c0"] * 3 for at, letter in kept}}, file)
+    window = Window(f"python3 {os.path.dirname(os.path.abspath(__file__))}/slow_link.py {SHELL}")
+    window.expect("$")
+    window.press(RUN.replace("profile.json", "rainbow.json") + " cat notes.txt", "Enter")
+    window.wait_until(lambda: "total:  500" in window.lines())
+    time.sleep(0.5)
+    window.expect("total:  500", "$")
+
+
+def test_a_terminal_that_stops_for_a_while_leaves_no_replies_for_the_shell():
+    server = tmux("display", "-p", "#{pid}").strip()
+    window = Window(SHELL)
+    window.expect("$")
+    stop = f"kill -STOP {server}; (sleep 4; kill -CONT {server}) > /dev/null 2>&1 &"
+    window.press(f"""run sh -c '{stop} printf "a\\tb\\n"'""", "Enter")
+    window.wait_until(lambda: "a       b" in window.lines())
+    time.sleep(0.5)
+    window.expect("a       b", "$")
+
+
 def test_a_programs_bare_line_feed_keeps_its_column():
     window = Window(r"""echo | letters run sh -c 'stty -onlcr </dev/tty; printf "ab\ncd"'""")
     window.expect("ab", "  cd")
