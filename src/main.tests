@@ -11,6 +11,7 @@ import server/scenarios {
 import ./profile { Profile }
 import ./reference { ansi, meets_wcag }
 import ./style { Style }
+import ./tokens { Scanner }
 
 const sample_profile = `
   {"picks": {
@@ -308,6 +309,51 @@ test "a reply of ours that comes too late still isn't given to the program" with
     press(process, "x", "abc")
     process.type_text(ansi("␛]11;rgb:00/00/00␛\\y␛[1;1R!"))
     expect process.wait_for_exit(5s) == 0 and Exec.stdin_of(0) == "xy!"
+  })
+}
+
+// Answers every question until the process exits, but stops for a while after `prompt` replies.
+// Returns the replies that would then reach the shell.
+fn replies_left_by(process: HostProcess, prompt: Int, delay: Duration) -> Text {
+  var pane = tui.Pane.new(80, 24, 0), seen = 0, replies = Scanner(), sent = 0
+  loop {
+    has_exited = process.exit_code() is not none
+    output = process.terminal_output()
+    replies.push(pane.push(output.bytes[seen..]))
+    seen = output.size
+    if has_exited { return replies.unread().utf8_lossy() }
+
+    if replies.next() is not none {
+      if sent == prompt and process.wait_for_exit(delay) is not none {
+        return concat([replies.last_bytes(), replies.unread()]).utf8_lossy()
+      }
+
+      process.type_bytes(replies.last_bytes())
+      sent += 1
+    }
+
+    if tasks.sleep(10ms) is not :woke { panic("nothing cancels a test") }
+  }
+}
+
+test "a terminal that has answered once leaves no replies for the shell, wherever it stops"
+    with scenarios {
+  (prompt, delay) = (each(1..10), each(1s, 4s, 29s))
+  (command, steps, code): (Str, List<exec.ScriptStep>, Int) = each(
+    ("run --background black app", [], 3),
+    ("run --background black app", [:stdout("a\tb\tc")], 3),
+    ("run --background black app", [:stdout("a\t"), :sleep(3s), :stdout("🇫🇷b")], 3),
+    ("run --background black missing", [], 127),
+    ("run app", [], 1),
+    ("preview --background black", [], 0),
+  )
+
+  with_letters(() => {
+    Exec.only_scripts = true
+    if code == 3 { install_app(Script { steps, code }) }
+    process = start_command("--profile ann.json {command}", has_terminal: true)
+    expect replies_left_by(process, prompt, delay) == ""
+    expect process.exit_code() == code
   })
 }
 
