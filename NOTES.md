@@ -27,7 +27,8 @@
 15. `preview` names exactly the colors that `run` draws.
 16. `--accents` changes nothing but the style of accented letters.
 17. An accented letter that's kept is drawn the same with `--accents` as without it.
-18. Within README.md's limits, `letters` never takes another command's keys.
+18. Within README.md's limits, `letters` never takes another command's keys, or leaves replies for
+    my shell.
 19. A program's ending never kills its helpers.
 20. After a resize, the text reads as it would without `letters`, switch or no switch.
 
@@ -85,7 +86,8 @@
   nothing and writes no styles. It then needs `--palette` as well as `--background`.
 - `preview` resets a style that was left on, and doesn't bring it back.
 - `preview` starts a new line first if the cursor is in the last column. It waits two seconds for the
-  terminal's replies, and any that come later reach the shell. Keys that are typed ahead of it are lost.
+  terminal's replies, and as long as `run` would for the rest once some have come. Keys that are typed
+  ahead of it are lost.
 - Spaces, borders, symbols outside ASCII, and wide letters that aren't kept are never restyled.
 - Letters in dim or gray text get a fainter shade of their color, which still meets the contrast.
   With true color, it fades toward gray if fading toward its background would spoil its hue.

@@ -298,6 +298,10 @@ test "the program gets its keys and its own replies, however like ours and howev
     process.type_text("?{keys}")
     _ = tasks.sleep(5s)
     process.type_text(ansi("{replies}{reply}{keys}!"))
+
+    // The switch is still owed, so we ask again after the program's output.
+    _ = tasks.sleep(100ms)
+    if not question.is_empty() { answer(process, "␛[0n␛[1;4R") }
     expect process.wait_for_exit(5s) == 0 and Exec.stdin_of(0) == ansi("?{keys}{reply}{keys}!")
   })
 }
@@ -354,6 +358,50 @@ test "a terminal that has answered once leaves no replies for the shell, whereve
     process = start_command("--profile ann.json {command}", has_terminal: true)
     expect replies_left_by(process, prompt, delay) == ""
     expect process.exit_code() == code
+  })
+}
+
+test "the wait for the last replies ends after 30 seconds, or at Ctrl-C or a stop" with scenarios {
+  with_letters(() => {
+    install_app(Script { steps: [:stdout("a\tb")], code: 3 })
+    key = each("]", "c")
+    process = start_command("--profile ann.json run --key {key} app", has_terminal: true)
+    answer(process, "␛]11;rgb:00/00/00␛\\␛[1;1R")
+    answer_margins(process)
+    expect process.wait_for_exit(10s) is none
+
+    match each("time", "key", "signal") {
+      "time" => {
+        process.type_text("x")
+        expect process.wait_for_exit(21s) is none and process.wait_for_exit(2s) == 3
+      }
+      "key" => {
+        process.type_text("\u{3}")
+        expect process.wait_for_exit(100ms) == 3
+      }
+      else => {
+        process.signal(:term)
+        expect process.wait_for_exit(100ms) == 143
+      }
+    }
+  })
+}
+
+test "Ctrl-C just after the program has ended needn't be pressed again" with scenarios {
+  with_letters(() => {
+    install_app(Script { steps: [:stdout("a\tb"), :sleep(100ms)], code: 3 })
+    process = start_relay()
+    _ = tasks.sleep(1s)
+    process.type_text("\u{3}")
+    expect process.wait_for_exit(2s) == 3
+  })
+}
+
+test "a terminal that has never answered isn't waited for again at the end" with scenarios {
+  with_letters(() => {
+    install_app(Script { steps: [:stdout("a\tb")], code: 3 })
+    process = start_command("--profile ann.json run --background black app", has_terminal: true)
+    expect process.wait_for_exit(2100ms) == 3
   })
 }
 
@@ -428,6 +476,7 @@ test "the switch key works after a paste, wherever that was held up" with scenar
     press(process, paste[..split], "abc")
     _ = tasks.sleep(300ms)
     process.type_text("{paste[split..]}\u{1d}!")
+    answer(process, "␛[1;4R")
     expect process.wait_for_exit(5s) == 0 and Exec.stdin_of(0) == "{paste}!"
   })
 }

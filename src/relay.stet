@@ -15,6 +15,11 @@ import ./tty { Tty }
 
 const reply_timeout = 2s
 
+// How long a terminal that has answered before gets for the replies that it owes at the end.
+const last_reply_timeout = 30s
+
+const ctrl_c: u8 = 3
+
 // How long an Esc waits to see whether it begins a longer sequence.
 const key_timeout = 25ms
 
@@ -32,6 +37,7 @@ type Relay {
   running: Program? = none,
   typed: List<u8> = [],
   last_input_at: MonotonicTime,
+  has_had_reply: Bool = false,
 }
 
 fn terminal_size() -> (Length, Length) {
@@ -79,7 +85,10 @@ fn Relay.receive(edit self, bytes: [u8]) -> Reply? {
     match event {
       :input(input) => @typed.extend(input)
       :switch => @painting.switch()
-      :reply(reply) => if reply is :cursor(..) { report = reply } else { @painting.answer(reply) }
+      :reply(reply) => {
+        @has_had_reply = true
+        if reply is :cursor(..) { report = reply } else { @painting.answer(reply) }
+      }
     }
   }
 
@@ -103,6 +112,17 @@ fn Relay.ask(edit self, wanted: [Question]) {
     while @keys.awaits_cursor() and Stdin.read(4096) is :ok(bytes) {
       // If the window has just changed, there's no telling which size the report is about.
       if @receive(bytes) is some(report) and not @follow_resize() { @painting.answer(report) }
+    }
+  })
+}
+
+// Call this before leaving raw mode, or a late reply would be typed into the user's shell.
+fn Relay.collect_replies(edit self) {
+  // Ctrl-C may have come already, too late for the program.
+  if not @has_had_reply or @typed.has(ctrl_c) { return }
+  tasks.limit_waits(last_reply_timeout, () => {
+    while @keys.awaits_cursor() and Stdin.read(4096) is :ok(bytes) and not bytes.has(ctrl_c) {
+      _ = @receive(bytes)
     }
   })
 }
@@ -206,6 +226,18 @@ fn Relay.serve(edit self, plan: Plan, signals: sockets.SignalQueue) -> exec.Exit
   none
 }
 
+fn check_colors(found: Theme) {
+  if not found.shades.has(:background) {
+    fail error.other("this terminal doesn't say what its background color is (see --background)")
+  }
+
+  if found.palette is :basic and not found.shades.has(:numbered(0)) {
+    fail error.other(
+      "this terminal doesn't say what its 16 colors are (see --xterm-colors and --palette)"
+    )
+  }
+}
+
 fn run_raw(
   plan: Plan,
   painter: Painter,
@@ -217,15 +249,9 @@ fn run_raw(
   // The overlay can't see a style that was left on, so the program begins in the plain one.
   plan.real_terminal.write("\u{1b}[m")
   session.show()
-  found = session.painting.terminal()
-  if not found.shades.has(:background) {
-    fail error.other("this terminal doesn't say what its background color is (see --background)")
-  }
-
-  if found.palette is :basic and not found.shades.has(:numbered(0)) {
-    fail error.other(
-      "this terminal doesn't say what its 16 colors are (see --xterm-colors and --palette)"
-    )
+  check_colors(session.painting.terminal()) catch e {
+    session.collect_replies()
+    fail e
   }
 
   status = session.serve(plan, signals) catch e {
@@ -236,6 +262,7 @@ fn run_raw(
 
   session.hang_up()
   as_cleanup(() => plan.real_terminal.write(session.painting.finish()))
+  session.collect_replies()
   status
 }
 
@@ -272,6 +299,7 @@ pub fn ask_for_colors(painter: Painter) -> Theme {
   in_raw_mode(real_terminal, () => {
     session.ask(questions.all_slots.map(slot => Question.color(slot)) + [Question.cursor])
     if session.painting.is_in_last_column() { real_terminal.write("\r\n") }
+    session.collect_replies()
   })
 
   session.painting.terminal()
