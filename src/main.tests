@@ -5,7 +5,7 @@ import tasks
 import extra/tui
 import server/scenarios {
   CommandResult, HostProcess, becomes_true, check_all_or_nothing, check_concurrent, read_file,
-  run_command, start_command,
+  run_command, start_command, write_file,
 }
 
 import ./profile { Profile }
@@ -173,10 +173,40 @@ test "forget discards only the letters that it's given" with scenarios {
   with_letters(() => {
     expect run_command("--profile ann.json forget B0") == CommandResult {}
     expect run_command("--profile ann.json show").stdout
-      == "0  unfinished\na  kept #ff0000\nb  unfinished\nc  unfinished\nKept 1 of 4.\n"
+      == "a  kept #ff0000\nc  unfinished\nKept 1 of 2.\n"
     expect run_command("--profile damaged.json forget a").exit_code == 1
     expect run_command("forget a,b").exit_code == 2
     expect run_command("pick --rounds 2").exit_code == 2
+  })
+}
+
+const kept_a = `"a": ["#e02020", "#e02020", "#e02020"]`
+const kept_b = `"b": ["#2040d0", "#2040d0", "#2040d0"]`
+
+fn profile_of(entries: [Text]) -> Text { `{"picks": {` + entries.join(", ") + "}}" }
+
+test "forget leaves no letter behind" with scenarios {
+  with_letters(() => {
+    write_file("two.json", profile_of([kept_a, kept_b]))
+    expect run_command("--profile two.json forget z") == CommandResult {}
+    expect read_file("two.json") == profile_of([kept_a, kept_b])
+    expect run_command("--profile two.json show").stdout.ends_with("\nKept 2 of 2.\n")
+    expect run_command("--profile two.json forget b") == CommandResult {}
+    expect run_command("--profile two.json show").stdout == "a  kept #e02020\nKept 1 of 1.\n"
+  })
+}
+
+test "show leaves out the letters without picks that an earlier version saved" with scenarios {
+  with_letters(() => {
+    write_file("old.json", profile_of([kept_a, `"b": []`, `"z": []`]))
+    expect run_command("--profile old.json show").stdout == "a  kept #e02020\nKept 1 of 1.\n"
+  })
+}
+
+test "forget makes no profile" with scenarios {
+  with_letters(() => {
+    path = each("typo.json", "typo/profile.json")
+    expect run_command("--profile {path} forget a") == CommandResult {} and read_file(path) is none
   })
 }
 
