@@ -210,6 +210,33 @@ test "forget makes no profile" with scenarios {
   })
 }
 
+type PickCount = Int where 0 <= it <= 4
+
+test "show has just the letters with picks, and forget only saves if it has some to discard" (
+  counts: [PickCount?; 3],
+  is_named: [Bool; 3],
+) with scenarios {
+  // A letter with no count isn't in the file. One with 0 was forgotten, or had its pick undone.
+  var entries = List<Text>(), named = "z", picked = List<Text>(), left = List<Text>()
+  for at, letter in ["a", "b", "c"] {
+    if is_named[at] { named.add(letter) }
+    count = counts[at] else continue
+    entries.push("\"{letter}\": [{List.filled(count, `"red"`).join(", ")}]")
+    if count > 0 { picked.push(letter) }
+    if count > 0 and not is_named[at] { left.push(letter) }
+  }
+
+  with_letters(() => {
+    write_file("drawn.json", profile_of(entries))
+    expect run_command("--profile drawn.json forget {named}") == CommandResult {}
+    expect (read_file("drawn.json") == profile_of(entries)) == (left == picked)
+
+    shown = run_command("--profile drawn.json show").stdout
+    expect shown.lines().map(line => "{line.cut(' ').0}") == left + ["Kept"]
+    expect shown.ends_with(" of {left.size}.\n")
+  })
+}
+
 test "two changes at once act as if one came after the other" with scenarios {
   with_letters(() => check_concurrent("--profile ann.json forget a", "--profile ann.json forget b"))
 }
