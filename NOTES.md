@@ -44,6 +44,8 @@
 - Terminals disagree on repeats (ESC [ b) of a letter outside ASCII, so the overlay can't follow them.
   An accented letter that's repeated that way can lose its color, where its base wouldn't.
 - A letter that had "no color" in any round isn't kept. A kept one gets its most central pick.
+- `show` lists and counts only the letters that have a pick, which may be "no color". With nothing to
+  forget, `forget` succeeds, and makes or changes no profile.
 - Backspace takes back this sitting's own latest pick, and leaves any that another has made since.
 - The chart turns at random for each question, and `show` hides an unfinished letter's picks, so that
   an answer can't be copied. Picking needs 256 colors and a window of 76 by 23.

@@ -98,6 +98,7 @@ fn forget(path: Path, letters: Alphabet) -> u8 {
     every change in changes { letters_in(letters).has(change.letter()) }
   }
 
+  if not profile_file.exists(path) { return 0 }
   _ = profile_file.change(path, letters_in(letters).map(letter => profile.Change.forget(letter)))
   0
 }

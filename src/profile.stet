@@ -82,6 +82,11 @@ pub fn Profile.picks_for(self, letter: Letter) -> List<Pick> {
   @picks.get(letter) else []
 }
 
+// An undo can leave a letter with no picks, and earlier versions saved forgotten ones that way.
+pub fn Profile.picked_letters(self) -> List<Letter> {
+  @picks.keys().filter(letter => not @picks_for(letter).is_empty())
+}
+
 // An undo names its pick, since another sitting may have added one after it.
 pub type Change = add(Letter, Pick) | undo(Letter, Pick) | forget(Letter)
 
@@ -119,7 +124,7 @@ pub fn Profile.apply(edit self, change: Change) {
     :undo(letter, pick) => if edit @picks.get(letter) is some(picks) {
       if picks.find_last(pick) is some(at) { _ = picks.remove(at) }
     }
-    :forget(letter) => @picks[letter] = []
+    :forget(letter) => @picks.retain((other, _) => other != letter)
   }
 }
 

@@ -22,23 +22,31 @@ fn with_advice(denial: io.Error) -> error.Error {
   error.other("{denial} (if it's a link, name the file that it leads to with --profile)")
 }
 
-// Someone who hasn't picked yet has an empty profile.
-pub fn load(path: Path) -> Profile {
-  saved = io.read(path) catch e {
-    if e.reason is :missing { return Profile() }
+fn read_if_saved(path: Path) -> List<u8>? {
+  io.read(path) catch e {
+    if e.reason is :missing { return none }
     if e.reason is :denied { fail with_advice(e) }
     fail e
   }
-
-  decode(saved)
 }
+
+pub fn exists(path: Path) -> Bool { read_if_saved(path) is not none }
+
+// Someone who hasn't picked yet has an empty profile.
+pub fn load(path: Path) -> Profile { decode(read_if_saved(path) else return Profile()) }
 
 // Changes what the file holds now, so that another sitting's picks aren't lost, and returns that.
 pub fn change(path: Path, changes: [Change]) -> Profile {
   var latest = Profile()
   io.update(path, saved => {
-    latest = if saved is some(bytes) { decode(bytes) } else { Profile() }
+    earlier = if saved is some(bytes) { decode(bytes) } else { Profile() }
+    latest = earlier
     for each_change in changes { latest.apply(each_change) }
+
+    // The same bytes leave the file as it is, but sync it, in case an earlier run failed to.
+    letters = changes.map(each_change => each_change.letter())
+    is_same = letters.all(letter => latest.picks_for(letter) == earlier.picks_for(letter))
+    if is_same and saved is some(bytes) { return copy bytes }
     "{json.pretty(json.encode(latest))}\n".into_bytes()
   }) catch io.Error(e) {
     if e.reason is :denied { fail with_advice(e) }

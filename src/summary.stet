@@ -26,10 +26,11 @@ fn line(letter: Letter, picks: [Pick], support: ColorSupport) -> List<Run> {
 }
 
 pub fn of(saved: Profile, support: ColorSupport) -> Text {
+  letters = saved.picked_letters().sorted()
   var text = ""
-  for letter in saved.picks.keys().sorted() {
+  for letter in letters {
     text.add("{tui.format_runs(line(letter, saved.picks_for(letter), support), support)}\n")
   }
 
-  text + "Kept {saved.kept_colors().size} of {saved.picks.size}.\n"
+  text + "Kept {saved.kept_colors().size} of {letters.size}.\n"
 }
