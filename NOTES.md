@@ -1,17 +1,16 @@
 # Notes
 
 ## Open questions
-- **With `--accents`, should an é that was picked inconsistently, or as "no color", take e's color?** It
-  doesn't. The ticket only excepts an é that's kept, but SPEC.md and rule 3 say that an inconsistent
-  letter keeps the program's color. After `letters forget é`, it counts as an e.
+None.
 
 ## Rules that must always hold
 1. The text that a program shows, and where it shows it, never change.
 2. Every letter that's recolored meets my chosen contrast against the background that it's really on.
 3. A letter only gets a color that I picked for it consistently. Any other keeps the program's color.
-   With `--accents`, an accented letter counts as its base until it has three picks of its own.
+   With `--accents`, an accented letter counts as its base until it has three picks of its own. One
+   that was picked and not kept keeps the program's color, until I forget it.
 4. A program's warnings and selections still stand out. A visible warning never loses its color
-   without gaining a mark.
+   without gaining a mark, unless the program had underlined it already.
 5. Switching the overlay off gives me the program's own styling back, exactly, unless that might
    move the text. Then the text wins.
 6. The program gets everything that I type, apart from the switch key, and nothing that I didn't.
@@ -35,8 +34,10 @@
 ## Other rules
 - Distance, hue and chroma are Oklab's.
 - A letter's picks are consistent when every two are within 0.15.
-- A capital shares its letter's color. Without `--accents`, an é is a letter of its own. An e that's
-  followed by a separate accent always counts as an e.
+- A capital shares its usual lower-case letter's color. So I goes with i and never with Turkish ı, and Σ
+  goes with σ and never with ς, though `pick` shows those pairs.
+- Without `--accents`, an é is a letter of its own. An e that's followed by a separate accent always
+  counts as an e.
 - A letter is accented if its canonical decomposition is one letter, its base, and then one or more
   combining marks. That goes for any script, so й counts as и. The base of ệ is e, even if ê is kept.
 - An accented letter that counts as its base gets the same fitting, tint, underline and backing.
@@ -92,7 +93,8 @@
   ahead of it are lost.
 - Spaces, borders, symbols outside ASCII, and wide letters that aren't kept are never restyled.
 - Letters in dim or gray text get a fainter shade of their color, which still meets the contrast.
-  With true color, it fades toward gray if fading toward its background would spoil its hue.
+  With true color, it fades toward gray if fading toward its background would spoil its hue. Letters in
+  a gray that's very near the background, as color 248 is to white or 236 to black, look like plain ones.
 - A character is only drawn again if its place is certain. These keep their colors when the overlay is
   switched off, until the program draws over them:
   - The scrollback, which no program can rewrite, and lines that a taller window pulls back from it.
@@ -102,6 +104,7 @@
   - The whole screen, if a resize moves the cursor to another column. So too after a change of width
     with a long line below the cursor, or with any text below a cursor that's in the first column.
   - A screen that something else has written to, or any on a terminal that never reports its cursor.
+  - A screen on which the terminal took over two seconds to say where its cursor is, as on a slow link.
   - A screen that's resized just after an emoji near the end of a line, or that gets an emoji or a
     cluster of letters which could be about as wide as it is.
   - What a full-screen program leaves behind, on a terminal with only one screen.
@@ -117,8 +120,9 @@
   a picture or a change of theme. A letter that wraps a tinted line stays in the program's style. Only
   a letter whose repeats (ESC [ b) come after a pause is sent again, as rule 1 needs in tmux.
 - In a pipeline, keys and signals wait while the terminal isn't taking output.
-- After a pager was resized, a later widening can make tmux move its cursor up a line. If that leaves
-  it in the same column, `run` can't tell, and a switch can move the text.
+- `run` can't see two things that make a resize move a line, and a switch can then move the text. One
+  is a long line that was below the cursor as `run` started. The other is a pager's leftover in tmux's
+  scrollback, if a later widening then moves the cursor up a line without changing its column.
 - A scrolling region from before `run` stays as it is. If a resize leaves a region in doubt while the
   cursor is in the last column, the letters on the screen keep their colors.
 - `run` turns off origin mode that was left on, and leaves the cursor where it was. If that's in the
@@ -130,6 +134,10 @@
 - After a full-screen program, the earlier lines get their colors back only if the terminal is seen
   to put its cursor back. Otherwise they stay in the program's colors. So does the top line, if the
   width changed meanwhile, and all of them if that line is blank or from before `run`.
+- After a title or another string that a program never ends, its later output can stay unseen, though
+  tmux alone would give up on the string after five seconds.
+- With wrapping off, tmux drops a letter that's written over an emoji such as 👍🏽, and a switch brings
+  it back.
 - A character that's newer than Unicode 11 is never recolored, since a terminal may not know its width.
 - A key that looks like the cursor's report, as Shift-F3 can, may still be taken for it as `run` or
   `preview` starts, or on a terminal that doesn't report its status.
