@@ -215,6 +215,9 @@ fn perform(options: Options) -> u8 {
 }
 
 fn main() -> u8 {
+  // The copies that start the user's program don't touch the saved picks.
+  claim never uses files except [perform, exec.start, exec.start_detached, exec.replace]
+
   if leader.stage_in(Env.args().map(argument => "{argument}")) is some((stage, words)) {
     return exit_code(stage.perform(words), words[0])
   }
