@@ -94,7 +94,8 @@ None.
 - Spaces, borders, symbols outside ASCII, and wide letters that aren't kept are never restyled.
 - Letters in dim or gray text get a fainter shade of their color, which still meets the contrast.
   With true color, it fades toward gray if fading toward its background would spoil its hue. Letters in
-  a gray that's very near the background, as color 248 is to white or 236 to black, look like plain ones.
+  a gray that's very near the background, as color 248 is to white or 236 to black, look like plain
+  ones.
 - A character is only drawn again if its place is certain. These keep their colors when the overlay is
   switched off, until the program draws over them:
   - The scrollback, which no program can rewrite, and lines that a taller window pulls back from it.
@@ -157,5 +158,5 @@ None.
   start. If `letters` is told to stop, the program gets SIGHUP and three seconds. So do the helpers
   in its group, which are then killed with it.
 - Keys that I type while `run` waits for helpers don't reach them, and Ctrl-] does nothing then.
-- `ps` shows a second copy of `letters`, as `/proc/self/exe --stage lead`, which keeps the helpers alive.
-  Without /proc there's none, and Linux hangs up on them as the program ends.
+- `ps` shows a second copy of `letters`, as `/proc/self/exe --stage lead`, which keeps the helpers
+  alive. Without /proc there's none, and Linux hangs up on them as the program ends.

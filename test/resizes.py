@@ -85,12 +85,17 @@ def draw_page(rng):
 
 
 def draw_steps(rng):
+    has_saved_cursor = False
     for _ in range(3):
         has_pager = rng.random() < 0.4
         if has_pager:
             shell = f"\x1b[H\x1b[J{rng.choice(['', 'top'])}\r\n$ less\r\n{rng.choice(['', 'ab'])}"
             yield "write", rng.choice([draw_output(rng), shell, shell])
-            yield "write", rng.choice(["", "", "", "\x1b[?47h"]) + "\x1b[?1049h" + draw_page(rng)
+
+            # After ?47h, tmux goes back to an earlier pager's cursor, and not the same way each time.
+            cover = rng.choice(["", "", "", "" if has_saved_cursor else "\x1b[?47h"])
+            has_saved_cursor = True
+            yield "write", cover + "\x1b[?1049h" + draw_page(rng)
         else:
             yield "write", draw_output(rng)
         for _ in range(rng.choice([1, 1, 2])):
