@@ -314,8 +314,9 @@ def test_orphans_are_reaped_without_disturbing_the_program():
 
 
 def test_a_stop_gives_the_programs_group_three_seconds():
-    script = """(trap '' HUP; echo up; while :; do echo >> beats; sleep 0.05; done) &
-                trap 'seq 100000; echo done > saved' HUP; while :; do sleep 0.1; done"""
+    script = """trap 'seq 100000; echo done > saved' HUP
+                (trap '' HUP; echo up; while :; do echo >> beats; sleep 0.05; done) &
+                while :; do sleep 0.1; done"""
     session = Session("sh", "-c", script)
     session.expect(b"up")
     began = time.monotonic()
